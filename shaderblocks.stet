@@ -13,6 +13,7 @@ pub type Numbers = device.Numbers
 pub type Shape = device.Shape
 
 pub type DeclarationError = layout.DeclarationError
+pub type Field = layout.Field
 pub type Layout = layout.Layout
 pub type Parameter = layout.Parameter
 pub type Placement = layout.Placement

@@ -10,8 +10,8 @@ pub const register_size = 16
 // How often a parameter changes. The device has one block for each.
 pub type Frequency = frame | material | object
 
-// The numbers that a parameter is made of.
-pub type Numbers = floats | ints
+// The numbers that a parameter is made of. Only a record can mix the two kinds.
+pub type Numbers = floats | ints | mixed
 
 pub type Alignment = Int where it == 4 or it == 8 or it == 16
 type Extent = Int where 1 <= it <= 4

@@ -5,16 +5,20 @@
 import fnv
 import ./device { Alignment, Frequency, Numbers, Shape, register_size }
 
-pub type DeclarationError = duplicate_name(Text) | too_large(Text)
+pub type DeclarationError = duplicate_name(Text) | no_fields(Text) | too_large(Text)
 
 pub DeclarationError is Shown {
   fn text(self) -> Text {
     match self {
       :duplicate_name(name) => "{name} is declared twice"
+      :no_fields(name) => "{name} is a record with no fields"
       :too_large(name) => "{name} would make its block larger than memory can address"
     }
   }
 }
+
+// A record's field: its name and its shape.
+pub type Field = (Str, Shape)
 
 // Where a parameter is. It has `count` items, or one if it isn't an array. Item i starts at byte
 // `offset + i * stride` of its block, and its numbers are at `word_offsets` from there.
@@ -26,6 +30,7 @@ pub data Placement {
   stride: Size,
   count: Size,
   word_offsets: List<Size>,
+  is_field: Bool = false,  // A field shares the bytes of the records that it's in.
 }
 
 // A handle for setting a parameter without looking up its name. It holds the name's hash, so that
@@ -37,13 +42,22 @@ pub type Layout {
   by_name: Map<Text, Parameter> = Map(),
   used: [Size; 3] = [0; 3],  // The bytes taken so far in each frequency's block.
 }
-  // Every parameter is inside its block, and no two share a byte.
-  claim every placement in @placements { end_of(placement) <= @used[Int(placement.frequency)] }
+  // Every declared parameter is inside its block, and no two share a byte.
+  claim every placement in @placements { is_inside(placement, @used) }
   claim every i, later in @placements {
-    every earlier in @placements[..i] {
-      earlier.frequency != later.frequency or end_of(earlier) <= later.offset
-    }
+    every earlier in @placements[..i] { are_apart(earlier, later) }
   }
+
+spec fn is_inside(placement: Placement, used: [Size; 3]) -> Bool {
+  placement.is_field or end_of(placement) <= used[Int(placement.frequency)]
+}
+
+spec fn are_apart(earlier: Placement, later: Placement) -> Bool {
+  earlier.is_field
+    or later.is_field
+    or earlier.frequency != later.frequency
+    or end_of(earlier) <= later.offset
+}
 
 spec fn end_of(placement: Placement) -> Int {
   placement.offset + placement.stride * placement.count
@@ -86,6 +100,36 @@ pub fn Layout.add_array(
   @register(place(name, frequency, shape, offset, stride, count))
 }
 
+// Declares an array of records, such as lights. Each field is also an array that can be set by
+// itself, which `find` knows by a name such as "lights.color".
+pub fn Layout.add_records(
+  edit self,
+  name: Str,
+  frequency: Frequency,
+  fields: [Field],
+  count: Size,
+) -> Parameter fails DeclarationError {
+  claim if fails { identical(self, old self) }
+  claim if succeeds {
+    placed = @placements[result.index]
+    placed.frequency == frequency and placed.offset % 16 == 0 and placed.stride % 16 == 0
+  }
+
+  @check_name(name)
+  @check_fields(name, fields)
+  Record { numbers, field_offsets, word_offsets, size } = arrange(fields)
+  stride = size.round_up(register_size)
+  offset = @reserve(name, frequency, register_size, stride, count)
+  records = @register(Placement { name, frequency, numbers, offset, stride, count, word_offsets })
+  for at, (field, shape) in fields {
+    placed =
+      place(field_name(name, field), frequency, shape, offset + field_offsets[at], stride, count)
+    _ = @register(Placement { ..placed, is_field: true })
+  }
+
+  records
+}
+
 pub fn Layout.find(self, name: Str) -> Parameter? { @by_name.get(name) }
 
 // The size of the buffer that the device needs for a block.
@@ -98,6 +142,20 @@ pub fn Layout.block_size(self, frequency: Frequency) -> Size {
 fn Layout.check_name(self, name: Str) {
   if @by_name.has(name) { fail DeclarationError.duplicate_name(name) }
 }
+
+fn Layout.check_fields(self, name: Str, fields: [Field]) {
+  if fields.is_empty() { fail DeclarationError.no_fields(name) }
+
+  var seen = Set<Text>()
+  for (field, _) in fields {
+    full_name = field_name(name, field)
+    @check_name(full_name)
+    if seen.has(field) { fail DeclarationError.duplicate_name(full_name) }
+    seen.add(field)
+  }
+}
+
+fn field_name(record: Str, field: Str) -> Text { "{record}.{field}" }
 
 // Takes room for `count` items at the end of a block, and returns where it starts.
 fn Layout.reserve(
@@ -115,10 +173,8 @@ fn Layout.reserve(
 }
 
 fn Layout.register(edit self, take placement: Placement) -> Parameter {
-  proved require end_of(placement) <= @used[Int(placement.frequency)]
-  proved require every earlier in @placements {
-    earlier.frequency != placement.frequency or end_of(earlier) <= placement.offset
-  }
+  proved require is_inside(placement, @used)
+  proved require every earlier in @placements { are_apart(earlier, placement) }
 
   parameter = Parameter { index: @placements.size, name_hash: fnv.hash_64(placement.name) }
   @by_name[placement.name] = parameter
@@ -136,4 +192,24 @@ fn place(
 ) -> Placement {
   word_offsets = device.word_offsets(shape)
   Placement { name, frequency, numbers: shape.numbers, offset, stride, count, word_offsets }
+}
+
+// How one record is arranged, in bytes from its start. The size leaves out the padding at its end.
+type Record { numbers: Numbers, field_offsets: List<Size>, word_offsets: List<Size>, size: Size }
+
+fn arrange(fields: [Field]) -> Record {
+  var field_offsets = List<Size>(), word_offsets = List<Size>(), size: Size = 0
+  for (_, shape) in fields {
+    start: Size = size.round_up(shape.alignment)
+    field_offsets.push(start)
+    for offset in device.word_offsets(shape) { word_offsets.push(start + offset) }
+    size = start + device.size_of(shape)
+  }
+
+  Record { numbers: numbers_in(fields), field_offsets, word_offsets, size }
+}
+
+fn numbers_in(fields: [Field]) -> Numbers {
+  if fields.all(((_, shape)) => shape.numbers == :floats) { return :floats }
+  if fields.all(((_, shape)) => shape.numbers == :ints) { :ints } else { :mixed }
 }

@@ -45,3 +45,46 @@ test "an array that no memory could hold is refused" {
   var layout = Layout.new()
   expect layout.add_array("bones", :object, :mat4, 1 << 56) fails :too_large("bones")
 }
+
+test "a record's fields are aligned like values, and the record is padded to whole registers" {
+  var layout = Layout.new()
+  _ = layout.add("time", :frame, :float)
+  fields: List<Field> = [
+    ("position", :vec3),
+    ("radius", :float),
+    ("kind", :int),
+    ("cone", :vec2),
+    ("fade", :float),
+  ]
+  lights = layout.add_records("lights", :frame, fields, 2)
+  _ = layout.add("after", :frame, :float)
+  expect layout.offsets() == [0, 16, 16, 28, 32, 40, 48, 112]
+
+  placed = layout.placements[lights.index]
+  expect placed.stride == 48 and placed.numbers == :mixed
+  expect placed.word_offsets == [0, 4, 8, 12, 16, 24, 28, 32]
+}
+
+test "a field is an array with its record's stride" {
+  var layout = Layout.new()
+  _ = layout.add_records("lights", :frame, [("position", :vec3), ("kind", :ivec2)], 5)
+  kind = try layout.find("lights.kind")
+  placed = layout.placements[kind.index]
+  expect (placed.offset, placed.stride, placed.count) == (16, 32, 5) and placed.numbers == :ints
+}
+
+test "a record needs fields, with names that nothing else has" {
+  var layout = Layout.new()
+  _ = layout.add("sun.color", :frame, :vec3)
+  expect layout.add_records("lights", :frame, [], 2) fails :no_fields("lights")
+  expect layout.add_records("lights", :frame, [("a", :int), ("a", :vec2)], 2) fails :duplicate_name(
+    "lights.a"
+  )
+  expect layout.add_records("sun", :frame, [("color", :vec3)], 1) fails :duplicate_name("sun.color")
+}
+
+test "an empty array is accepted, for a shader that's built with no lights" {
+  var layout = Layout.new()
+  _ = layout.add_records("lights", :frame, [("position", :vec3), ("color", :vec3)], 0)
+  expect layout.block_size(:frame) == 0
+}
