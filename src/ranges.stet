@@ -18,7 +18,7 @@ pub fn Ranges.clear(edit self) { @list.clear() }
 
 // Whether to send the unchanged bytes between two changes. Changes that touch are one range, even
 // if uploads are free.
-fn Ranges.joins(self, gap: Int) -> Bool { gap == 0 or gap < @upload_cost }
+pub fn Ranges.joins(self, gap: Int) -> Bool { gap == 0 or gap < @upload_cost }
 
 // Adds a range of changed bytes, which has to come after those that were added before.
 pub inline fn Ranges.add(edit self, start: Size, end: Size) {
