@@ -3,8 +3,10 @@
 
 pub module
 
-import ./src/device
+import ./src/block { Block }
+import ./src/device { word_size }
 import ./src/layout
+import ./src/padding
 
 pub type Alignment = device.Alignment
 
@@ -17,3 +19,78 @@ pub type Field = layout.Field
 pub type Layout = layout.Layout
 pub type Parameter = layout.Parameter
 pub type Placement = layout.Placement
+
+pub type SetError =
+  | unknown_parameter
+  | wrong_numbers(Text, Numbers)  // The parameter's name, and the numbers that it holds.
+  | wrong_size(Text, Int, Int)    // The name, and the packed bytes that were needed and given.
+
+pub SetError is Shown {
+  fn text(self) -> Text {
+    match self {
+      :unknown_parameter => "the parameter isn't in the layout that these blocks were made from"
+      :wrong_numbers(name, :floats) => "{name} holds floats"
+      :wrong_numbers(name, :ints) => "{name} holds ints"
+      :wrong_numbers(name, :mixed) => "{name} holds floats and ints, so set its fields or its bytes"
+      :wrong_size(name, needed, given) => "{name} takes {needed} packed bytes, but got {given}"
+    }
+  }
+}
+
+// The current values of one shader's parameters, and what one device has of them.
+pub type Blocks { pub readonly layout: Layout, blocks: [Block; 3] }
+
+// Every parameter starts as zeros. `upload_cost` is the fixed cost of one upload, as the number of
+// bytes that the device could be sent instead.
+pub fn Blocks.new(take layout: Layout, upload_cost: Size) -> Blocks {
+  frame = Block.new(layout.block_size(:frame), upload_cost)
+  material = Block.new(layout.block_size(:material), upload_cost)
+  object = Block.new(layout.block_size(:object), upload_cost)
+  Blocks { layout, blocks: [frame, material, object] }
+}
+
+// Sets a parameter from tightly packed floats, such as 9 for a mat3 or 6 for an array of two vec3s.
+pub fn Blocks.set(edit self, parameter: Parameter, values: [F32]) fails SetError {
+  claim if fails { identical(self, old self) }
+
+  @write(parameter, :floats, values.size * word_size, at => values[at].bits())
+}
+
+pub fn Blocks.set_ints(edit self, parameter: Parameter, values: [i32]) fails SetError {
+  claim if fails { identical(self, old self) }
+
+  @write(parameter, :ints, values.size * word_size, at => u32.wrap(values[at]))
+}
+
+// Sets a parameter of any kind from tightly packed little-endian words.
+pub fn Blocks.set_bytes(edit self, parameter: Parameter, bytes: [u8]) fails SetError {
+  claim if fails { identical(self, old self) }
+
+  @write(parameter, none, bytes.size, at => bytes.load_le32(at * word_size))
+}
+
+// `numbers` is none for raw bytes, which suit any parameter.
+inline fn Blocks.write(
+  edit self,
+  parameter: Parameter,
+  numbers: Numbers?,
+  packed_size: Int,
+  word_at: fn(Size) -> u32,
+) fails SetError {
+  placed = @layout.placement(parameter) else fail :unknown_parameter
+  if numbers is some(given) and given != placed.numbers {
+    fail :wrong_numbers(placed.name, placed.numbers)
+  }
+
+  needed = placed.count * placed.word_offsets.size * word_size
+  if packed_size != needed { fail :wrong_size(placed.name, needed, packed_size) }
+  if packed_size == 0 { return }
+
+  end = placed.offset + padding.padded_size(placed, placed.count)
+  @blocks[Int(placed.frequency)].edit_bytes(placed.offset, end, (edit bytes) => {
+    padding.spread(edit bytes, placed, placed.count, packed_size, word_at)
+  })
+}
+
+// A block's current bytes, in the device's arrangement. Its padding is zeros.
+pub fn Blocks.bytes(self, frequency: Frequency) -> [u8] { @blocks[Int(frequency)].bytes() }

@@ -35,10 +35,11 @@ pub data Placement {
 
 // A handle for setting a parameter without looking up its name. It holds the name's hash, so that
 // a handle from another shader's layout isn't taken for the parameter at the same index.
-pub type Parameter { pub readonly index: Size, pub readonly name_hash: u64 }
+pub type Parameter { index: Size, name_hash: u64 }
 
 pub type Layout {
   pub readonly placements: List<Placement> = [],
+  name_hashes: List<u64> = [],  // One for each placement.
   by_name: Map<Text, Parameter> = Map(),
   used: [Size; 3] = [0; 3],  // The bytes taken so far in each frequency's block.
 }
@@ -132,6 +133,14 @@ pub fn Layout.add_records(
 
 pub fn Layout.find(self, name: Str) -> Parameter? { @by_name.get(name) }
 
+// Returns none if the handle is from a layout that has something else at its index.
+pub inline fn Layout.placement(self, parameter: Parameter) -> read Placement? {
+  from self
+
+  if @name_hashes.get(parameter.index) != parameter.name_hash { return none }
+  @placements[parameter.index]
+}
+
 // The size of the buffer that the device needs for a block.
 pub fn Layout.block_size(self, frequency: Frequency) -> Size {
   claim result % 16 == 0 and @used[Int(frequency)] <= result < @used[Int(frequency)] + 16
@@ -178,6 +187,7 @@ fn Layout.register(edit self, take placement: Placement) -> Parameter {
 
   parameter = Parameter { index: @placements.size, name_hash: fnv.hash_64(placement.name) }
   @by_name[placement.name] = parameter
+  @name_hashes.push(parameter.name_hash)
   @placements.push(placement)
   parameter
 }
