@@ -94,3 +94,30 @@ inline fn Blocks.write(
 
 // A block's current bytes, in the device's arrangement. Its padding is zeros.
 pub fn Blocks.bytes(self, frequency: Frequency) -> [u8] { @blocks[Int(frequency)].bytes() }
+
+// A range of bytes to copy to the same offset in the device's block for `frequency`.
+pub data Upload { frequency: Frequency, offset: Size, size: Size }
+
+// Calls `send` with each upload that a draw needs and its bytes, in order of block and offset. The
+// first draw sends each block whole. If `send` fails, the draw stops, and the next one sends that
+// block whole, since the device may have got any part of the upload.
+pub fn Blocks.draw_with<E>(edit self, send: fn(Upload, [u8]) fails E) fails E {
+  for frequency in Frequency.all {
+    @blocks[Int(frequency)].send_changes((offset, bytes) => {
+      send(Upload { frequency, offset, size: bytes.size }, bytes)
+    })
+  }
+}
+
+// Returns a draw's uploads as a list, for a device that takes them in a batch. Copy them from
+// `bytes`. They count as made, so if one of them fails, call `forget_device`.
+pub fn Blocks.draw(edit self) -> List<Upload> {
+  var uploads = List<Upload>()
+  @draw_with((upload, _) => uploads.push(upload))
+  uploads
+}
+
+// Makes the next draw upload everything, as is needed when the device has lost its memory.
+pub fn Blocks.forget_device(edit self) {
+  for edit block in @blocks { block.forget_device() }
+}

@@ -69,3 +69,75 @@ test "an empty array takes an empty value" {
   var blocks = Blocks.new(layout, 64)
   expect blocks.set(bones, []) succeeds
 }
+
+// Each upload's block, offset and size.
+fn Blocks.drawn(edit self) -> List<(Frequency, Int, Int)> {
+  @draw().map(upload => (upload.frequency, Int(upload.offset), Int(upload.size)))
+}
+
+test "the first draw uploads every block that has parameters, and so does one after a lost device" {
+  var layout = Layout.new()
+  _ = layout.add("model", :object, :mat4)
+  _ = layout.add("time", :frame, :float)
+  var blocks = Blocks.new(layout, 64)
+  expect blocks.drawn() == [(:frame, 0, 16), (:object, 0, 64)]
+  expect blocks.drawn() == []
+  blocks.forget_device()
+  expect blocks.drawn() == [(:frame, 0, 16), (:object, 0, 64)]
+}
+
+test "setting a parameter to its existing value causes no upload" {
+  var layout = Layout.new()
+  tint = layout.add("tint", :material, :vec3)
+  var blocks = Blocks.new(layout, 64)
+  value = [each(0.0, 0.5, F32.nan(), F32.infinity()), F32(1), F32(2)]
+  blocks.set(tint, value)
+  _ = blocks.draw()
+  blocks.set(tint, value)
+  expect blocks.drawn() == []
+  blocks.set(tint, [7, 8, 9])
+  blocks.set(tint, value)
+  expect blocks.drawn() == []
+}
+
+test "a change from 0 to -0 is uploaded, since a shader can tell them apart" {
+  var layout = Layout.new()
+  time = layout.add("time", :frame, :float)
+  var blocks = Blocks.new(layout, 64)
+  _ = blocks.draw()
+  blocks.set(time, [-0.0])
+  expect blocks.drawn() == [(:frame, 0, 4)]
+}
+
+test "changes are joined across a cheap gap, but never across blocks" {
+  var layout = Layout.new()
+  time = layout.add("time", :frame, :float)
+  _ = layout.add("camera", :frame, :mat4)
+  fog = layout.add("fog", :frame, :float)
+  gloss = layout.add("gloss", :material, :float)
+  upload_cost: Size = each(76, 77)
+  var blocks = Blocks.new(layout, upload_cost)
+  _ = blocks.draw()
+  for parameter in [gloss, fog, time] { blocks.set(parameter, [1]) }
+  expect blocks.drawn()
+    == if upload_cost == 77 {
+      [(:frame, 0, 84), (:material, 0, 4)]
+    } else {
+      [(:frame, 0, 4), (:frame, 80, 4), (:material, 0, 4)]
+    }
+}
+
+data DeviceBusy {}
+
+test "a draw that fails loses no change" {
+  var layout = Layout.new()
+  parameters = Frequency.all.map(frequency => layout.add(frequency.name, frequency, :float))
+  var blocks = Blocks.new(layout, 64)
+  _ = blocks.draw()
+  for parameter in parameters { blocks.set(parameter, [1]) }
+  expect blocks.draw_with((upload, _) => if upload.frequency == :material {
+    fail DeviceBusy {}
+  }) fails DeviceBusy {}
+
+  expect blocks.drawn() == [(:material, 0, 16), (:object, 0, 4)]
+}

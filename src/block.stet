@@ -26,8 +26,8 @@ pub type Block {
   first_group: Size,
   end_group: Size = 0,
 
-  // What the latest draw has to upload.
-  pub readonly uploads: Ranges,
+  // Kept between draws so that its memory is reused.
+  uploads: Ranges,
 }
 
 // Makes a block of zeros, which the first draw uploads whole.
@@ -73,16 +73,22 @@ inline fn Block.touch(edit self, first_line: Size, last_line: Size) {
 
 pub fn Block.forget_device(edit self) { @is_device_known = false }
 
-// Lists in `uploads` the ranges that bring the device up to date, and counts them as sent.
-pub inline fn Block.plan_uploads(edit self) {
+// Calls `send` with the offset and bytes of each range that brings the device up to date.
+pub inline fn Block.send_changes<E>(edit self, send: fn(Size, [u8]) fails E) fails E {
+  if @is_device_known and @first_group >= @end_group { return }
+
   @uploads.clear()
   if not @is_device_known { @plan_whole_upload() }
-  if @first_group < @end_group { @plan_touched_lines() }
+  @plan_touched_lines()
+
+  // If an upload fails, this is left false, and the next draw starts over.
+  @is_device_known = false
+  for range in @uploads.list { send(range.start, @current[range.start..range.end]) }
+  @is_device_known = true
 }
 
 fn Block.plan_whole_upload(edit self) {
   @sent.copy_from(@current)
-  @is_device_known = true
   if @size > 0 { @uploads.add(0, @size) }
 }
 

@@ -2,8 +2,9 @@ import random
 import ./plain
 
 fn Block.draw(edit self) -> List<(Int, Int)> {
-  @plan_uploads()
-  @uploads.list.map(range => (Int(range.start), Int(range.end)))
+  var ranges = List<(Int, Int)>()
+  @send_changes((start, bytes) => ranges.push((start, start + bytes.size)))
+  ranges
 }
 
 fn Block.fill(edit self, start: Size, end: Size, byte: u8) {
@@ -12,7 +13,7 @@ fn Block.fill(edit self, start: Size, end: Size, byte: u8) {
 
 fn drawn_block(size: Size, upload_cost: Size) -> Block {
   var block = Block.new(size, upload_cost)
-  block.plan_uploads()
+  _ = block.draw()
   block
 }
 
