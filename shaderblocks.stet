@@ -17,6 +17,7 @@ pub type Shape = device.Shape
 pub type DeclarationError = layout.DeclarationError
 pub type Field = layout.Field
 pub type Layout = layout.Layout
+pub type NoSuchItems = layout.NoSuchItems
 pub type Parameter = layout.Parameter
 pub type Placement = layout.Placement
 
@@ -82,13 +83,14 @@ inline fn Blocks.write(
     fail :wrong_numbers(placed.name, placed.numbers)
   }
 
-  needed = placed.count * placed.word_offsets.size * word_size
+  needed = parameter.count * placed.word_offsets.size * word_size
   if packed_size != needed { fail :wrong_size(placed.name, needed, packed_size) }
   if packed_size == 0 { return }
 
-  end = placed.offset + padding.padded_size(placed, placed.count)
-  @blocks[Int(placed.frequency)].edit_bytes(placed.offset, end, (edit bytes) => {
-    padding.spread(edit bytes, placed, placed.count, packed_size, word_at)
+  start = placed.offset + parameter.first * placed.stride
+  end = start + padding.padded_size(placed, parameter.count)
+  @blocks[Int(placed.frequency)].edit_bytes(start, end, (edit bytes) => {
+    padding.spread(edit bytes, placed, parameter.count, packed_size, word_at)
   })
 }
 

@@ -141,3 +141,33 @@ test "a draw that fails loses no change" {
 
   expect blocks.drawn() == [(:material, 0, 16), (:object, 0, 4)]
 }
+
+test "some items of an array, or one field of one record, can be set by themselves" {
+  var layout = Layout.new()
+  lights = layout.add_records("lights", :frame, [("color", :vec3), ("radius", :float)], 4)
+  radii = try layout.find("lights.radius")
+  var blocks = Blocks.new(layout, 0)
+  _ = blocks.draw()
+  blocks.set(lights.items(1, 2), [1, 2, 3, 4, 5, 6, 7, 8])
+  expect blocks.drawn() == [(:frame, 16, 32)]
+  blocks.set(radii.items(1, 3).item(2), [9])
+  expect blocks.drawn() == [(:frame, 60, 4)]
+  expect blocks.floats(:frame) == [0, 0, 0, 0, 1, 2, 3, 4, 5, 6, 7, 8, 0, 0, 0, 9]
+}
+
+test "items outside an array are refused" {
+  var layout = Layout.new()
+  bones = layout.add_array("bones", :object, :mat4, 4)
+  expect bones.item(each(-1, 4, Int.max_value(), Int.min_value())) fails NoSuchItems { .. }
+  expect bones.items(2, 3) fails NoSuchItems { first: 2, count: 3, available: 4 }
+  expect bones.items(4, 0) succeeds
+}
+
+test "a handle for a longer array of the same name can't write past this one" {
+  var layout = Layout.new(), other = Layout.new()
+  _ = layout.add_array("weights", :object, :float, 2)
+  _ = layout.add("after", :object, :float)
+  longer = other.add_array("weights", :object, :float, 3)
+  var blocks = Blocks.new(layout, 64)
+  expect blocks.set(longer.item(2), [1]) fails :unknown_parameter
+}

@@ -35,7 +35,36 @@ pub data Placement {
 
 // A handle for setting a parameter without looking up its name. It holds the name's hash, so that
 // a handle from another shader's layout isn't taken for the parameter at the same index.
-pub type Parameter { index: Size, name_hash: u64 }
+pub type Parameter {
+  index: Size,
+  name_hash: u64,
+
+  // The items of the array that it stands for, which are all of them until `items` narrows it.
+  pub readonly first: Size,
+  pub readonly count: Size,
+}
+
+pub data NoSuchItems { first: Int, count: Int, available: Int }
+
+pub NoSuchItems is Shown {
+  fn text(self) -> Text {
+    "can't take {@count} from item {@first} of an array of {@available}"
+  }
+}
+
+// Returns a handle for part of an array, such as the lights that are in use.
+pub inline fn Parameter.items(self, first: Int, count: Int) -> Parameter fails NoSuchItems {
+  claim succeeds == (first >= 0 and count >= 0 and first + count <= @count)
+  claim if succeeds { result.first == @first + first and result.count == count }
+
+  if first < 0 or count < 0 or count > @count - first {
+    fail NoSuchItems { first, count, available: @count }
+  }
+
+  Parameter { ..self, first: @first + first, count }
+}
+
+pub inline fn Parameter.item(self, index: Int) -> Parameter fails NoSuchItems { @items(index, 1) }
 
 pub type Layout {
   pub readonly placements: List<Placement> = [],
@@ -138,7 +167,9 @@ pub inline fn Layout.placement(self, parameter: Parameter) -> read Placement? {
   from self
 
   if @name_hashes.get(parameter.index) != parameter.name_hash { return none }
-  @placements[parameter.index]
+  placed = @placements[parameter.index]
+  if parameter.first + parameter.count > placed.count { return none }
+  placed
 }
 
 // The size of the buffer that the device needs for a block.
@@ -185,9 +216,10 @@ fn Layout.register(edit self, take placement: Placement) -> Parameter {
   proved require is_inside(placement, @used)
   proved require every earlier in @placements { are_apart(earlier, placement) }
 
-  parameter = Parameter { index: @placements.size, name_hash: fnv.hash_64(placement.name) }
+  name_hash = fnv.hash_64(placement.name)
+  parameter = Parameter { index: @placements.size, name_hash, first: 0, count: placement.count }
   @by_name[placement.name] = parameter
-  @name_hashes.push(parameter.name_hash)
+  @name_hashes.push(name_hash)
   @placements.push(placement)
   parameter
 }
