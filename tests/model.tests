@@ -1,0 +1,218 @@
+// Runs random shaders and edits through the package, a fake device and a plain model. The model
+// keeps each parameter tightly packed, and lays out a whole block from nothing at every draw.
+import random
+import shaderblocks { Blocks, Field, Frequency, Layout, Parameter, Shape, Upload }
+import ../src/plain
+
+type Form = value | array | records
+
+data Declared {
+  name: Text,
+  frequency: Frequency,
+  form: Form,
+  shapes: List<Shape>,           // One shape, or one for each field.
+  words: List<List<List<u32>>>,  // By item, and then by field.
+}
+
+// The device's rules for a shape, which are written out again so that a slip isn't shared.
+table rules(shape: Shape) -> (Int, Int, Int) {  // The alignment, rows and columns.
+  :float or :int  => (4, 1, 1)
+  :vec2 or :ivec2 => (8, 2, 1)
+  :vec3 or :ivec3 => (16, 3, 1)
+  :vec4 or :ivec4 => (16, 4, 1)
+  :mat2           => (16, 2, 2)
+  :mat3           => (16, 3, 3)
+  :mat4           => (16, 4, 4)
+}
+
+fn pad(edit bytes: List<u8>, alignment: Int) {
+  while bytes.size % alignment != 0 { bytes.push(0) }
+}
+
+fn put_value(edit bytes: List<u8>, shape: Shape, words: [u32]) {
+  (alignment, rows, columns) = rules(shape)
+  pad(edit bytes, alignment)
+  for column in words.chunks(rows) {
+    for word in column { bytes.put_le32(word) }
+    if columns > 1 { pad(edit bytes, 16) }
+  }
+}
+
+fn plain_block(model: [Declared], frequency: Frequency) -> List<u8> {
+  var bytes = List<u8>()
+  for declared in model {
+    if declared.frequency != frequency { continue }
+    if declared.form != :value { pad(edit bytes, 16) }
+    for item in declared.words {
+      for field, words in item { put_value(edit bytes, declared.shapes[field], words) }
+      if declared.form != :value { pad(edit bytes, 16) }
+    }
+  }
+
+  pad(edit bytes, 16)
+  bytes
+}
+
+fn any_declaration(edit rng: random.Rng, name: Str) -> Declared {
+  form = Form.all[rng.below(3)]
+  fields = if form == :records { 1 + rng.below(4) } else { 1 }
+  shapes = List.filled_by(fields, _ => Shape.all[rng.below(Shape.all.size)])
+  count = if form == :value { 1 } else if rng.below(12) == 0 { 70 } else { rng.below(5) }
+  zeros = shapes.map(shape => List.filled(rules(shape).1 * rules(shape).2, u32(0)))
+  Declared {
+    name,
+    frequency: Frequency.all[rng.below(3)],
+    form,
+    shapes,
+    words: List.filled(count, zeros),
+  }
+}
+
+const field_names: List<Text> = ["a", "b", "c", "d"]
+
+fn declare(edit layout: Layout, declared: Declared) -> Parameter {
+  Declared { name, frequency, form, shapes, words } = declared
+  match form {
+    :value => layout.add(name, frequency, shapes[0])
+    :array => layout.add_array(name, frequency, shapes[0], words.size)
+    :records => {
+      fields: List<Field> = List.filled_by(shapes.size, at => (field_names[at][..], shapes[at]))
+      layout.add_records(name, frequency, fields, words.size)
+    }
+  }
+}
+
+// Few words, so that a write often repeats or undoes another. As floats, they're 0, -0, 1 and 1.5.
+const some_words: [u32; 4] = [0, 0x8000_0000, 0x3f80_0000, 0x3fc0_0000]
+
+// Sets some items of a parameter or of one of its fields, and leaves some of their words the same.
+fn edit_both(edit rng: random.Rng, edit blocks: Blocks, edit declared: Declared) {
+  first = rng.below(declared.words.size + 1)
+  count = if rng.below(2) == 0 {
+    declared.words.size - first
+  } else {
+    rng.below(declared.words.size - first + 1)
+  }
+
+  only_field: Int? = if declared.form == :records and rng.below(2) == 0 {
+    rng.below(declared.shapes.size)
+  } else {
+    none
+  }
+
+  rarity = 1 + rng.below(8)
+
+  var packed = List<u32>()
+  for edit item in declared.words[first..first + count] {
+    for field in 0..item.size {
+      if only_field is some(only) and only != field { continue }
+      for edit word in item[field] {
+        if rng.below(rarity) == 0 { word = some_words[rng.below(4)] }
+        packed.push(word)
+      }
+    }
+  }
+
+  name = if only_field is some(at) { "{declared.name}.{field_names[at]}" } else { declared.name }
+  whole = blocks.layout.find(name) else panic("it was declared")
+  set_words(edit blocks, whole.items(first, count), packed, rng.below(3) == 0)
+}
+
+fn set_words(edit blocks: Blocks, parameter: Parameter, words: [u32], as_bytes: Bool) {
+  numbers = blocks.layout.placement(parameter)?.numbers
+  if as_bytes or numbers == :mixed {
+    blocks.set_bytes(parameter, words.flat_map(word => word.le_bytes().list()))
+  } else if numbers == :ints {
+    blocks.set_ints(parameter, words.map(word => i32.wrap(word)))
+  } else {
+    blocks.set(parameter, words.map(word => F32.from_bits(word)))
+  }
+}
+
+// The device starts full of junk, and `is_known` says which blocks have been written since.
+data Device { memory: List<List<u8>>, is_known: [Bool; 3] = [false; 3] }
+
+fn lost_device(layout: Layout) -> Device {
+  Device {
+    memory: Frequency.all.map(frequency => List.filled(layout.block_size(frequency), u8(0xcd))),
+  }
+}
+
+fn check_draw(edit blocks: Blocks, edit device: Device, model: [Declared], upload_cost: Int) {
+  var expected = List<Upload>()
+  for at, frequency in Frequency.all {
+    wanted = plain_block(model, frequency)
+    whole: List<(Int, Int)> = if wanted.is_empty() { [] } else { [(0, wanted.size)] }
+    ranges = if device.is_known[at] {
+      plain.uploads(device.memory[at], wanted, upload_cost)
+    } else {
+      whole
+    }
+
+    for (start, end) in ranges {
+      expected.push(Upload { frequency, offset: start, size: end - start })
+    }
+  }
+
+  var made = List<Upload>()
+  blocks.draw_with((upload, bytes) => {
+    made.push(upload)
+    device.memory[Int(upload.frequency)][upload.offset..upload.offset + upload.size].copy_from(
+      bytes
+    )
+  })
+
+  device.is_known = [true; 3]
+  expect made == expected
+  for at, frequency in Frequency.all {
+    expect device.memory[at] == plain_block(model, frequency)
+    expect device.memory[at] == blocks.bytes(frequency)
+  }
+}
+
+data DeviceBusy {}
+
+// Draws on a device that garbles and fails the upload after the first `good` ones.
+fn draw_badly(edit blocks: Blocks, edit device: Device, good: Int) {
+  var left = good
+  blocks.draw_with((upload, bytes) => {
+    at = Int(upload.frequency)
+    edit target = device.memory[at][upload.offset..upload.offset + upload.size]
+    if left == 0 {
+      target.fill(0xee)
+      device.is_known[at] = false
+      fail DeviceBusy {}
+    }
+
+    target.copy_from(bytes)
+    device.is_known[at] = true
+    left -= 1
+  }) catch DeviceBusy(_) {}
+}
+
+test "after each draw the device has the current parameters, by the cheapest uploads" (
+  seed: u32,
+  upload_cost: u8,
+) {
+  var rng = random.new(seed), layout = Layout.new()
+  var model = List.filled_by(1 + rng.below(9), at => any_declaration(edit rng, "p{at}"))
+  for declared in model { _ = declare(edit layout, declared) }
+
+  var blocks = Blocks.new(layout, upload_cost), device = lost_device(layout)
+  for _ in 0..40 {
+    match rng.below(20) {
+      0 => {
+        device = lost_device(layout)
+        blocks.forget_device()
+      }
+      1..=2 => draw_badly(edit blocks, edit device, rng.below(4))
+      3..=6 => check_draw(edit blocks, edit device, model, upload_cost)
+      else => {
+        at = rng.below(model.size)
+        edit_both(edit rng, edit blocks, edit model[at])
+      }
+    }
+  }
+
+  check_draw(edit blocks, edit device, model, upload_cost)
+}
