@@ -8,10 +8,13 @@ import ./src/device { word_size }
 import ./src/layout
 import ./src/padding
 
+pub type Extent = device.Extent
+
 pub type Alignment = device.Alignment
 
 pub type Frequency = device.Frequency
 pub type Numbers = device.Numbers
+pub type Piece = device.Piece
 pub type Shape = device.Shape
 
 pub type DeclarationError = layout.DeclarationError
@@ -83,7 +86,7 @@ inline fn Blocks.write(
     fail :wrong_numbers(placed.name, placed.numbers)
   }
 
-  needed = parameter.count * placed.word_offsets.size * word_size
+  needed = parameter.count * placed.packed_size
   if packed_size != needed { fail :wrong_size(placed.name, needed, packed_size) }
   if packed_size == 0 { return }
 

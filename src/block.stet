@@ -117,7 +117,7 @@ inline fn sync_line(current: [u8], edit sent: [u8]) -> u16 {
     current.load_le32(word * word_size) != sent.load_le32(word * word_size)
   })
 
-  sent.copy_from(current)
+  if changed != 0 { sent.copy_from(current) }
   changed
 }
 

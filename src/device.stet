@@ -14,7 +14,7 @@ pub type Frequency = frame | material | object
 pub type Numbers = floats | ints | mixed
 
 pub type Alignment = Int where it == 4 or it == 8 or it == 16
-type Extent = Int where 1 <= it <= 4
+pub type Extent = Int where 1 <= it <= 4
 
 // A matrix is given column by column.
 pub table Shape | numbers: Numbers | rows: Extent | columns: Extent | alignment: Alignment {
@@ -37,9 +37,15 @@ pub fn size_of(shape: Shape) -> Size {
   if shape.columns == 1 { shape.rows * word_size } else { shape.columns * register_size }
 }
 
-// Where each number of a tightly packed value goes, in bytes from the value's start.
-pub fn word_offsets(shape: Shape) -> List<Size> {
-  List.filled_by(shape.rows * shape.columns, word => {
-    Size(word / shape.rows * register_size + word % shape.rows * word_size)
+// Numbers that are next to each other in one register, at `offset` bytes from their item's start.
+pub data Piece { offset: Size, words: Extent }
+
+// Where the numbers of a tightly packed value go, in order.
+pub fn pieces(shape: Shape) -> List<Piece> {
+  List.filled_by(shape.columns, column => Piece {
+    offset: column * register_size,
+    words: shape.rows,
   })
 }
+
+pub fn packed_size(shape: Shape) -> Size { shape.rows * shape.columns * word_size }

@@ -8,6 +8,10 @@ test size_of {
   :mat4  => 64
 }
 
-expect word_offsets(:vec3) == [0, 4, 8]
-expect word_offsets(:mat2) == [0, 4, 16, 20]
-expect word_offsets(:mat3) == [0, 4, 8, 16, 20, 24, 32, 36, 40]
+fn spots(shape: Shape) -> List<(Int, Int)> {
+  pieces(shape).map(piece => (Int(piece.offset), Int(piece.words)))
+}
+
+expect spots(:vec3) == [(0, 3)]
+expect spots(:mat2) == [(0, 2), (16, 2)]
+expect spots(:mat3) == [(0, 3), (16, 3), (32, 3)]

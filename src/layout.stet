@@ -3,7 +3,7 @@
 // Parameters stay in the order they were declared. A shader can then list them in the same order,
 // and a programmer can keep those that change together next to each other.
 import fnv
-import ./device { Alignment, Frequency, Numbers, Shape, register_size }
+import ./device { Alignment, Frequency, Numbers, Piece, Shape, register_size, word_size }
 
 pub type DeclarationError = duplicate_name(Text) | no_fields(Text) | too_large(Text)
 
@@ -21,7 +21,7 @@ pub DeclarationError is Shown {
 pub type Field = (Str, Shape)
 
 // Where a parameter is. It has `count` items, or one if it isn't an array. Item i starts at byte
-// `offset + i * stride` of its block, and its numbers are at `word_offsets` from there.
+// `offset + i * stride` of its block, and `pieces` says where its numbers are from there.
 pub data Placement {
   name: Text,
   frequency: Frequency,
@@ -29,7 +29,8 @@ pub data Placement {
   offset: Size,
   stride: Size,
   count: Size,
-  word_offsets: List<Size>,
+  packed_size: Size,  // The bytes of one item without its padding.
+  pieces: List<Piece>,
   is_field: Bool = false,  // A field shares the bytes of the records that it's in.
 }
 
@@ -147,10 +148,11 @@ pub fn Layout.add_records(
 
   @check_name(name)
   @check_fields(name, fields)
-  Record { numbers, field_offsets, word_offsets, size } = arrange(fields)
+  Record { numbers, field_offsets, pieces, packed_size, size } = arrange(fields)
   stride = size.round_up(register_size)
   offset = @reserve(name, frequency, register_size, stride, count)
-  records = @register(Placement { name, frequency, numbers, offset, stride, count, word_offsets })
+  records =
+    @register(Placement { name, frequency, numbers, offset, stride, count, packed_size, pieces })
   for at, (field, shape) in fields {
     placed =
       place(field_name(name, field), frequency, shape, offset + field_offsets[at], stride, count)
@@ -232,23 +234,42 @@ fn place(
   stride: Size,
   count: Size,
 ) -> Placement {
-  word_offsets = device.word_offsets(shape)
-  Placement { name, frequency, numbers: shape.numbers, offset, stride, count, word_offsets }
+  packed_size = device.packed_size(shape)
+  pieces = device.pieces(shape)
+  Placement { name, frequency, numbers: shape.numbers, offset, stride, count, packed_size, pieces }
 }
 
 // How one record is arranged, in bytes from its start. The size leaves out the padding at its end.
-type Record { numbers: Numbers, field_offsets: List<Size>, word_offsets: List<Size>, size: Size }
+type Record {
+  numbers: Numbers,
+  field_offsets: List<Size>,
+  pieces: List<Piece>,
+  packed_size: Size,
+  size: Size,
+}
 
 fn arrange(fields: [Field]) -> Record {
-  var field_offsets = List<Size>(), word_offsets = List<Size>(), size: Size = 0
+  var field_offsets = List<Size>(), pieces = List<Piece>(), packed_size: Size = 0, size: Size = 0
   for (_, shape) in fields {
     start: Size = size.round_up(shape.alignment)
     field_offsets.push(start)
-    for offset in device.word_offsets(shape) { word_offsets.push(start + offset) }
+    for piece in device.pieces(shape) { add_piece(edit pieces, start + piece.offset, piece.words) }
+    packed_size += device.packed_size(shape)
     size = start + device.size_of(shape)
   }
 
-  Record { numbers: numbers_in(fields), field_offsets, word_offsets, size }
+  Record { numbers: numbers_in(fields), field_offsets, pieces, packed_size, size }
+}
+
+// Fields that touch in one register, such as a vec3 and a float, are copied as one piece.
+fn add_piece(edit pieces: List<Piece>, offset: Size, words: device.Extent) {
+  if offset % register_size != 0
+      and pieces.last() is some(last)
+      and last.offset + last.words * word_size == offset {
+    pieces[pieces.size - 1].words += words
+  } else {
+    pieces.push(Piece { offset, words })
+  }
 }
 
 fn numbers_in(fields: [Field]) -> Numbers {

@@ -62,7 +62,9 @@ test "a record's fields are aligned like values, and the record is padded to who
 
   placed = layout.placements[lights.index]
   expect placed.stride == 48 and placed.numbers == :mixed
-  expect placed.word_offsets == [0, 4, 8, 12, 16, 24, 28, 32]
+  expect placed.packed_size == 32
+  expect placed.pieces.map(piece => (Int(piece.offset), Int(piece.words)))
+    == [(0, 4), (16, 1), (24, 2), (32, 1)]
 }
 
 test "a field is an array with its record's stride" {

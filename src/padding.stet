@@ -6,7 +6,8 @@ import ./layout { Placement }
 pub inline fn padded_size(placed: Placement, count: Size) -> Size {
   require count > 0
 
-  (count - 1) * placed.stride + placed.word_offsets[placed.word_offsets.size - 1] + word_size
+  last = placed.pieces[placed.pieces.size - 1]
+  (count - 1) * placed.stride + last.offset + last.words * word_size
 }
 
 // Stores `count` items in `bytes`, which has their padded size. The bytes between their numbers
@@ -24,10 +25,24 @@ pub inline fn spread(
     return
   }
 
-  words = placed.word_offsets.size
+  var from: Size = 0
   for item in 0..count {
-    for word, offset in placed.word_offsets {
-      bytes.store_le32(item * placed.stride + offset, word_at(item * words + word))
+    for piece in placed.pieces {
+      to: Size = item * placed.stride + piece.offset
+      match piece.words {
+        4 => store_words<4>(edit bytes, to, from, word_at)
+        3 => store_words<3>(edit bytes, to, from, word_at)
+        2 => store_words<2>(edit bytes, to, from, word_at)
+        else => store_words<1>(edit bytes, to, from, word_at)
+      }
+
+      from += piece.words
     }
   }
+}
+
+// With its count known to the compiler, this is a few instructions and no loop.
+inline fn store_words<n>(edit bytes: [u8], to: Size, from: Size, word_at: fn(Size) -> u32) {
+  edit target = bytes[to..to + n * word_size]
+  for word in 0..n { target.store_le32(word * word_size, word_at(from + word)) }
 }
