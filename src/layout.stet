@@ -209,8 +209,11 @@ fn Layout.reserve(
   count: Size,
 ) -> Size {
   offset = @used[Int(frequency)].round_up(alignment)
-  end = i128(offset) + i128(stride) * count
-  @used[Int(frequency)] = Size.of(end) else fail DeclarationError.too_large(name)
+
+  // Even an empty array's fields have offsets, which lie where its first item would be.
+  reach = i128(offset) + i128(stride) * max(count, 1)
+  if Size.of(reach) is none { fail DeclarationError.too_large(name) }
+  @used[Int(frequency)] = offset + stride * count
   offset
 }
 

@@ -90,3 +90,11 @@ test "an empty array is accepted, for a shader that's built with no lights" {
   _ = layout.add_records("lights", :frame, [("position", :vec3), ("color", :vec3)], 0)
   expect layout.block_size(:frame) == 0
 }
+
+test "an empty array is refused if its fields' offsets couldn't be addressed" {
+  var layout = Layout.new()
+  _ = layout.add_array("all", :frame, :vec4, 1 << 52)
+  expect layout.add_records("lights", :frame, [("a", :vec3), ("b", :vec3)], 0) fails :too_large(
+    "lights"
+  )
+}
