@@ -171,3 +171,11 @@ test "a handle for a longer array of the same name can't write past this one" {
   var blocks = Blocks.new(layout, 64)
   expect blocks.set(longer.item(2), [1]) fails :unknown_parameter
 }
+
+test "each refusal says what was wrong" {
+  expect "{SetError.wrong_size("tint", 12, 16)}" == "tint takes 12 packed bytes, but got 16"
+  expect "{SetError.wrong_numbers("mode", :ints)}" == "mode holds ints"
+  expect "{DeclarationError.duplicate_name("tint")}" == "tint is declared twice"
+  expect "{NoSuchItems { first: 2, count: 3, available: 4 }}"
+    == "can't take 3 from item 2 of an array of 4"
+}
