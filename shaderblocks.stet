@@ -8,10 +8,8 @@ import ./src/device { word_size }
 import ./src/layout
 import ./src/padding
 
-pub type Extent = device.Extent
-
 pub type Alignment = device.Alignment
-
+pub type Extent = device.Extent
 pub type Frequency = device.Frequency
 pub type Numbers = device.Numbers
 pub type Piece = device.Piece

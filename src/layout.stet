@@ -69,10 +69,12 @@ pub inline fn Parameter.item(self, index: Int) -> Parameter fails NoSuchItems { 
 
 pub type Layout {
   pub readonly placements: List<Placement> = [],
-  name_hashes: List<u64> = [],  // One for each placement.
+  name_hashes: List<u64> = [],
   by_name: Map<Text, Parameter> = Map(),
   used: [Size; 3] = [0; 3],  // The bytes taken so far in each frequency's block.
 }
+  claim @name_hashes.size == @placements.size
+
   // Every declared parameter is inside its block, and no two share a byte.
   claim every placement in @placements { is_inside(placement, @used) }
   claim every i, later in @placements {
