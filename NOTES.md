@@ -12,3 +12,13 @@
 4. Every parameter is where the device expects it: in its frequency's block, aligned and padded.
 5. Setting one parameter never changes another.
 6. A declaration or a value that's refused changes nothing.
+
+## Other rules
+- Values are compared by their bits, so a change from 0 to -0 is uploaded, and setting a NaN again isn't. `set` stores every NaN as the same bits, and `set_bytes` keeps the bits that it's given.
+- Changed words that touch are one upload, even if the upload cost is 0.
+- A block that has no bytes is never uploaded.
+- A name is unique across all three blocks, and so is a field's full name, such as "lights.color".
+- An array may have no items, but a record needs a field. Records don't nest, and a field can't be an array.
+- A record that mixes floats and ints is set by its fields, or by `set_bytes`.
+- Blocks keep the layout as it was when they were made. They refuse a handle from another layout, unless that parameter has the same name and position in both, and the items exist here.
+- After a failed `send`, the next draw uploads that block whole, and the other blocks' changes as usual.

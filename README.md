@@ -1,2 +1,82 @@
 # shaderblocks
-A package that places drawing parameters in padded blocks by how often they change, and lists the byte ranges to upload at each draw.
+A package that places drawing parameters in padded blocks by how often they change, and lists the byte ranges to upload at each draw. You set tightly packed values as often as you like. It sends only what really changed, and joins two changes when resending the bytes between them costs less than another upload.
+
+Add it with `stet add DIR gfx/shaderblocks`, where DIR is this folder.
+
+```stet
+import gfx/shaderblocks { Blocks, Layout }
+
+// Your device's upload call goes here.
+fn draw(edit blocks: Blocks) {
+  blocks.draw_with((upload, bytes) => {
+    Console.print("{upload.frequency.name}: {bytes.size} bytes at {upload.offset}")
+  })
+}
+
+fn main() {
+  var layout = Layout.new()
+  lights = layout.add_records("lights", :frame, [("position", :vec3), ("radius", :float)], 8)
+  tint = layout.add("tint", :material, :vec3)
+
+  // On this device, starting an upload takes as long as sending 64 bytes.
+  var blocks = Blocks.new(layout, 64)
+  blocks.set(tint, [1, 0.5, 0])
+  draw(edit blocks)  // frame: 128 bytes at 0, and material: 16 bytes at 0
+
+  blocks.set(tint, [1, 0.5, 0])
+  blocks.set(lights.item(1), [1, 2, 3, 10])
+  blocks.set(lights.item(3), [4, 5, 6, 10])
+  draw(edit blocks)  // frame: 48 bytes at 16
+}
+```
+
+demo/main.stet is a small renderer. Build it with `stet build demo/main.stet -o tmp/demo`, and run `tmp/demo`.
+
+| Call | What it does |
+|-|-|
+| `layout.add(name, frequency, shape)` | Declares a value, and returns its handle. The frequency is `:frame`, `:material` or `:object`. |
+| `layout.add_array(name, frequency, shape, count)` | Declares an array. |
+| `layout.add_records(name, frequency, fields, count)` | Declares an array of records. |
+| `layout.find(name)` | Returns a handle. `"lights.radius"` finds that field of every light, as an array. |
+| `layout.block_size(frequency)`, `layout.placements` | Say how large the device's buffers are, and where a shader finds each parameter. |
+| `parameter.item(index)`, `parameter.items(first, count)` | Return a handle for part of an array. |
+| `Blocks.new(layout, upload_cost)` | Makes the three blocks, filled with zeros. The cost is in bytes. |
+| `blocks.set(parameter, floats)`, `set_ints`, `set_bytes` | Set a tightly packed value. One of the wrong size or kind is refused. |
+| `blocks.draw_with(send)` | Calls `send` with each upload and its bytes. If `send` fails, the next draw makes up for it. |
+| `blocks.draw()` | Returns the uploads as a list, to copy from `blocks.bytes(frequency)`. If one fails, call `forget_device`. |
+| `blocks.forget_device()` | Makes the next draw upload everything, as the first one does. |
+
+## The device
+It has a buffer for each frequency, and takes uploads of whole four-byte words. Numbers are 32 bits and little-endian. Parameters stay in the order that they were declared.
+
+| Shape | Alignment | Size |
+|-|-|-|
+| `float`, `int` | 4 | 4 |
+| `vec2`, `ivec2` | 8 | 8 |
+| `vec3`, `ivec3` | 16 | 12 |
+| `vec4`, `ivec4` | 16 | 16 |
+| `mat2`, `mat3`, `mat4`, given column by column | 16 | 16 for each column |
+
+A record's fields are aligned in the same way. Each record and each item of an array starts at a multiple of 16 bytes and is padded to one, and so is each block.
+
+## Speed
+A set marks the 64-byte lines that it wrote, and a draw compares just those with a copy of the device's bytes. So each block is held twice. These times are from bench/main.stet on one core of a Xeon server, and each includes the draw.
+
+| Work | Time |
+|-|-|
+| Nothing was set | 7 ns |
+| An object's color and two matrices are set | 100 ns |
+| 1,024 lights all move | 10 µs |
+| 1,024 matrices are set, and one has changed | 4 µs |
+
+## What's proved
+- Each declared parameter is in its frequency's block, at an aligned offset, and an array's stride is a multiple of 16. The room that's reserved for one never overlaps another's or passes the end of the block. That its numbers fit that room, and where a record's fields go, is only tested.
+- Given a block's changed ranges, joining them drops no changed byte, leaves no gap that costs less than an upload, and adds no bytes but those of such gaps. Finding those ranges and sending the result is only tested.
+- A declaration or a value that's refused changes nothing. Which ones are refused is only tested.
+- `items` succeeds exactly when the items are inside the array.
+
+## What's only tested
+- After a draw's uploads, the device's bytes exactly match the current parameters, even after a failed upload or a lost device.
+- Setting a parameter to its existing value causes no upload, and setting one never changes another.
+
+Random shaders and edits are compared with a plain model, upload for upload, and a script runs a block of a million lights. Indexes into the blocks are checked at run time.
