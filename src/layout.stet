@@ -104,7 +104,7 @@ pub fn Layout.add(edit self, name: Str, frequency: Frequency, shape: Shape) -> P
   claim if fails { identical(self, old self) }
   claim if succeeds {
     placed = @placements[result.index]
-    placed.frequency == frequency and placed.offset % shape.alignment == 0
+    not placed.is_field and placed.frequency == frequency and placed.offset % shape.alignment == 0
   }
 
   @check_name(name)
@@ -124,7 +124,10 @@ pub fn Layout.add_array(
   claim if fails { identical(self, old self) }
   claim if succeeds {
     placed = @placements[result.index]
-    placed.frequency == frequency and placed.offset % 16 == 0 and placed.stride % 16 == 0
+    not placed.is_field
+      and placed.frequency == frequency
+      and placed.offset % 16 == 0
+      and placed.stride % 16 == 0
   }
 
   @check_name(name)
@@ -145,7 +148,10 @@ pub fn Layout.add_records(
   claim if fails { identical(self, old self) }
   claim if succeeds {
     placed = @placements[result.index]
-    placed.frequency == frequency and placed.offset % 16 == 0 and placed.stride % 16 == 0
+    not placed.is_field
+      and placed.frequency == frequency
+      and placed.offset % 16 == 0
+      and placed.stride % 16 == 0
   }
 
   @check_name(name)
