@@ -127,6 +127,26 @@ test "changes are joined across a cheap gap, but never across blocks" {
     }
 }
 
+test "a wide gap is weighed to the byte, in every block" {
+  frequency = each(Frequency.all)
+  gap: Size = each(256, 4096, 65_536, 1 << 20)
+  upload_cost: Size = each(Int(gap), gap + 1, 1 << 32, 1 << 56)
+  var layout = Layout.new()
+  first = layout.add("first", frequency, :vec4)
+  _ = layout.add_array("between", frequency, :vec4, gap / 16)
+  last = layout.add("last", frequency, :float)
+  var blocks = Blocks.new(layout, upload_cost)
+  _ = blocks.draw()
+  blocks.set(first, [1, 1, 1, 1])
+  blocks.set(last, [1])
+  expect blocks.drawn()
+    == if upload_cost == gap {
+      [(frequency, 0, 16), (frequency, 16 + gap, 4)]
+    } else {
+      [(frequency, 0, 20 + gap)]
+    }
+}
+
 data DeviceBusy {}
 
 test "a draw that fails loses no change" {

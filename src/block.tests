@@ -91,3 +91,19 @@ test "the uploads are those of the plain version" (seed: u32, upload_cost: u8) {
     expect block.draw() == plain.uploads(before, block.bytes(), upload_cost)
   }
 }
+
+test "a few changes far apart are joined as the plain version joins them" (seed: u32) {
+  var rng = random.new(seed)
+  size: Size = 16 * (1 + rng.below(2000))
+  upload_cost: Size = 256 + rng.below(8000)
+  var block = drawn_block(size, upload_cost)
+  for round in 1..=3 {
+    before = copy block.bytes()
+    for _ in 0..2 + rng.below(8) {
+      at: Size = rng.below(size)
+      block.fill(at, at + 1, u8(round))
+    }
+
+    expect block.draw() == plain.uploads(before, block.bytes(), upload_cost)
+  }
+}

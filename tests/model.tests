@@ -192,9 +192,10 @@ fn draw_badly(edit blocks: Blocks, edit device: Device, good: Int) {
 
 test "after each draw the device has the current parameters, by the cheapest uploads" (
   seed: u32,
-  upload_cost: u8,
+  small_cost: u8,
 ) {
   var rng = random.new(seed), layout = Layout.new()
+  upload_cost: Size = each(Int(small_cost), 256 + rng.below(4000))
   var model = List.filled_by(1 + rng.below(9), at => any_declaration(edit rng, "p{at}"))
   for declared in model { _ = declare(edit layout, declared) }
 
