@@ -109,6 +109,44 @@ test "a change from 0 to -0 is uploaded, since a shader can tell them apart" {
   expect blocks.drawn() == [(:frame, 0, 4)]
 }
 
+// Quiet and signaling, with either sign. The last is also the int -1.
+const nans: [u32; 5] = [0x7fc0_0000, 0x7fc0_1234, 0x7f80_0001, 0xffc0_0000, 0xffff_ffff]
+
+test "set_bytes keeps a NaN's bits, so a change from one NaN to another is uploaded" {
+  (before, after) = (each(nans), each(nans))
+  var layout = Layout.new()
+  value = layout.add("value", :frame, each(Shape.float, :int))
+  var blocks = Blocks.new(layout, 64)
+  blocks.set_bytes(value, before.le_bytes())
+  _ = blocks.draw()
+  blocks.set_bytes(value, after.le_bytes())
+  expect blocks.bytes(:frame).le32(0) == after
+  expect blocks.drawn() == if before == after { [] } else { [(:frame, 0, 4)] }
+}
+
+test "set stores every NaN as the same bits" {
+  var layout = Layout.new()
+  time = layout.add("time", :frame, :float)
+  var blocks = Blocks.new(layout, 64)
+  blocks.set(time, [F32.nan()])
+  _ = blocks.draw()
+
+  // A NaN that arithmetic makes has its sign set on some processors.
+  made = each(nans.map(bits => F32.from_bits(bits)) + [-F32.nan(), F32.infinity() * 0])
+  blocks.set(time, [made])
+  expect blocks.bytes(:frame).le32(0) == 0x7fc0_0000
+  expect blocks.drawn() == []
+}
+
+test "set_ints keeps an int whose bits would be a NaN" {
+  bits = each(nans)
+  var layout = Layout.new()
+  mode = layout.add("mode", :frame, :int)
+  var blocks = Blocks.new(layout, 64)
+  blocks.set_ints(mode, [i32.wrap(bits)])
+  expect blocks.bytes(:frame).le32(0) == bits
+}
+
 test "changes are joined across a cheap gap, but never across blocks" {
   var layout = Layout.new()
   time = layout.add("time", :frame, :float)

@@ -82,8 +82,30 @@ fn declare(edit layout: Layout, declared: Declared) -> Parameter {
   }
 }
 
-// Few words, so that a write often repeats or undoes another. As floats, they're 0, -0, 1 and 1.5.
-const some_words: [u32; 4] = [0, 0x8000_0000, 0x3f80_0000, 0x3fc0_0000]
+// Few words, so that a write often repeats or undoes another. As floats, they're 0, -0, 1, 1.5, the
+// least number above 0, and three NaNs. The last is also the int -1.
+const some_words: [u32; 8] = [
+  0,
+  0x8000_0000,
+  0x3f80_0000,
+  0x3fc0_0000,
+  1,
+  standard_nan,
+  0x7f80_0001,
+  0xffff_ffff,
+]
+
+const standard_nan: u32 = 0x7fc0_0000
+
+fn is_nan(word: u32) -> Bool { word & 0x7fff_ffff > 0x7f80_0000 }
+
+// Which call sets a value.
+type Setter = floats | ints | bytes
+
+fn setter_for(shapes: [Shape]) -> Setter {
+  ints = shapes.count(shape => shape is :int | :ivec2 | :ivec3 | :ivec4)
+  if ints == 0 { :floats } else if ints == shapes.size { :ints } else { :bytes }
+}
 
 // Sets some items of a parameter or of one of its fields, and leaves some of their words the same.
 fn edit_both(edit rng: random.Rng, edit blocks: Blocks, edit declared: Declared) {
@@ -100,6 +122,8 @@ fn edit_both(edit rng: random.Rng, edit blocks: Blocks, edit declared: Declared)
     none
   }
 
+  shapes = if only_field is some(at) { declared.shapes[at..=at] } else { declared.shapes[..] }
+  setter = if rng.below(3) == 0 { Setter.bytes } else { setter_for(shapes) }
   rarity = 1 + rng.below(8)
 
   var packed = List<u32>()
@@ -107,25 +131,23 @@ fn edit_both(edit rng: random.Rng, edit blocks: Blocks, edit declared: Declared)
     for field in 0..item.size {
       if only_field is some(only) and only != field { continue }
       for edit word in item[field] {
-        if rng.below(rarity) == 0 { word = some_words[rng.below(4)] }
+        if rng.below(rarity) == 0 { word = some_words[rng.below(some_words.size)] }
         packed.push(word)
+        if setter == :floats and is_nan(word) { word = standard_nan }
       }
     }
   }
 
   name = if only_field is some(at) { "{declared.name}.{field_names[at]}" } else { declared.name }
   whole = blocks.layout.find(name) else panic("it was declared")
-  set_words(edit blocks, whole.items(first, count), packed, rng.below(3) == 0)
+  set_words(edit blocks, whole.items(first, count), packed, setter)
 }
 
-fn set_words(edit blocks: Blocks, parameter: Parameter, words: [u32], as_bytes: Bool) {
-  numbers = blocks.layout.placement(parameter)?.numbers
-  if as_bytes or numbers == :mixed {
-    blocks.set_bytes(parameter, words.flat_map(word => word.le_bytes().list()))
-  } else if numbers == :ints {
-    blocks.set_ints(parameter, words.map(word => i32.wrap(word)))
-  } else {
-    blocks.set(parameter, words.map(word => F32.from_bits(word)))
+fn set_words(edit blocks: Blocks, parameter: Parameter, words: [u32], setter: Setter) {
+  match setter {
+    :floats => blocks.set(parameter, words.map(word => F32.from_bits(word)))
+    :ints => blocks.set_ints(parameter, words.map(word => i32.wrap(word)))
+    :bytes => blocks.set_bytes(parameter, words.flat_map(word => word.le_bytes().list()))
   }
 }
 
