@@ -4,11 +4,13 @@
 // of what the device has. So the work follows the size of the edits and not of the block, and a
 // value that's changed and changed back costs no upload.
 import masks
+import ./change { Change }
 import ./device { word_size }
 import ./ranges { Ranges }
 
 const line_size = 64
 const lines_per_group = 64
+const group_size = lines_per_group * line_size
 
 pub type Block {
   size: Size,
@@ -29,9 +31,31 @@ pub type Block {
   // Kept between draws so that its memory is reused.
   uploads: Ranges,
 }
+  claim @size % word_size == 0
+  claim @current.size == @sent.size and @current.size % line_size == 0
+  claim @size <= @current.size <= @touched.size * group_size
+  claim @end_group <= @touched.size
+  claim every at in @size..@current.size { @current[at] == @sent[at] }
+
+  // No change can be missed: each is in a line that the next draw looks at.
+  claim every at in 0..@current.size {
+    @current[at] == @sent[at] or is_touched(@touched, at / line_size)
+  }
+  claim every line in 0..@touched.size * lines_per_group {
+    if is_touched(@touched, line) {
+      @first_group <= line / lines_per_group < @end_group and line * line_size < @current.size
+    }
+  }
+
+spec fn is_touched(touched: [u64], line: Int) -> Bool {
+  0 <= line < touched.size * lines_per_group
+    and has_bit(touched[line / lines_per_group], line % lines_per_group)
+}
 
 // Makes a block of zeros, which the first draw uploads whole.
 pub fn Block.new(size: Size, upload_cost: Size) -> Block {
+  require size % word_size == 0
+
   lines = size.ceil_div(line_size)
   groups = lines.ceil_div(lines_per_group)
   Block {
@@ -55,6 +79,12 @@ pub inline fn Block.edit_bytes(edit self, start: Size, end: Size, write: fn(edit
 }
 
 inline fn Block.touch(edit self, first_line: Size, last_line: Size) {
+  proved require first_line <= last_line, last_line * line_size < @current.size
+  claim every line in 0..@touched.size * lines_per_group {
+    is_touched(@touched, line)
+      == (is_touched(old @touched, line) or first_line <= line <= last_line)
+  }
+
   first = first_line / lines_per_group
   last = last_line / lines_per_group
   from_first_line = u64.max_value() <<% (first_line % lines_per_group)
@@ -78,8 +108,7 @@ pub inline fn Block.send_changes<E>(edit self, send: fn(Size, [u8]) fails E) fai
   if @is_device_known and @first_group >= @end_group { return }
 
   @uploads.clear()
-  if not @is_device_known { @plan_whole_upload() }
-  @plan_touched_lines()
+  if @is_device_known { @plan_touched_lines() } else { @plan_whole_upload() }
 
   // If an upload fails, this is left false, and the next draw starts over.
   @is_device_known = false
@@ -89,20 +118,77 @@ pub inline fn Block.send_changes<E>(edit self, send: fn(Size, [u8]) fails E) fai
 
 fn Block.plan_whole_upload(edit self) {
   @sent.copy_from(@current)
+  @touched.fill(0)
+  (@first_group, @end_group) = (@touched.size, 0)
   if @size > 0 { @uploads.add(0, @size) }
 }
 
 simd fn Block.plan_touched_lines(edit self) {
+  spec change = Change { before: (old @sent)[..old @size], after: (old self).bytes() }
+
+  proved require @uploads.list.is_empty()
+  claim @sent == @current
+  claim change.is_planned(@uploads.list, @uploads.upload_cost, @size)
+
   for group in @first_group..@end_group {
+    invariant @sent.size == @current.size and @touched.size == (old @touched).size
+    invariant @uploads.upload_cost == old @uploads.upload_cost
+    invariant every at in 0..@sent.size {
+      @sent[at] == if at < group * group_size { @current[at] } else { (old @sent)[at] }
+    }
+
+    invariant every other in 0..@touched.size {
+      @touched[other] == if @first_group <= other < group { 0 } else { (old @touched)[other] }
+    }
+
+    invariant change.is_planned(@uploads.list, @uploads.upload_cost, group * group_size)
+
     var lines = replace(edit @touched[group], 0)
+
+    // The lines before `from` are done.
+    spec var from = group * lines_per_group
     while lines != 0 {
+      invariant group * lines_per_group <= from <= (group + 1) * lines_per_group
+      invariant @sent.size == @current.size
+      invariant @uploads.upload_cost == old @uploads.upload_cost
+      invariant every k in 0..64 {
+        has_bit(lines, k)
+          == (group * lines_per_group + k >= from and has_bit((old @touched)[group], k))
+      }
+
+      invariant every at in 0..@sent.size {
+        @sent[at] == if at < from * line_size { @current[at] } else { (old @sent)[at] }
+      }
+
+      invariant change.is_planned(@uploads.list, @uploads.upload_cost, from * line_size)
       decreases lines
 
-      start: Size = (group * lines_per_group + masks.first_set_bit(lines)) * line_size
+      line = group * lines_per_group + masks.first_set_bit(lines)
+      prove is_touched(old @touched, line)
+      prove every skipped in from..line { not is_touched(old @touched, skipped) }
+      prove every at in from * line_size..line * line_size { @current[at] == (old @sent)[at] }
+      prove every word in from * 16..line * 16 { not change.alters(word) }
+      prove change.is_planned(@uploads.list, @uploads.upload_cost, line * line_size)
+      start: Size = line * line_size
       lines = masks.clear_first_set_bit(lines)
       changed = sync_line(@current[start..start + line_size], edit @sent[start..start + line_size])
-      if changed != 0 { add_changed_words(edit @uploads, start, changed) }
+      prove every word in 0..16 { has_bit(changed, word) == change.alters(start / 4 + word) }
+      if changed != 0 {
+        add_changed_words(edit @uploads, start, changed, proof_only(change))
+      }
+
+      spec from = line + 1
     }
+
+    prove every skipped in from..(group + 1) * lines_per_group {
+      not is_touched(old @touched, skipped)
+    }
+
+    prove every at in from * line_size..min((group + 1) * group_size, @sent.size) {
+      @current[at] == (old @sent)[at]
+    }
+
+    prove every word in from * 16..group * 1024 + 1024 { not change.alters(word) }
   }
 
   @first_group = @touched.size
@@ -112,6 +198,10 @@ simd fn Block.plan_touched_lines(edit self) {
 // Copies a line to `sent`, and returns a bit for each of its 16 words that was different.
 inline fn sync_line(current: [u8], edit sent: [u8]) -> u16 {
   require current.size == line_size, sent.size == line_size
+  claim sent == current
+  claim every word in 0..16 {
+    has_bit(result, word) == Change { before: old sent, after: current }.alters(word)
+  }
 
   changed = masks.bitmask_x16(word => {
     current.load_le32(word * word_size) != sent.load_le32(word * word_size)
@@ -122,26 +212,68 @@ inline fn sync_line(current: [u8], edit sent: [u8]) -> u16 {
 }
 
 // Adds each run of set bits in `changed` as a range of the line that begins at `start`.
-inline fn add_changed_words(edit uploads: Ranges, start: Size, changed: u16) {
+inline fn add_changed_words(
+  edit uploads: Ranges,
+  start: Size,
+  changed: u16,
+  change: ProofOnly<Change>,
+) {
   require changed != 0
+  proved require start % line_size == 0
+  proved require every word in 0..16 { has_bit(changed, word) == change.alters(start / 4 + word) }
+  proved require change.is_planned(uploads.list, uploads.upload_cost, start)
+  claim change.is_planned(uploads.list, uploads.upload_cost, start + line_size)
+  claim uploads.upload_cost == old uploads.upload_cost
 
   // With a usual upload cost, even the widest gap inside a line is sent, so only its ends matter.
   if uploads.joins(line_size - 2 * word_size) {
-    uploads.add(
-      start + changed.trailing_zeros() * word_size,
-      start + changed.bit_width() * word_size,
-    )
+    add_words(edit uploads, start, changed.trailing_zeros(), changed.bit_width(), change)
     return
   }
 
   // Each run gives two edges: its first word, and the word after its last.
   var edges = u64(changed) ^ (u64(changed) << 1)
+
+  // The words before `from` are done, and the last of them is unchanged.
+  spec var from = 0
   while edges != 0 {
+    invariant 0 <= from <= 17 and not has_bit(changed, from - 1)
+    invariant every k in 0..64 {
+      has_bit(edges, k) == (k >= from and has_bit(changed, k) != has_bit(changed, k - 1))
+    }
+
+    invariant change.is_planned(uploads.list, uploads.upload_cost, start + 4 * min(from, 16))
     decreases edges
 
     first = masks.first_set_bit(edges)
     edges = masks.clear_first_set_bit(edges)
-    uploads.add(start + first * word_size, start + masks.first_set_bit(edges) * word_size)
+    end = masks.first_set_bit(edges)
     edges = masks.clear_first_set_bit(edges)
+    prove every k in from..first { not has_bit(changed, k) }
+    prove has_bit(changed, first)
+    prove every k in first..end { has_bit(changed, k) }
+    prove not has_bit(changed, 16) and first < 16
+    prove end <= 16 and not has_bit(changed, end)
+    add_words(edit uploads, start, first, end, change)
+    spec from = end + 1
   }
+
+  prove every k in from..16 { not has_bit(changed, k) }
+}
+
+// Adds the words `first..end` of the line that begins at `start`.
+inline fn add_words(
+  edit uploads: Ranges,
+  start: Size,
+  first: Int,
+  end: Int,
+  change: ProofOnly<Change>,
+) {
+  proved require start % line_size == 0, 0 <= first < end <= 16
+  proved require change.is_planned(uploads.list, uploads.upload_cost, start + 4 * first)
+  proved require change.is_worth_sending(start + 4 * first, start + 4 * end, uploads.upload_cost)
+  claim change.is_planned(uploads.list, uploads.upload_cost, start + 4 * end)
+  claim uploads.upload_cost == old uploads.upload_cost
+
+  uploads.add(start + first * word_size, start + end * word_size)
 }
