@@ -4,9 +4,11 @@
 pub module
 
 import ./src/block { Block }
+import ./src/change { are_right_uploads }
 import ./src/device { word_size }
 import ./src/layout
 import ./src/padding
+import ./src/ranges { Range }
 
 pub type Alignment = device.Alignment
 pub type Extent = device.Extent
@@ -41,10 +43,35 @@ pub SetError is Shown {
 
 // The current values of one shader's parameters, and what one device has of them.
 pub type Blocks { pub readonly layout: Layout, blocks: [Block; 3] }
+  claim every frequency: Frequency {
+    block = @blocks[Int(frequency)]
+    block.bytes().size == @layout.block_size(frequency)
+      and block.upload_cost() == @blocks[0].upload_cost()
+  }
+  claim every pub method {
+    identical(@layout, old @layout) and @upload_cost() == (old self).upload_cost()
+  }
+  claim every pub method except [draw, draw_with, forget_device] {
+    every frequency: Frequency { @on_device(frequency) == (old self).on_device(frequency) }
+  }
+
+pub spec fn Blocks.upload_cost(self) -> Int { @blocks[0].upload_cost() }
+
+// What the device is taken to hold in a block, or none if it may hold anything.
+pub spec fn Blocks.on_device(self, frequency: Frequency) -> [u8]? {
+  @blocks[Int(frequency)].on_device()
+}
+
+internal spec fn Blocks.block(self, frequency: Frequency) -> Block { @blocks[Int(frequency)] }
 
 // Every parameter starts as zeros. `upload_cost` is the fixed cost of one upload, as the number of
 // bytes that the device could be sent instead.
 pub fn Blocks.new(take layout: Layout, upload_cost: Size) -> Blocks {
+  claim identical(result.layout, layout) and result.upload_cost() == upload_cost
+  claim every frequency: Frequency {
+    result.on_device(frequency) is none and every byte in result.bytes(frequency) { byte == 0 }
+  }
+
   frame = Block.new(layout.block_size(:frame), upload_cost)
   material = Block.new(layout.block_size(:material), upload_cost)
   object = Block.new(layout.block_size(:object), upload_cost)
@@ -105,22 +132,80 @@ pub data Upload { frequency: Frequency, offset: Size, size: Size }
 // first draw sends each block whole. If `send` fails, the draw stops, and the next one sends that
 // block whole, since the device may have got any part of the upload.
 pub fn Blocks.draw_with<E>(edit self, send: fn(Upload, [u8]) fails E) fails E {
-  for frequency in Frequency.all {
+  claim every frequency: Frequency { @bytes(frequency) == (old self).bytes(frequency) }
+  claim every frequency: Frequency {
+    (block, before) = (@block(frequency), (old self).block(frequency))
+    block.is_drawn_from(before)
+      or (fails and (block.on_device() is none or identical(block, before)))
+  }
+
+  for done, frequency in Frequency.all {
+    invariant every at, block in @blocks {
+      before = (old @blocks)[at]
+      block.has_values_of(before)
+        and if at < done { block.is_drawn_from(before) } else { identical(block, before) }
+    }
+
+    prove Int(frequency) == done and identical(@blocks[done], (old @blocks)[done])
     @blocks[Int(frequency)].send_changes((offset, bytes) => {
       send(Upload { frequency, offset, size: bytes.size }, bytes)
     })
+
+    prove @blocks[done].is_drawn_from((old @blocks)[done])
+  }
+}
+
+// The ranges that some uploads give for one block.
+internal spec fn ranges_in(uploads: [Upload], frequency: Frequency) -> [Range] {
+  last = uploads.last() else return []
+  earlier = ranges_in(uploads[..uploads.size - 1], frequency)
+  if last.frequency == frequency and Size.of(last.offset + last.size) is some(end) {
+    earlier + [Range { start: last.offset, end }]
+  } else {
+    earlier
   }
 }
 
 // Returns a draw's uploads as a list, for a device that takes them in a batch. Copy them from
 // `bytes`. They count as made, so if one of them fails, call `forget_device`.
-pub fn Blocks.draw(edit self) -> List<Upload> {
+pub inline fn Blocks.draw(edit self) -> List<Upload> {
+  // Each block gets just the uploads that its changes need, and then counts as up to date.
+  claim every upload in result { upload.offset + upload.size <= @bytes(upload.frequency).size }
+  claim every frequency: Frequency { @bytes(frequency) == (old self).bytes(frequency) }
+  claim every frequency: Frequency { @on_device(frequency) == some(@bytes(frequency)) }
+  claim every frequency: Frequency {
+    ranges = ranges_in(result, frequency)
+    are_right_uploads(ranges, (old self).on_device(frequency), @bytes(frequency), @upload_cost())
+  }
+
   var uploads = List<Upload>()
-  @draw_with((upload, _) => uploads.push(upload))
+  @draw_with((upload, _) => {
+    invariant every made in uploads {
+      made.offset + made.size <= (old self).bytes(made.frequency).size
+    }
+
+    invariant every frequency: Frequency {
+      @block(frequency).history
+        == (old self).block(frequency).history + ranges_in(uploads, frequency)
+    }
+
+    uploads.push(upload)
+  })
+
+  prove every frequency: Frequency { @block(frequency).is_drawn_from((old self).block(frequency)) }
+  prove every frequency: Frequency {
+    @block(frequency).history[(old self).block(frequency).history.size..]
+      == ranges_in(uploads, frequency)
+  }
+
   uploads
 }
 
 // Makes the next draw upload everything, as is needed when the device has lost its memory.
 pub fn Blocks.forget_device(edit self) {
+  claim every frequency: Frequency {
+    @on_device(frequency) is none and @bytes(frequency) == (old self).bytes(frequency)
+  }
+
   for edit block in @blocks { block.forget_device() }
 }

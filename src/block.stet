@@ -4,9 +4,9 @@
 // of what the device has. So the work follows the size of the edits and not of the block, and a
 // value that's changed and changed back costs no upload.
 import masks
-import ./change { Change }
+import ./change { Change, are_right_uploads }
 import ./device { word_size }
-import ./ranges { Ranges }
+import ./ranges { Range, Ranges }
 
 const line_size = 64
 const lines_per_group = 64
@@ -30,6 +30,9 @@ pub type Block {
 
   // Kept between draws so that its memory is reused.
   uploads: Ranges,
+
+  // Each range that a `send` has accepted. proved.stet shows that these are the real calls.
+  pub readonly history: ProofOnly<List<Range>> = proof_only([]),
 }
   claim @size % word_size == 0
   claim @current.size == @sent.size and @current.size % line_size == 0
@@ -50,6 +53,33 @@ pub type Block {
 spec fn is_touched(touched: [u64], line: Int) -> Bool {
   0 <= line < touched.size * lines_per_group
     and has_bit(touched[line / lines_per_group], line % lines_per_group)
+}
+
+// What the device is taken to hold, or none if it may hold anything.
+pub spec fn Block.on_device(self) -> [u8]? {
+  if @is_device_known { @sent[..@size] } else { none }
+}
+
+pub spec fn Block.upload_cost(self) -> Int { @uploads.upload_cost }
+
+// Nothing that a caller gave it differs from `before`.
+pub spec fn Block.has_values_of(self, before: Block) -> Bool {
+  @size == before.size and @current == before.current and @upload_cost() == before.upload_cost()
+}
+
+// This is `before` after a draw that succeeded: it sent just the right ranges, and changed no
+// value.
+pub spec fn Block.is_drawn_from(self, before: Block) -> Bool {
+  opaque
+
+  before.history.is_prefix_of(@history)
+    and are_right_uploads(
+      @history[before.history.size..],
+      before.on_device(),
+      before.bytes(),
+      before.upload_cost(),
+    )
+    and @on_device() == some(before.bytes())
 }
 
 // Makes a block of zeros, which the first draw uploads whole.
@@ -105,6 +135,9 @@ pub fn Block.forget_device(edit self) { @is_device_known = false }
 
 // Calls `send` with the offset and bytes of each range that brings the device up to date.
 pub inline fn Block.send_changes<E>(edit self, send: fn(Size, [u8]) fails E) fails E {
+  claim @has_values_of(old self)
+  claim if succeeds { @is_drawn_from(old self) } else { @on_device() is none }
+
   if @is_device_known and @first_group >= @end_group { return }
 
   @uploads.clear()
@@ -112,8 +145,16 @@ pub inline fn Block.send_changes<E>(edit self, send: fn(Size, [u8]) fails E) fai
 
   // If an upload fails, this is left false, and the next draw starts over.
   @is_device_known = false
-  for range in @uploads.list { send(range.start, @current[range.start..range.end]) }
+  for done, range in @uploads.list {
+    invariant @history == old @history + @uploads.list[..done]
+
+    send(range.start, @current[range.start..range.end])
+    @history = proof_only(@history + [range])
+  }
+
+  prove @history[(old @history).size..] == @uploads.list
   @is_device_known = true
+  prove @on_device() == some((old self).bytes())
 }
 
 fn Block.plan_whole_upload(edit self) {

@@ -39,3 +39,68 @@ pub spec fn Change.is_planned(self, ranges: [Range], upload_cost: Int, end: Int)
     range.end <= end and @is_worth_sending(range.start, range.end, upload_cost)
   }
 }
+
+// The ranges are in order, and each gap between them costs at least as much to send as an upload.
+pub spec fn has_no_cheap_gap(ranges: [Range], upload_cost: Int) -> Bool {
+  every i in 1..ranges.size { ranges[i].start - ranges[i - 1].end >= max(upload_cost, 1) }
+}
+
+// The whole rule for one block. `on_device` is none if the device may hold anything.
+pub spec fn are_right_uploads(
+  ranges: [Range],
+  on_device: [u8]?,
+  wanted: [u8],
+  upload_cost: Int,
+) -> Bool {
+  opaque
+
+  if on_device is some(before) {
+    Change { before, after: wanted }.is_planned(ranges, upload_cost, wanted.size)
+      and has_no_cheap_gap(ranges, upload_cost)
+  } else {
+    ranges.size == min(wanted.size, 1)
+      and every range in ranges { range.start == 0 and range.end == wanted.size }
+  }
+}
+
+// `after` is `before`, with these ranges copied into it from `source`.
+pub spec fn is_copied(ranges: [Range], source: [u8], before: [u8], after: [u8]) -> Bool {
+  source.size == before.size == after.size and every at in 0..after.size {
+    after[at]
+      == if any range in ranges { range.start <= at < range.end } { source[at] } else { before[at] }
+  }
+}
+
+// The right uploads leave the device with exactly the wanted bytes.
+pub proof fn uploads_suffice(
+  ranges: [Range],
+  on_device: [u8]?,
+  wanted: [u8],
+  upload_cost: Int,
+  before: [u8],
+  after: [u8],
+) {
+  require wanted.size % 4 == 0, on_device is none or on_device == some(before)
+  require are_right_uploads(ranges, on_device, wanted, upload_cost)
+  require is_copied(ranges, wanted, before, after)
+  claim after == wanted
+
+  if on_device is none {
+    prove wanted.size == 0 or ranges[0].end == wanted.size
+    return
+  }
+
+  prove every at in 0..wanted.size {
+    before[at] == wanted[at] or Change { before, after: wanted }.alters(at / 4)
+  }
+}
+
+// A device that already has the wanted bytes is sent nothing.
+pub proof fn no_change_is_no_upload(ranges: [Range], wanted: [u8], upload_cost: Int) {
+  require are_right_uploads(ranges, some(wanted), wanted, upload_cost)
+  claim ranges.size == 0
+
+  if ranges.size > 0 {
+    prove not Change { before: wanted, after: wanted }.alters(ranges[0].start / 4)
+  }
+}
