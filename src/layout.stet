@@ -4,6 +4,10 @@
 // and a programmer can keep those that change together next to each other.
 import fnv
 import ./device { Alignment, Frequency, Numbers, Piece, Shape, register_size, word_size }
+import ./offsets {
+  are_in_order, end_of_fields, extent, fits_its_stride, is_clear_of, is_field_of, offsets_in,
+  offsets_of_record, offsets_of_shape, reach, start_after,
+}
 
 pub type DeclarationError = duplicate_name(Text) | no_fields(Text) | too_large(Text)
 
@@ -81,6 +85,17 @@ pub type Layout {
     every earlier in @placements[..i] { are_apart(earlier, later) }
   }
 
+  // The numbers of each parameter and field fit its room, and only a record shares any with
+  // another.
+  claim every placement in @placements {
+    fits_its_stride(placement) and reach(placement) <= @used[Int(placement.frequency)]
+  }
+  claim every i, later in @placements {
+    every j, earlier in @placements[..i] {
+      is_clear_of(later, earlier) or is_field_of(@placements, i, j)
+    }
+  }
+
 spec fn is_inside(placement: Placement, used: [Size; 3]) -> Bool {
   placement.is_field or end_of(placement) <= used[Int(placement.frequency)]
 }
@@ -96,6 +111,36 @@ spec fn end_of(placement: Placement) -> Int {
   placement.offset + placement.stride * placement.count
 }
 
+// The handle is for all of a parameter with this name and count, whose numbers are at these offsets
+// in each item.
+spec fn Layout.declares(
+  self,
+  parameter: Parameter,
+  name: Str,
+  count: Int,
+  expected: [Int],
+) -> Bool {
+  @placement(parameter) is some(placed)
+    and parameter.first == 0
+    and parameter.count == count
+    and placed.name == name
+    and placed.count == count
+    and offsets_in(placed.pieces) == expected
+}
+
+spec fn is_placed_in(record: Placement, fields: [Field], at: Int, field: Placement) -> Bool {
+  require 0 <= at < fields.size
+
+  shape = fields[at].1
+  field.is_field
+    and field.frequency == record.frequency
+    and field.stride == record.stride
+    and field.count == record.count
+    and field.offset == record.offset + start_after(fields[..at], shape)
+    and field.offset + device.size_of(shape) <= record.offset + record.stride
+    and offsets_in(field.pieces) == offsets_of_shape(shape, 0)
+}
+
 pub fn Layout.new() -> Layout { Layout {} }
 
 // Declares a single value, such as a color or a matrix.
@@ -106,6 +151,8 @@ pub fn Layout.add(edit self, name: Str, frequency: Frequency, shape: Shape) -> P
     placed = @placements[result.index]
     not placed.is_field and placed.frequency == frequency and placed.offset % shape.alignment == 0
   }
+
+  claim if succeeds { @declares(result, name, 1, offsets_of_shape(shape, 0)) }
 
   @check_name(name)
   size = device.size_of(shape)
@@ -129,6 +176,8 @@ pub fn Layout.add_array(
       and placed.offset % 16 == 0
       and placed.stride % 16 == 0
   }
+
+  claim if succeeds { @declares(result, name, count, offsets_of_shape(shape, 0)) }
 
   @check_name(name)
   stride = device.size_of(shape).round_up(register_size)
@@ -154,6 +203,15 @@ pub fn Layout.add_records(
       and placed.stride % 16 == 0
   }
 
+  claim if succeeds { @declares(result, name, count, offsets_of_record(fields)) }
+
+  // Each field is inside its record, where the device expects it.
+  claim if succeeds {
+    @placements.size == result.index + 1 + fields.size and every at in 0..fields.size {
+      is_placed_in(@placements[result.index], fields, at, @placements[result.index + 1 + at])
+    }
+  }
+
   @check_name(name)
   @check_fields(name, fields)
   Record { numbers, field_offsets, pieces, packed_size, size } = arrange(fields)
@@ -161,9 +219,29 @@ pub fn Layout.add_records(
   offset = @reserve(name, frequency, register_size, stride, count)
   records =
     @register(Placement { name, frequency, numbers, offset, stride, count, packed_size, pieces })
+  spec record = @placements[records.index]
   for at, (field, shape) in fields {
+    invariant @placements.size == records.index + 1 + at
+    invariant identical(@placements[..records.index], old @placements)
+    invariant identical(@placements[records.index], record)
+    invariant @used[Int(frequency)] == offset + stride * count
+    invariant @name_hashes[records.index] == records.name_hash
+    invariant every done in 0..at {
+      is_placed_in(record, fields, done, @placements[records.index + 1 + done])
+    }
+
+    invariant every done in records.index + 1..@placements.size {
+      sibling = @placements[done]
+      sibling.is_field
+        and sibling.stride == stride
+        and offset <= sibling.offset
+        and sibling.offset + extent(sibling.pieces) <= offset + end_of_fields(fields[..at])
+    }
+
     placed =
       place(field_name(name, field), frequency, shape, offset + field_offsets[at], stride, count)
+    prove end_of_fields(fields[..at + 1]) == field_offsets[at] + device.size_of(shape)
+    prove end_of_fields(fields[..at]) <= field_offsets[at]
     _ = @register(Placement { ..placed, is_field: true })
   }
 
@@ -219,8 +297,8 @@ fn Layout.reserve(
   offset = @used[Int(frequency)].round_up(alignment)
 
   // Even an empty array's fields have offsets, which lie where its first item would be.
-  reach = i128(offset) + i128(stride) * max(count, 1)
-  if Size.of(reach) is none { fail DeclarationError.too_large(name) }
+  end = i128(offset) + i128(stride) * max(count, 1)
+  if Size.of(end) is none { fail DeclarationError.too_large(name) }
   @used[Int(frequency)] = offset + stride * count
   offset
 }
@@ -228,6 +306,10 @@ fn Layout.reserve(
 fn Layout.register(edit self, take placement: Placement) -> Parameter {
   proved require is_inside(placement, @used)
   proved require every earlier in @placements { are_apart(earlier, placement) }
+  proved require fits_its_stride(placement), reach(placement) <= @used[Int(placement.frequency)]
+  proved require every j, earlier in @placements {
+    is_clear_of(placement, earlier) or is_field_of(@placements + [placement], @placements.size, j)
+  }
 
   name_hash = fnv.hash_64(placement.name)
   parameter = Parameter { index: @placements.size, name_hash, first: 0, count: placement.count }
@@ -245,6 +327,10 @@ fn place(
   stride: Size,
   count: Size,
 ) -> Placement {
+  claim are_in_order(result.pieces), 0 < extent(result.pieces) <= device.size_of(shape)
+  claim offsets_in(result.pieces) == offsets_of_shape(shape, 0)
+  claim result.packed_size == 4 * offsets_in(result.pieces).size
+
   packed_size = device.packed_size(shape)
   pieces = device.pieces(shape)
   Placement { name, frequency, numbers: shape.numbers, offset, stride, count, packed_size, pieces }
@@ -260,11 +346,33 @@ type Record {
 }
 
 fn arrange(fields: [Field]) -> Record {
+  claim result.field_offsets.size == fields.size and every at, (_, shape) in fields {
+    result.field_offsets[at] == start_after(fields[..at], shape)
+      and result.field_offsets[at] + device.size_of(shape) <= result.size
+  }
+
+  claim are_in_order(result.pieces), extent(result.pieces) <= result.size
+  claim offsets_in(result.pieces) == offsets_of_record(fields)
+  claim result.packed_size == 4 * offsets_in(result.pieces).size
+  claim fields.size <= result.packed_size, result.size <= 80 * fields.size
+
   var field_offsets = List<Size>(), pieces = List<Piece>(), packed_size: Size = 0, size: Size = 0
-  for (_, shape) in fields {
+  for done, (_, shape) in fields {
+    invariant size == end_of_fields(fields[..done])
+    invariant done <= packed_size <= 64 * done and size <= 80 * done
+    invariant field_offsets.size == done and every at in 0..done {
+      field_offsets[at] == start_after(fields[..at], fields[at].1)
+        and field_offsets[at] + device.size_of(fields[at].1) <= size
+    }
+
+    invariant are_in_order(pieces) and extent(pieces) <= size
+    invariant offsets_in(pieces) == offsets_of_record(fields[..done])
+    invariant packed_size == 4 * offsets_in(pieces).size
+
     start: Size = size.round_up(shape.alignment)
+    prove start == start_after(fields[..done], shape)
     field_offsets.push(start)
-    for piece in device.pieces(shape) { add_piece(edit pieces, start + piece.offset, piece.words) }
+    add_pieces(edit pieces, shape, start)
     packed_size += device.packed_size(shape)
     size = start + device.size_of(shape)
   }
@@ -272,8 +380,33 @@ fn arrange(fields: [Field]) -> Record {
   Record { numbers: numbers_in(fields), field_offsets, pieces, packed_size, size }
 }
 
+// Adds the pieces of a field that begins at `start`.
+fn add_pieces(edit pieces: List<Piece>, shape: Shape, start: Size) {
+  proved require are_in_order(pieces), extent(pieces) <= start, start % shape.alignment == 0
+  proved require start + 64 <= 1 << 56
+  claim are_in_order(pieces), extent(pieces) <= start + device.size_of(shape)
+  claim offsets_in(pieces) == offsets_in(old pieces) + offsets_of_shape(shape, start)
+  claim offsets_in(pieces).size == offsets_in(old pieces).size + shape.rows * shape.columns
+
+  for column, piece in device.pieces(shape) {
+    invariant are_in_order(pieces)
+    invariant extent(pieces)
+      <= if column == 0 { start } else { start + 16 * (column - 1) + 4 * shape.rows }
+    invariant offsets_in(pieces)
+      == offsets_in(old pieces) + offsets.offsets_of_columns(start, shape.rows, column)
+    invariant offsets_in(pieces).size == offsets_in(old pieces).size + shape.rows * column
+
+    add_piece(edit pieces, start + piece.offset, piece.words)
+  }
+}
+
 // Fields that touch in one register, such as a vec3 and a float, are copied as one piece.
 fn add_piece(edit pieces: List<Piece>, offset: Size, words: device.Extent) {
+  proved require are_in_order(pieces), extent(pieces) <= offset
+  proved require offset % 4 == 0, offset % 16 + 4 * words <= 16
+  claim are_in_order(pieces), extent(pieces) == offset + 4 * words
+  claim offsets_in(pieces) == offsets_in(old pieces) + offsets.run_of_words(offset, words)
+
   if offset % register_size != 0
       and pieces.last() is some(last)
       and last.offset + last.words * word_size == offset {
