@@ -7,6 +7,11 @@ import ./src/block { Block }
 import ./src/change { are_right_uploads }
 import ./src/device { word_size }
 import ./src/layout
+import ./src/offset_lemmas { numbers_are_in_items }
+import ./src/offsets {
+  extent, fits_its_stride, holds_word, keeps_other_bytes, numbers_in, padded_offset, reach,
+  start_of,
+}
 import ./src/padding
 import ./src/ranges { Range }
 
@@ -64,6 +69,41 @@ pub spec fn Blocks.on_device(self, frequency: Frequency) -> [u8]? {
 
 internal spec fn Blocks.block(self, frequency: Frequency) -> Block { @blocks[Int(frequency)] }
 
+// The parameter is in this layout, has this many packed bytes, and is made of these numbers, which
+// are none for raw bytes.
+pub spec fn Blocks.accepts(self, parameter: Parameter, numbers: Numbers?, size: Int) -> Bool {
+  @layout.placement(parameter) is some(placed)
+    and (numbers is none or numbers == placed.numbers)
+    and size == 4 * numbers_in(placed, parameter.count)
+}
+
+// The parameter's numbers have these bits, each at the place that the layout gives it.
+pub spec fn Blocks.holds(self, parameter: Parameter, words: [u32]) -> Bool {
+  @layout.placement(parameter) is some(placed)
+    and words.size == numbers_in(placed, parameter.count)
+    and every number, word in words {
+      at = start_of(placed, parameter.first) + padded_offset(placed, number)
+      holds_word(@bytes(placed.frequency), at, word)
+    }
+}
+
+// No byte of any block differs from `before`, except those of the parameter's own numbers.
+pub spec fn Blocks.differs_only_in(self, parameter: Parameter, before: Blocks) -> Bool {
+  @layout.placement(parameter) is some(placed) and every frequency: Frequency {
+    if frequency == placed.frequency {
+      keeps_other_bytes(
+        before.bytes(frequency),
+        @bytes(frequency),
+        placed,
+        start_of(placed, parameter.first),
+        numbers_in(placed, parameter.count),
+      )
+    } else {
+      @bytes(frequency) == before.bytes(frequency)
+    }
+  }
+}
+
 // Every parameter starts as zeros. `upload_cost` is the fixed cost of one upload, as the number of
 // bytes that the device could be sent instead.
 pub fn Blocks.new(take layout: Layout, upload_cost: Size) -> Blocks {
@@ -81,12 +121,18 @@ pub fn Blocks.new(take layout: Layout, upload_cost: Size) -> Blocks {
 // Sets a parameter from tightly packed floats, such as 9 for a mat3 or 6 for an array of two vec3s.
 pub fn Blocks.set(edit self, parameter: Parameter, values: [F32]) fails SetError {
   claim if fails { identical(self, old self) }
+  claim succeeds == (old self).accepts(parameter, :floats, 4 * values.size)
+  claim if succeeds { @holds(parameter, values.map(value => value.bits())) }
+  claim if succeeds { @differs_only_in(parameter, old self) }
 
   @write(parameter, :floats, values.size * word_size, at => values[at].bits())
 }
 
 pub fn Blocks.set_ints(edit self, parameter: Parameter, values: [i32]) fails SetError {
   claim if fails { identical(self, old self) }
+  claim succeeds == (old self).accepts(parameter, :ints, 4 * values.size)
+  claim if succeeds { @holds(parameter, values.map(value => u32.wrap(value))) }
+  claim if succeeds { @differs_only_in(parameter, old self) }
 
   @write(parameter, :ints, values.size * word_size, at => u32.wrap(values[at]))
 }
@@ -94,8 +140,15 @@ pub fn Blocks.set_ints(edit self, parameter: Parameter, values: [i32]) fails Set
 // Sets a parameter of any kind from tightly packed little-endian words.
 pub fn Blocks.set_bytes(edit self, parameter: Parameter, bytes: [u8]) fails SetError {
   claim if fails { identical(self, old self) }
+  claim succeeds == (old self).accepts(parameter, none, bytes.size)
+  claim if succeeds { @holds(parameter, words_in(bytes)) }
+  claim if succeeds { @differs_only_in(parameter, old self) }
 
   @write(parameter, none, bytes.size, at => bytes.load_le32(at * word_size))
+}
+
+internal spec fn words_in(bytes: [u8]) -> [u32] {
+  range_list(0, bytes.size / 4).map(word => bytes.load_le32(4 * word))
 }
 
 // `numbers` is none for raw bytes, which suit any parameter.
@@ -106,20 +159,50 @@ inline fn Blocks.write(
   packed_size: Int,
   word_at: fn(Size) -> u32,
 ) fails SetError {
+  claim if fails { identical(self, old self) }
+  claim succeeds == (old self).accepts(parameter, numbers, packed_size)
+  claim if succeeds and @layout.placement(parameter) is some(placement) {
+    every number in 0..packed_size / 4 {
+      at = start_of(placement, parameter.first) + padded_offset(placement, number)
+      holds_word(@bytes(placement.frequency), at, word_at(number))
+    }
+  }
+
+  claim if succeeds { @differs_only_in(parameter, old self) }
+
   placed = @layout.placement(parameter) else fail :unknown_parameter
   if numbers is some(given) and given != placed.numbers {
     fail :wrong_numbers(placed.name, placed.numbers)
   }
 
+  prove fits_its_stride(placed) and reach(placed) <= @bytes(placed.frequency).size
+  proof numbers_are_in_items(placed, parameter.count)
+  proof mul_monotonic(parameter.first + parameter.count, placed.count, placed.stride)
   needed = parameter.count * placed.packed_size
   if packed_size != needed { fail :wrong_size(placed.name, needed, packed_size) }
   if packed_size == 0 { return }
 
   start = placed.offset + parameter.first * placed.stride
   end = start + padding.padded_size(placed, parameter.count)
+  prove end <= reach(placed)
+  spec before = @bytes(placed.frequency)
   @blocks[Int(placed.frequency)].edit_bytes(start, end, (edit bytes) => {
     padding.spread(edit bytes, placed, parameter.count, packed_size, word_at)
   })
+
+  spec after = @bytes(placed.frequency)
+  prove after.size == before.size
+    and every at in 0..after.size { start <= at < end or after[at] == before[at] }
+  prove keeps_other_bytes(before[start..end], after[start..end], placed, 0, packed_size / 4)
+  prove every number in 0..packed_size / 4 {
+    holds_word(after[start..end], padded_offset(placed, number), word_at(number))
+  }
+
+  prove every number in 0..packed_size / 4 {
+    holds_word(after, start + padded_offset(placed, number), word_at(number))
+  }
+
+  prove keeps_other_bytes(before, after, placed, start, packed_size / 4)
 }
 
 // A block's current bytes, in the device's arrangement. Its padding is zeros.

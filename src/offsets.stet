@@ -89,3 +89,37 @@ pub spec fn offsets_of_record(fields: [Field]) -> [Int] {
   earlier = fields[..fields.size - 1]
   offsets_of_record(earlier) + offsets_of_shape(shape, start_after(earlier, shape))
 }
+
+pub spec fn start_of(placed: Placement, item: Int) -> Int { placed.offset + item * placed.stride }
+
+// How many numbers there are in this many items.
+pub spec fn numbers_in(placed: Placement, items: Int) -> Int {
+  items * offsets_in(placed.pieces).size
+}
+
+// Where the number with this index in the packed array is, from the array's start.
+pub spec fn padded_offset(placed: Placement, number: Int) -> Int {
+  opaque
+
+  in_item = offsets_in(placed.pieces)
+  if in_item.size == 0 or number < 0 { return 0 }
+  number / in_item.size * placed.stride + in_item[number % in_item.size]
+}
+
+// Only the first `count` numbers of the items at `start` may differ.
+pub spec fn keeps_other_bytes(
+  before: [u8],
+  after: [u8],
+  placed: Placement,
+  start: Int,
+  count: Int,
+) -> Bool {
+  after.size == before.size and every at in 0..after.size {
+    after[at] == before[at]
+      or any number in 0..count { 0 <= at - start - padded_offset(placed, number) < 4 }
+  }
+}
+
+pub spec fn holds_word(bytes: [u8], at: Int, word: u32) -> Bool {
+  0 <= at <= bytes.size - 4 and bytes.load_le32(at) == word
+}
