@@ -1,8 +1,10 @@
 // Rules about several calls, and about a device that takes the uploads. Each is a function that
 // makes the real calls. This file is only here for its proofs, and users can't import it.
-import ./shaderblocks { Blocks, Frequency, ranges_in }
+import ./shaderblocks { Blocks, Frequency, Parameter, SetError, ranges_in, words_in }
 import ./src/block { Block }
 import ./src/change { are_right_uploads, is_copied, no_change_is_no_upload, uploads_suffice }
+import ./src/layout { numbers_are_apart }
+import ./src/offsets { numbers_in, padded_offset, start_of, holds_word }
 import ./src/ranges { Range }
 
 // `memory` is the device's buffer for one block. Wherever `blocks` relies on what that holds, it's
@@ -111,4 +113,85 @@ pub fn draw_listed_to(edit blocks: Blocks, frequency: Frequency, edit memory: [u
     old memory,
     memory,
   )
+}
+
+// A packed value, for any of the three setters.
+pub type Value = floats(List<F32>) | ints(List<i32>) | bytes(List<u8>)
+
+pub spec fn words_of(value: Value) -> [u32] {
+  match value {
+    :floats(floats) => floats.map(float => float.bits())
+    :ints(ints) => ints.map(int => u32.wrap(int))
+    :bytes(bytes) => words_in(bytes)
+  }
+}
+
+pub fn set_value(edit blocks: Blocks, parameter: Parameter, value: Value) fails SetError {
+  claim if fails { identical(blocks, old blocks) }
+  claim if succeeds {
+    blocks.holds(parameter, words_of(value)) and blocks.differs_only_in(parameter, old blocks)
+  }
+
+  claim identical(blocks.layout, old blocks.layout)
+  claim every frequency: Frequency {
+    blocks.on_device(frequency) == (old blocks).on_device(frequency)
+  }
+
+  match value {
+    :floats(floats) => blocks.set(parameter, floats)
+    :ints(ints) => blocks.set_ints(parameter, ints)
+    :bytes(bytes) => blocks.set_bytes(parameter, bytes)
+  }
+}
+
+// Setting one parameter never changes another. Nor does setting some items change the others, or
+// one field the next.
+pub fn set_beside(
+  edit blocks: Blocks,
+  parameter: Parameter,
+  value: Value,
+  other: Parameter,
+  others_value: Value,
+) fails SetError {
+  proved require blocks.holds(other, words_of(others_value)),
+    not blocks.layout.may_overlap(parameter, other)
+  claim blocks.holds(other, words_of(others_value))
+
+  set_value(edit blocks, parameter, value)
+  proof other_is_kept(old blocks, blocks, parameter, other, words_of(others_value))
+}
+
+proof fn other_is_kept(
+  before: Blocks,
+  after: Blocks,
+  set: Parameter,
+  other: Parameter,
+  words: [u32],
+) {
+  require identical(before.layout, after.layout), not after.layout.may_overlap(set, other)
+  require before.holds(other, words), after.differs_only_in(set, before)
+  claim after.holds(other, words)
+
+  if after.layout.placement(set) is some(x)
+      and after.layout.placement(other) is some(y)
+      and x.frequency == y.frequency {
+    prove every number, word in words {
+      holds_word(
+        after.bytes(y.frequency),
+        start_of(y, other.first) + padded_offset(y, number),
+        word,
+      )
+    } by {
+      at = start_of(y, other.first) + padded_offset(y, number)
+      prove every written in 0..numbers_in(x, set.count) {
+        not -4 < start_of(x, set.first) + padded_offset(x, written) - at < 4
+      } by {
+        numbers_are_apart(after.layout, set, written, other, number)
+      }
+
+      prove every byte in at..at + 4 {
+        after.bytes(y.frequency)[byte] == before.bytes(y.frequency)[byte]
+      }
+    }
+  }
 }

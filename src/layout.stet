@@ -4,9 +4,11 @@
 // and a programmer can keep those that change together next to each other.
 import fnv
 import ./device { Alignment, Frequency, Numbers, Piece, Shape, register_size, word_size }
+import ./offset_lemmas { items_are_apart, number_is_in_its_item }
 import ./offsets {
-  are_in_order, end_of_fields, extent, fits_its_stride, is_clear_of, is_field_of, offsets_in,
-  offsets_of_record, offsets_of_shape, reach, start_after,
+  are_in_order, end_of_fields, extent, fits_its_stride, is_clear_of, is_field_of, is_within,
+  item_of, numbers_in, padded_offset, start_of, offsets_in, offsets_of_record, offsets_of_shape,
+  reach, start_after,
 }
 
 pub type DeclarationError = duplicate_name(Text) | no_fields(Text) | too_large(Text)
@@ -92,7 +94,11 @@ pub type Layout {
   }
   claim every i, later in @placements {
     every j, earlier in @placements[..i] {
-      is_clear_of(later, earlier) or is_field_of(@placements, i, j)
+      if is_field_of(@placements, i, j) {
+        is_within(later, earlier)
+      } else {
+        is_clear_of(later, earlier)
+      }
     }
   }
 
@@ -139,6 +145,54 @@ spec fn is_placed_in(record: Placement, fields: [Field], at: Int, field: Placeme
     and field.offset == record.offset + start_after(fields[..at], shape)
     and field.offset + device.size_of(shape) <= record.offset + record.stride
     and offsets_in(field.pieces) == offsets_of_shape(shape, 0)
+}
+
+// Two handles stand for some of the same numbers only if they have an item in common, and are for
+// one parameter, or for a record and one of its own fields.
+pub spec fn Layout.may_overlap(self, a: Parameter, b: Parameter) -> Bool {
+  max(a.first, b.first) < min(a.first + a.count, b.first + b.count)
+    and (a.index == b.index
+      or is_field_of(@placements, a.index, b.index)
+      or is_field_of(@placements, b.index, a.index))
+}
+
+// Any other two have no byte in common.
+pub proof fn numbers_are_apart(
+  layout: Layout,
+  a: Parameter,
+  a_number: Int,
+  b: Parameter,
+  b_number: Int,
+) {
+  require layout.placement(a) is some(placed) and 0 <= a_number < numbers_in(placed, a.count)
+  require layout.placement(b) is some(placed) and 0 <= b_number < numbers_in(placed, b.count)
+  require not layout.may_overlap(a, b)
+  claim if layout.placement(a) is some(x)
+      and layout.placement(b) is some(y)
+      and x.frequency == y.frequency {
+    distance = start_of(x, a.first)
+      + padded_offset(x, a_number)
+      - start_of(y, b.first)
+      - padded_offset(y, b_number)
+    distance >= 4 or distance <= -4
+  }
+
+  (x, y) = (layout.placements[a.index], layout.placements[b.index])
+  (i, j) = (a.first + item_of(x, a_number), b.first + item_of(y, b_number))
+  number_is_in_its_item(x, a.first, a.count, a_number)
+  number_is_in_its_item(y, b.first, b.count, b_number)
+  if x.frequency != y.frequency { return }
+  if a.index == b.index
+      or is_field_of(layout.placements, a.index, b.index)
+      or is_field_of(layout.placements, b.index, a.index) {
+    prove is_within(x, y) or is_within(y, x)
+    prove i != j
+  } else {
+    prove is_clear_of(x, y) or is_clear_of(y, x)
+  }
+
+  items_are_apart(x, i, y, j)
+  items_are_apart(y, j, x, i)
 }
 
 pub fn Layout.new() -> Layout { Layout {} }
@@ -308,7 +362,11 @@ fn Layout.register(edit self, take placement: Placement) -> Parameter {
   proved require every earlier in @placements { are_apart(earlier, placement) }
   proved require fits_its_stride(placement), reach(placement) <= @used[Int(placement.frequency)]
   proved require every j, earlier in @placements {
-    is_clear_of(placement, earlier) or is_field_of(@placements + [placement], @placements.size, j)
+    if is_field_of(@placements + [placement], @placements.size, j) {
+      is_within(placement, earlier)
+    } else {
+      is_clear_of(placement, earlier)
+    }
   }
 
   name_hash = fnv.hash_64(placement.name)
@@ -377,7 +435,7 @@ fn arrange(fields: [Field]) -> Record {
     size = start + device.size_of(shape)
   }
 
-  Record { numbers: numbers_in(fields), field_offsets, pieces, packed_size, size }
+  Record { numbers: kind_of_numbers(fields), field_offsets, pieces, packed_size, size }
 }
 
 // Adds the pieces of a field that begins at `start`.
@@ -416,7 +474,7 @@ fn add_piece(edit pieces: List<Piece>, offset: Size, words: device.Extent) {
   }
 }
 
-fn numbers_in(fields: [Field]) -> Numbers {
+fn kind_of_numbers(fields: [Field]) -> Numbers {
   if fields.all(((_, shape)) => shape.numbers == :floats) { return :floats }
   if fields.all(((_, shape)) => shape.numbers == :ints) { :ints } else { :mixed }
 }

@@ -1,7 +1,10 @@
 // What follows from a placement that fits its stride.
 import ./device { Piece }
 import ./layout { Placement }
-import ./offsets { are_in_order, extent, fits_its_stride, numbers_in, offsets_in, padded_offset }
+import ./offsets {
+  are_in_order, extent, fits_its_stride, numbers_in, offsets_in, padded_offset, is_clear_of,
+  is_within, item_of, start_of,
+}
 
 // An item's numbers are in order, at least a word apart, and end where its pieces do.
 pub proof fn item_is_in_order(pieces: [Piece]) {
@@ -101,4 +104,35 @@ proof fn offsets_grow(pieces: [Piece], count: Int) {
   claim offsets_in(pieces[..count]).is_prefix_of(offsets_in(pieces))
 
   if count < pieces.size { offsets_grow(pieces[..pieces.size - 1], count) }
+}
+
+// A number of the items `first..first + count` lies inside one of them.
+pub proof fn number_is_in_its_item(placed: Placement, first: Int, count: Int, number: Int) {
+  spec item = item_of(placed, number)
+  spec within =
+    start_of(placed, first) + padded_offset(placed, number) - start_of(placed, first + item)
+
+  require fits_its_stride(placed), 0 <= number < numbers_in(placed, count)
+
+  claim 0 <= item < count, 0 <= within <= extent(placed.pieces) - 4
+
+  item_is_in_order(placed.pieces)
+  number_of_item(placed, item, number % offsets_in(placed.pieces).size)
+}
+
+pub proof fn items_are_apart(a: Placement, a_item: Int, b: Placement, b_item: Int) {
+  spec a_start = start_of(a, a_item)
+  spec b_start = start_of(b, b_item)
+
+  require fits_its_stride(a), fits_its_stride(b), a.frequency == b.frequency
+  require 0 <= a_item < a.count, 0 <= b_item < b.count
+
+  claim if is_clear_of(a, b) or (is_within(a, b) and a_item != b_item) {
+    a_start + extent(a.pieces) <= b_start or b_start + extent(b.pieces) <= a_start
+  }
+
+  mul_nonnegative(a_item, a.stride)
+  mul_monotonic(b_item + 1, b.count, b.stride)
+  if a_item < b_item { mul_monotonic(a_item + 1, b_item, a.stride) }
+  if b_item < a_item { mul_monotonic(b_item + 1, a_item, a.stride) }
 }

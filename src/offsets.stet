@@ -58,6 +58,13 @@ pub spec fn is_clear_of(later: Placement, earlier: Placement) -> Bool {
       and later.offset + extent(later.pieces) <= earlier.offset + earlier.stride)
 }
 
+// Each item of `field` is inside the same item of `record`.
+pub spec fn is_within(field: Placement, record: Placement) -> Bool {
+  field.stride == record.stride
+    and record.offset <= field.offset
+    and field.offset + extent(field.pieces) <= record.offset + record.stride
+}
+
 // A record's fields are the placements that directly follow it.
 pub spec fn is_field_of(placements: [Placement], field: Int, record: Int) -> Bool {
   0 <= record < field < placements.size
@@ -95,6 +102,11 @@ pub spec fn start_of(placed: Placement, item: Int) -> Int { placed.offset + item
 // How many numbers there are in this many items.
 pub spec fn numbers_in(placed: Placement, items: Int) -> Int {
   items * offsets_in(placed.pieces).size
+}
+
+// Which item has the number with this index in the packed array.
+pub spec fn item_of(placed: Placement, number: Int) -> Int {
+  number / max(offsets_in(placed.pieces).size, 1)
 }
 
 // Where the number with this index in the packed array is, from the array's start.
