@@ -1,6 +1,8 @@
 // Rules about several calls, and about a device that takes the uploads. Each is a function that
 // makes the real calls. This file is only here for its proofs, and users can't import it.
-import ./shaderblocks { Blocks, Frequency, Parameter, SetError, ranges_in, words_in }
+import ./shaderblocks {
+  Blocks, Frequency, Layout, Parameter, SetError, Upload, ranges_in, words_in,
+}
 import ./src/block { Block }
 import ./src/change { are_right_uploads, is_copied, no_change_is_no_upload, uploads_suffice }
 import ./src/layout { numbers_are_apart }
@@ -194,4 +196,115 @@ proof fn other_is_kept(
       }
     }
   }
+}
+
+// Setting a parameter to the value that it has changes no byte, even after any others in between.
+pub fn set_and_restore(edit blocks: Blocks, parameter: Parameter, detours: [Value], value: Value)
+    fails SetError {
+  proved require blocks.holds(parameter, words_of(value))
+  claim if succeeds {
+    every frequency: Frequency { blocks.bytes(frequency) == (old blocks).bytes(frequency) }
+  }
+
+  claim every frequency: Frequency {
+    blocks.on_device(frequency) == (old blocks).on_device(frequency)
+  }
+
+  for detour in detours {
+    invariant identical(blocks.layout, old blocks.layout)
+    invariant blocks.differs_only_in(parameter, old blocks)
+    invariant every frequency: Frequency {
+      blocks.on_device(frequency) == (old blocks).on_device(frequency)
+    }
+
+    set_value(edit blocks, parameter, detour)
+  }
+
+  set_value(edit blocks, parameter, value)
+  proof same_value_is_same_bytes(old blocks, blocks, parameter, words_of(value))
+}
+
+// So it causes no upload.
+pub fn redraw_same_value(
+  edit blocks: Blocks,
+  parameter: Parameter,
+  detours: [Value],
+  value: Value,
+) -> List<Upload> fails SetError {
+  claim if succeeds { result.is_empty() }
+
+  set_value(edit blocks, parameter, value)
+  _ = blocks.draw()
+  set_and_restore(edit blocks, parameter, detours, value)
+  uploads = blocks.draw()
+  prove every frequency: Frequency { ranges_in(uploads, frequency).size == 0 } by {
+    no_change_is_no_upload(
+      ranges_in(uploads, frequency),
+      blocks.bytes(frequency),
+      blocks.upload_cost(),
+    )
+  }
+
+  prove if uploads.last() is some(last) { ranges_in(uploads, last.frequency).size > 0 }
+  uploads
+}
+
+proof fn same_value_is_same_bytes(
+  before: Blocks,
+  after: Blocks,
+  parameter: Parameter,
+  words: [u32],
+) {
+  require identical(before.layout, after.layout), after.differs_only_in(parameter, before)
+  require before.holds(parameter, words), after.holds(parameter, words)
+  claim every frequency: Frequency { after.bytes(frequency) == before.bytes(frequency) }
+
+  if after.layout.placement(parameter) is some(placed) {
+    (was, now) = (before.bytes(placed.frequency), after.bytes(placed.frequency))
+    prove every number in 0..words.size {
+      at = start_of(placed, parameter.first) + padded_offset(placed, number)
+      0 <= at <= now.size - 4 and every byte in at..at + 4 { now[byte] == was[byte] }
+    }
+
+    prove now == was
+  }
+}
+
+pub type Step =
+  | set(Parameter, Value)
+  | draw_with(Fault?)
+  | draw
+  | lose_memory(u8)  // The device's buffer is filled with this byte, and `forget_device` is called.
+
+// Whatever a device starts with, and whatever is set, drawn, failed or lost, the next draw that
+// succeeds leaves it with the current bytes.
+pub fn matches_after(
+  layout: Layout,
+  upload_cost: Size,
+  frequency: Frequency,
+  edit memory: [u8],
+  steps: [Step],
+) -> Bool {
+  require memory.size == layout.block_size(frequency)
+  claim succeeds and result
+
+  var blocks = Blocks.new(layout, upload_cost)
+  for step in steps {
+    invariant is_in_step(blocks, frequency, memory)
+
+    match step {
+      :set(parameter, value) => set_value(edit blocks, parameter, value) catch _ {}
+      :draw_with(fault) => _ = draw_to(edit blocks, frequency, edit memory, fault) catch _ {
+        continue
+      }
+      :draw => draw_listed_to(edit blocks, frequency, edit memory)
+      :lose_memory(junk) => {
+        memory.fill(junk)
+        blocks.forget_device()
+      }
+    }
+  }
+
+  _ = draw_to(edit blocks, frequency, edit memory, none)
+  memory == blocks.bytes(frequency)
 }
