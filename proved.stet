@@ -29,6 +29,7 @@ pub inline fn draw_to(
   edit memory: [u8],
   fault: Fault?,
 ) -> List<Range> fails DeviceBusy {
+  claim never panics
   proved require is_in_step(blocks, frequency, memory)
   claim is_in_step(blocks, frequency, memory)
   claim blocks.bytes(frequency) == (old blocks).bytes(frequency)

@@ -107,6 +107,7 @@ pub spec fn Blocks.differs_only_in(self, parameter: Parameter, before: Blocks) -
 // Every parameter starts as zeros. `upload_cost` is the fixed cost of one upload, as the number of
 // bytes that the device could be sent instead.
 pub fn Blocks.new(take layout: Layout, upload_cost: Size) -> Blocks {
+  claim never panics
   claim identical(result.layout, layout) and result.upload_cost() == upload_cost
   claim every frequency: Frequency {
     result.on_device(frequency) is none and every byte in result.bytes(frequency) { byte == 0 }
@@ -120,6 +121,7 @@ pub fn Blocks.new(take layout: Layout, upload_cost: Size) -> Blocks {
 
 // Sets a parameter from tightly packed floats, such as 9 for a mat3 or 6 for an array of two vec3s.
 pub fn Blocks.set(edit self, parameter: Parameter, values: [F32]) fails SetError {
+  claim never panics
   claim if fails { identical(self, old self) }
   claim succeeds == (old self).accepts(parameter, :floats, 4 * values.size)
   claim if succeeds { @holds(parameter, values.map(value => value.bits())) }
@@ -129,6 +131,7 @@ pub fn Blocks.set(edit self, parameter: Parameter, values: [F32]) fails SetError
 }
 
 pub fn Blocks.set_ints(edit self, parameter: Parameter, values: [i32]) fails SetError {
+  claim never panics
   claim if fails { identical(self, old self) }
   claim succeeds == (old self).accepts(parameter, :ints, 4 * values.size)
   claim if succeeds { @holds(parameter, values.map(value => u32.wrap(value))) }
@@ -139,6 +142,7 @@ pub fn Blocks.set_ints(edit self, parameter: Parameter, values: [i32]) fails Set
 
 // Sets a parameter of any kind from tightly packed little-endian words.
 pub fn Blocks.set_bytes(edit self, parameter: Parameter, bytes: [u8]) fails SetError {
+  claim never panics
   claim if fails { identical(self, old self) }
   claim succeeds == (old self).accepts(parameter, none, bytes.size)
   claim if succeeds { @holds(parameter, words_in(bytes)) }
@@ -178,10 +182,15 @@ inline fn Blocks.write(
   prove fits_its_stride(placed) and reach(placed) <= @bytes(placed.frequency).size
   proof numbers_are_in_items(placed, parameter.count)
   proof mul_monotonic(parameter.first + parameter.count, placed.count, placed.stride)
+  proof mul_nonnegative(parameter.first, placed.stride)
+  prove parameter.count * placed.packed_size == 4 * numbers_in(placed, parameter.count)
+  prove 0 <= 4 * numbers_in(placed, parameter.count) <= @bytes(placed.frequency).size
   needed = parameter.count * placed.packed_size
   if packed_size != needed { fail :wrong_size(placed.name, needed, packed_size) }
   if packed_size == 0 { return }
 
+  proof mul_nonnegative(parameter.first, placed.stride)
+  proof mul_nonnegative(parameter.count - 1, placed.stride)
   start = placed.offset + parameter.first * placed.stride
   end = start + padding.padded_size(placed, parameter.count)
   prove end <= reach(placed)
@@ -206,7 +215,11 @@ inline fn Blocks.write(
 }
 
 // A block's current bytes, in the device's arrangement. Its padding is zeros.
-pub fn Blocks.bytes(self, frequency: Frequency) -> [u8] { @blocks[Int(frequency)].bytes() }
+pub fn Blocks.bytes(self, frequency: Frequency) -> [u8] {
+  claim never panics
+
+  @blocks[Int(frequency)].bytes()
+}
 
 // A range of bytes to copy to the same offset in the device's block for `frequency`.
 pub data Upload { frequency: Frequency, offset: Size, size: Size }
@@ -252,6 +265,9 @@ internal spec fn ranges_in(uploads: [Upload], frequency: Frequency) -> [Range] {
 // Returns a draw's uploads as a list, for a device that takes them in a batch. Copy them from
 // `bytes`. They count as made, so if one of them fails, call `forget_device`.
 pub inline fn Blocks.draw(edit self) -> List<Upload> {
+  claim terminates
+  claim never panics
+
   // Each block gets just the uploads that its changes need, and then counts as up to date.
   claim every upload in result { upload.offset + upload.size <= @bytes(upload.frequency).size }
   claim every frequency: Frequency { @bytes(frequency) == (old self).bytes(frequency) }
@@ -286,6 +302,7 @@ pub inline fn Blocks.draw(edit self) -> List<Upload> {
 
 // Makes the next draw upload everything, as is needed when the device has lost its memory.
 pub fn Blocks.forget_device(edit self) {
+  claim never panics
   claim every frequency: Frequency {
     @on_device(frequency) is none and @bytes(frequency) == (old self).bytes(frequency)
   }

@@ -34,10 +34,10 @@ pub type Block {
   // Each range that a `send` has accepted. proved.stet shows that these are the real calls.
   pub readonly history: ProofOnly<List<Range>> = proof_only([]),
 }
-  claim @size % word_size == 0
-  claim @current.size == @sent.size and @current.size % line_size == 0
-  claim @size <= @current.size <= @touched.size * group_size
-  claim @end_group <= @touched.size
+  where current.size == sent.size,
+    size <= current.size <= touched.size * group_size,
+    end_group <= touched.size
+  claim @size % word_size == 0 and @current.size % line_size == 0
   claim every at in @size..@current.size { @current[at] == @sent[at] }
 
   // No change can be missed: each is in a line that the next draw looks at.
@@ -143,12 +143,14 @@ pub inline fn Block.send_changes<E>(edit self, send: fn(Size, [u8]) fails E) fai
   @uploads.clear()
   if @is_device_known { @plan_touched_lines() } else { @plan_whole_upload() }
 
+  prove every range in @uploads.list { range.start < range.end <= @size }
+
   // If an upload fails, this is left false, and the next draw starts over.
   @is_device_known = false
   for done, range in @uploads.list {
     invariant @history == old @history + @uploads.list[..done]
 
-    send(range.start, @current[range.start..range.end])
+    send(range.start, @bytes_in(range))
     @history = proof_only(@history + [range])
   }
 
@@ -157,7 +159,16 @@ pub inline fn Block.send_changes<E>(edit self, send: fn(Size, [u8]) fails E) fai
   prove @on_device() == some((old self).bytes())
 }
 
+fn Block.bytes_in(self, range: Range) -> [u8] {
+  proved require range.start <= range.end <= @size
+  claim never panics
+
+  @current[range.start..range.end]
+}
+
 fn Block.plan_whole_upload(edit self) {
+  proved require @uploads.list.is_empty()
+
   @sent.copy_from(@current)
   @touched.fill(0)
   (@first_group, @end_group) = (@touched.size, 0)
@@ -168,6 +179,7 @@ simd fn Block.plan_touched_lines(edit self) {
   spec change = Change { before: (old @sent)[..old @size], after: (old self).bytes() }
 
   proved require @uploads.list.is_empty()
+  claim never panics
   claim @sent == @current
   claim change.is_planned(@uploads.list, @uploads.upload_cost, @size)
 
@@ -260,9 +272,10 @@ inline fn add_changed_words(
   change: ProofOnly<Change>,
 ) {
   require changed != 0
-  proved require start % line_size == 0
+  proved require start % line_size == 0, start + line_size <= 1 << 56
   proved require every word in 0..16 { has_bit(changed, word) == change.alters(start / 4 + word) }
   proved require change.is_planned(uploads.list, uploads.upload_cost, start)
+  claim never panics
   claim change.is_planned(uploads.list, uploads.upload_cost, start + line_size)
   claim uploads.upload_cost == old uploads.upload_cost
 
@@ -310,11 +323,13 @@ inline fn add_words(
   end: Int,
   change: ProofOnly<Change>,
 ) {
-  proved require start % line_size == 0, 0 <= first < end <= 16
+  proved require start % line_size == 0, start + line_size <= 1 << 56, 0 <= first < end <= 16
   proved require change.is_planned(uploads.list, uploads.upload_cost, start + 4 * first)
   proved require change.is_worth_sending(start + 4 * first, start + 4 * end, uploads.upload_cost)
+  claim never panics
   claim change.is_planned(uploads.list, uploads.upload_cost, start + 4 * end)
   claim uploads.upload_cost == old uploads.upload_cost
 
+  prove if uploads.list.last() is some(last) { last.end <= start + 4 * first }
   uploads.add(start + first * word_size, start + end * word_size)
 }

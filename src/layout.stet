@@ -49,7 +49,7 @@ pub type Parameter {
   // The items of the array that it stands for, which are all of them until `items` narrows it.
   pub readonly first: Size,
   pub readonly count: Size,
-}
+} where first + count <= 1 << 56
 
 pub data NoSuchItems { first: Int, count: Int, available: Int }
 
@@ -61,6 +61,7 @@ pub NoSuchItems is Shown {
 
 // Returns a handle for part of an array, such as the lights that are in use.
 pub inline fn Parameter.items(self, first: Int, count: Int) -> Parameter fails NoSuchItems {
+  claim never panics
   claim succeeds == (first >= 0 and count >= 0 and first + count <= @count)
   claim if succeeds { result.first == @first + first and result.count == count }
 
@@ -78,9 +79,7 @@ pub type Layout {
   name_hashes: List<u64> = [],
   by_name: Map<Text, Parameter> = Map(),
   used: [Size; 3] = [0; 3],  // The bytes taken so far in each frequency's block.
-}
-  claim @name_hashes.size == @placements.size
-
+} where name_hashes.size == placements.size
   // Every declared parameter is inside its block, and no two share a byte.
   claim every placement in @placements { is_inside(placement, @used) }
   claim every i, later in @placements {
@@ -200,6 +199,7 @@ pub fn Layout.new() -> Layout { Layout {} }
 // Declares a single value, such as a color or a matrix.
 pub fn Layout.add(edit self, name: Str, frequency: Frequency, shape: Shape) -> Parameter
     fails DeclarationError {
+  claim never panics
   claim if fails { identical(self, old self) }
   claim if succeeds {
     placed = @placements[result.index]
@@ -222,6 +222,7 @@ pub fn Layout.add_array(
   shape: Shape,
   count: Size,
 ) -> Parameter fails DeclarationError {
+  claim never panics
   claim if fails { identical(self, old self) }
   claim if succeeds {
     placed = @placements[result.index]
@@ -248,6 +249,7 @@ pub fn Layout.add_records(
   fields: [Field],
   count: Size,
 ) -> Parameter fails DeclarationError {
+  claim never panics
   claim if fails { identical(self, old self) }
   claim if succeeds {
     placed = @placements[result.index]

@@ -9,6 +9,8 @@ import ./offsets {
 // The bytes from the first number of `count` items to the end of their last.
 pub inline fn padded_size(placed: Placement, count: Size) -> Size {
   require count > 0
+  proved require placed.pieces.size > 0,
+    (count - 1) * placed.stride + extent(placed.pieces) <= 1 << 56
 
   last = placed.pieces[placed.pieces.size - 1]
   (count - 1) * placed.stride + last.offset + last.words * word_size
@@ -74,6 +76,9 @@ pub inline fn spread(
         padding_only_spreads(placed, number, from)
       }
 
+      prove from + piece.words <= numbers_in(placed, count)
+      prove padded_offset(placed, from + piece.words - 1) + 4 <= bytes.size
+      prove 0 <= to and to + 4 * piece.words <= bytes.size
       spec before = bytes
       match piece.words {
         4 => store_words<4>(edit bytes, to, from, word_at)
