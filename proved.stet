@@ -271,6 +271,13 @@ proof fn same_value_is_same_bytes(
   }
 }
 
+// Some items of an array are known wherever the array is, and are placed as it is.
+pub proof fn items_keep_their_placement(layout: Layout, array: Parameter, first: Int, count: Int) {
+  claim if layout.placement(array) is some(whole) and array.items(first, count) returns part {
+    layout.placement(part) is some(placed) and identical(placed, whole)
+  }
+}
+
 pub type Step =
   | set(Parameter, Value)
   | draw_with(Fault?)

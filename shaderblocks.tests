@@ -63,6 +63,26 @@ test "a parameter of another shader, or one that was declared too late, is refus
   expect blocks.set(each(glow, late), [1, 2, 3]) fails :unknown_parameter
 }
 
+test "a handle from another layout works only if its name and position are the same here" {
+  var layout = Layout.new(), other = Layout.new()
+  for name in ["tint", "glow", "fog"] { _ = layout.add(name, :material, :float) }
+  tint = other.add("tint", :object, :vec4)
+  fog = other.add("fog", :material, :float)
+  var blocks = Blocks.new(layout, 64)
+  expect blocks.set(fog, [2]) fails :unknown_parameter
+
+  // This layout's block and shape apply, and not the other's.
+  blocks.set(tint, [1])
+  expect blocks.floats(:material) == [1, 0, 0, 0]
+}
+
+test "a record that mixes numbers refuses ints too" {
+  var layout = Layout.new()
+  lights = layout.add_records("lights", :frame, [("radius", :float), ("kind", :int)], 1)
+  var blocks = Blocks.new(layout, 64)
+  expect blocks.set_ints(lights, [1, 2]) fails :wrong_numbers("lights", :mixed)
+}
+
 test "an empty array takes an empty value" {
   var layout = Layout.new()
   bones = layout.add_array("bones", :object, :mat4, 0)
@@ -200,6 +220,22 @@ test "a draw that fails loses no change" {
   expect blocks.drawn() == [(:material, 0, 16), (:object, 0, 4)]
 }
 
+test "a block is sent whole after any of its uploads fails, even the last or a whole one" {
+  var layout = Layout.new()
+  weights = layout.add_array("weights", :frame, :float, 3)
+  var blocks = Blocks.new(layout, 0)
+  _ = blocks.draw()
+  blocks.set(weights, [1, 2, 3])
+  offset = each(0, 16, 32)
+  expect blocks.draw_with((upload, _) => if upload.offset == offset {
+    fail DeviceBusy {}
+  }) fails DeviceBusy {}
+
+  expect blocks.draw_with((_, _) => fail DeviceBusy {}) fails DeviceBusy {}
+  expect blocks.drawn() == [(:frame, 0, 48)]
+  expect blocks.drawn() == []
+}
+
 test "some items of an array, or one field of one record, can be set by themselves" {
   var layout = Layout.new()
   lights = layout.add_records("lights", :frame, [("color", :vec3), ("radius", :float)], 4)
@@ -233,6 +269,14 @@ test "a handle for a longer array of the same name can't write past this one" {
 test "each refusal says what was wrong" {
   expect "{SetError.wrong_size("tint", 12, 16)}" == "tint takes 12 packed bytes, but got 16"
   expect "{SetError.wrong_numbers("mode", :ints)}" == "mode holds ints"
+  expect "{SetError.wrong_numbers("tint", :floats)}" == "tint holds floats"
+  expect "{SetError.wrong_numbers("sun", :mixed)}"
+    == "sun holds floats and ints, so set its fields or its bytes"
+  expect "{SetError.unknown_parameter}"
+    == "the parameter isn't in the layout that these blocks were made from"
+  expect "{DeclarationError.no_fields("sun")}" == "sun is a record with no fields"
+  expect "{DeclarationError.too_large("bones")}"
+    == "bones would make its block larger than memory can address"
   expect "{DeclarationError.duplicate_name("tint")}" == "tint is declared twice"
   expect "{NoSuchItems { first: 2, count: 3, available: 4 }}"
     == "can't take 3 from item 2 of an array of 4"

@@ -64,6 +64,7 @@ pub inline fn Parameter.items(self, first: Int, count: Int) -> Parameter fails N
   claim never panics
   claim succeeds == (first >= 0 and count >= 0 and first + count <= @count)
   claim if succeeds { result.first == @first + first and result.count == count }
+  claim if succeeds { result.index == @index and result.name_hash == @name_hash }
 
   if first < 0 or count < 0 or count > @count - first {
     fail NoSuchItems { first, count, available: @count }
@@ -99,6 +100,20 @@ pub type Layout {
         is_clear_of(later, earlier)
       }
     }
+  }
+
+  // A name finds the whole of the parameter that has it.
+  claim every name, parameter in @by_name {
+    parameter.index < @placements.size
+      and @placements[parameter.index].name == name
+      and @name_hashes[parameter.index] == parameter.name_hash
+      and parameter.first == 0
+      and parameter.count == @placements[parameter.index].count
+  }
+
+  // A later declaration never moves an earlier one, or spoils its handle.
+  claim every pub method {
+    (old @placements).is_prefix_of(@placements) and (old @name_hashes).is_prefix_of(@name_hashes)
   }
 
 spec fn is_inside(placement: Placement, used: [Size; 3]) -> Bool {
@@ -280,6 +295,7 @@ pub fn Layout.add_records(
     invariant @placements.size == records.index + 1 + at
     invariant identical(@placements[..records.index], old @placements)
     invariant identical(@placements[records.index], record)
+    invariant (old @name_hashes).is_prefix_of(@name_hashes)
     invariant @used[Int(frequency)] == offset + stride * count
     invariant @name_hashes[records.index] == records.name_hash
     invariant every done in 0..at {
@@ -304,7 +320,16 @@ pub fn Layout.add_records(
   records
 }
 
-pub fn Layout.find(self, name: Str) -> Parameter? { @by_name.get(name) }
+pub fn Layout.find(self, name: Str) -> Parameter? {
+  claim if result is some(found) {
+    @placement(found) is some(placed)
+      and placed.name == name
+      and found.first == 0
+      and found.count == placed.count
+  }
+
+  @by_name.get(name)
+}
 
 // Returns none if the handle is from a layout that has something else at its index.
 pub inline fn Layout.placement(self, parameter: Parameter) -> read Placement? {

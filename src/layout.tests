@@ -41,6 +41,33 @@ test "a name can't be used twice, even in another block" {
   expect layout.add_array("tint", :object, :vec4, 2) fails :duplicate_name("tint")
 }
 
+test "a field's full name can't be used by a later declaration" {
+  var layout = Layout.new()
+  _ = layout.add_records("sun", :frame, [("beam.color", :vec3)], 1)
+  expect layout.add("sun.beam.color", :object, :vec3) fails :duplicate_name("sun.beam.color")
+  expect layout.add_records("sun", :object, [("size", :float)], 1) fails :duplicate_name("sun")
+  expect layout.add_records("sun.beam", :object, [("color", :vec3)], 1) fails :duplicate_name(
+    "sun.beam.color"
+  )
+}
+
+test "a field's short name is free for other records and parameters" {
+  var layout = Layout.new()
+  _ = layout.add("color", :frame, :vec3)
+  _ = layout.add_records("sun", :frame, [("color", :vec3)], 1)
+  expect layout.add_records("moon", :frame, [("color", :vec3)], 1) succeeds
+}
+
+test "a block can be filled to the last byte that can be addressed, and no further" {
+  var layout = Layout.new()
+  _ = layout.add_array("most", :frame, :vec4, (1 << 52) - 1)
+  _ = layout.add("nearly", :frame, :vec3)
+  expect layout.add("pair", :frame, :vec2) fails :too_large("pair")
+  expect layout.add("last", :frame, :float) succeeds
+  expect layout.add("extra", :frame, :float) fails :too_large("extra")
+  expect layout.add("extra", :object, :float) succeeds
+}
+
 test "an array that no memory could hold is refused" {
   var layout = Layout.new()
   expect layout.add_array("bones", :object, :mat4, 1 << 56) fails :too_large("bones")
