@@ -1,0 +1,31 @@
+// The laws hold for any arguments that meet their conditions. These show that real ones do.
+
+fn scene() -> Layout {
+  var layout = Layout.new()
+  _ = layout.add_records("lights", :frame, [("color", :vec3), ("kind", :int), ("cone", :vec2)], 3)
+  _ = layout.add("time", :frame, :float)
+  layout
+}
+
+test "a device catches up after a failed upload and a lost memory" {
+  layout = scene()
+  (time, kinds) = (try layout.find("time"), try layout.find("lights.kind"))
+  var memory = List.filled(112, u8(0xcd))
+  steps: List<Step> = [
+    :draw,
+    :set(time, :floats([1])),
+    :set(kinds, :ints([-1, 0, 7])),
+    :draw_with(Fault { upload: 1, junk: List.filled(112, u8(0xee)) }),
+    each(Step.draw_with(none), :lose_memory(9)),
+  ]
+
+  expect matches_after(layout, 0, :frame, edit memory, steps)
+  expect memory.le32(12) == 0xffff_ffff and memory.le32(76) == 7 and memory.le32(96) == 0x3f80_0000
+}
+
+test "a value that's set again after some detours is accepted, and isn't uploaded" {
+  var blocks = Blocks.new(scene(), 64)
+  cone = (try blocks.layout.find("lights.cone")).item(1)
+  detours: List<Value> = [:floats([3, 4]), :bytes([1, 2, 3, 4, 5, 6, 7, 8])]
+  expect redraw_same_value(edit blocks, cone, detours, :floats([1, 2])).is_empty()
+}
