@@ -6,7 +6,7 @@ import ./shaderblocks {
 import ./src/block { Block }
 import ./src/change { are_right_uploads, is_copied, no_change_is_no_upload, uploads_suffice }
 import ./src/layout { numbers_are_apart }
-import ./src/offsets { numbers_in, padded_offset, start_of, holds_word }
+import ./src/offsets { holds_word, numbers_in, padded_offset, start_of }
 import ./src/ranges { Range }
 
 // `memory` is the device's buffer for one block. Wherever `blocks` relies on what that holds, it's
@@ -29,8 +29,8 @@ pub inline fn draw_to(
   edit memory: [u8],
   fault: Fault?,
 ) -> List<Range> fails DeviceBusy {
-  claim never panics
   proved require is_in_step(blocks, frequency, memory)
+  claim never panics
   claim is_in_step(blocks, frequency, memory)
   claim blocks.bytes(frequency) == (old blocks).bytes(frequency)
   claim if fault is none { succeeds }
@@ -86,7 +86,6 @@ proof fn settles(block: Block, was: Block, made: [Range], before: [u8], after: [
   claim if identical(block, was) { block.on_device() is none or after == before }
 
   if block.is_drawn_from(was) {
-    prove block.history[was.history.size..] == made
     uploads_suffice(made, was.on_device(), was.bytes(), was.upload_cost(), before, after)
   }
 }
@@ -211,21 +210,13 @@ pub fn set_and_restore(edit blocks: Blocks, parameter: Parameter, detours: [Valu
     blocks.on_device(frequency) == (old blocks).on_device(frequency)
   }
 
-  for detour in detours {
-    invariant identical(blocks.layout, old blocks.layout)
-    invariant blocks.differs_only_in(parameter, old blocks)
-    invariant every frequency: Frequency {
-      blocks.on_device(frequency) == (old blocks).on_device(frequency)
-    }
-
-    set_value(edit blocks, parameter, detour)
-  }
+  for detour in detours { set_value(edit blocks, parameter, detour) }
 
   set_value(edit blocks, parameter, value)
   proof same_value_is_same_bytes(old blocks, blocks, parameter, words_of(value))
 }
 
-// So it causes no upload.
+// So a value that's set again causes no upload, and nor does one that's changed and changed back.
 pub fn redraw_same_value(
   edit blocks: Blocks,
   parameter: Parameter,
@@ -266,8 +257,6 @@ proof fn same_value_is_same_bytes(
       at = start_of(placed, parameter.first) + padded_offset(placed, number)
       0 <= at <= now.size - 4 and every byte in at..at + 4 { now[byte] == was[byte] }
     }
-
-    prove now == was
   }
 }
 
@@ -298,6 +287,7 @@ pub fn matches_after(
 
   var blocks = Blocks.new(layout, upload_cost)
   for step in steps {
+    // Between steps, the blocks are never wrong about what the device holds.
     invariant is_in_step(blocks, frequency, memory)
 
     match step {

@@ -56,6 +56,8 @@ pub type Blocks { pub readonly layout: Layout, blocks: [Block; 3] }
   claim every pub method {
     identical(@layout, old @layout) and @upload_cost() == (old self).upload_cost()
   }
+
+  // Only a draw or a lost device changes what the device is taken to hold.
   claim every pub method except [draw, draw_with, forget_device] {
     every frequency: Frequency { @on_device(frequency) == (old self).on_device(frequency) }
   }
@@ -179,6 +181,7 @@ inline fn Blocks.write(
     fail :wrong_numbers(placed.name, placed.numbers)
   }
 
+  // The items are inside the block, so no size or offset below can overflow.
   prove fits_its_stride(placed) and reach(placed) <= @bytes(placed.frequency).size
   proof numbers_are_in_items(placed, parameter.count)
   proof mul_monotonic(parameter.first + parameter.count, placed.count, placed.stride)
@@ -189,7 +192,6 @@ inline fn Blocks.write(
   if packed_size != needed { fail :wrong_size(placed.name, needed, packed_size) }
   if packed_size == 0 { return }
 
-  proof mul_nonnegative(parameter.first, placed.stride)
   proof mul_nonnegative(parameter.count - 1, placed.stride)
   start = placed.offset + parameter.first * placed.stride
   end = start + padding.padded_size(placed, parameter.count)
@@ -199,6 +201,7 @@ inline fn Blocks.write(
     padding.spread(edit bytes, placed, parameter.count, packed_size, word_at)
   })
 
+  // What `spread` claims of its slice carries over to the whole block.
   spec after = @bytes(placed.frequency)
   prove after.size == before.size
     and every at in 0..after.size { start <= at < end or after[at] == before[at] }
@@ -229,6 +232,8 @@ pub data Upload { frequency: Frequency, offset: Size, size: Size }
 // block whole, since the device may have got any part of the upload.
 pub fn Blocks.draw_with<E>(edit self, send: fn(Upload, [u8]) fails E) fails E {
   claim every frequency: Frequency { @bytes(frequency) == (old self).bytes(frequency) }
+
+  // proved.stet's `draw_to` says what this means for a device.
   claim every frequency: Frequency {
     (block, before) = (@block(frequency), (old self).block(frequency))
     block.is_drawn_from(before)
@@ -277,6 +282,7 @@ pub inline fn Blocks.draw(edit self) -> List<Upload> {
     are_right_uploads(ranges, (old self).on_device(frequency), @bytes(frequency), @upload_cost())
   }
 
+  // The prover only follows this closure through the three blocks if `draw` is inline.
   var uploads = List<Upload>()
   @draw_with((upload, _) => {
     invariant every made in uploads {

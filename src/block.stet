@@ -67,8 +67,7 @@ pub spec fn Block.has_values_of(self, before: Block) -> Bool {
   @size == before.size and @current == before.current and @upload_cost() == before.upload_cost()
 }
 
-// This is `before` after a draw that succeeded: it sent just the right ranges, and changed no
-// value.
+// A draw that began at `before` has sent just the right ranges, and the device is up to date.
 pub spec fn Block.is_drawn_from(self, before: Block) -> Bool {
   opaque
 
@@ -184,14 +183,8 @@ simd fn Block.plan_touched_lines(edit self) {
   claim change.is_planned(@uploads.list, @uploads.upload_cost, @size)
 
   for group in @first_group..@end_group {
-    invariant @sent.size == @current.size and @touched.size == (old @touched).size
-    invariant @uploads.upload_cost == old @uploads.upload_cost
     invariant every at in 0..@sent.size {
       @sent[at] == if at < group * group_size { @current[at] } else { (old @sent)[at] }
-    }
-
-    invariant every other in 0..@touched.size {
-      @touched[other] == if @first_group <= other < group { 0 } else { (old @touched)[other] }
     }
 
     invariant change.is_planned(@uploads.list, @uploads.upload_cost, group * group_size)
@@ -202,8 +195,6 @@ simd fn Block.plan_touched_lines(edit self) {
     spec var from = group * lines_per_group
     while lines != 0 {
       invariant group * lines_per_group <= from <= (group + 1) * lines_per_group
-      invariant @sent.size == @current.size
-      invariant @uploads.upload_cost == old @uploads.upload_cost
       invariant every k in 0..64 {
         has_bit(lines, k)
           == (group * lines_per_group + k >= from and has_bit((old @touched)[group], k))
@@ -218,10 +209,7 @@ simd fn Block.plan_touched_lines(edit self) {
 
       line = group * lines_per_group + masks.first_set_bit(lines)
       prove is_touched(old @touched, line)
-      prove every skipped in from..line { not is_touched(old @touched, skipped) }
       prove every at in from * line_size..line * line_size { @current[at] == (old @sent)[at] }
-      prove every word in from * 16..line * 16 { not change.alters(word) }
-      prove change.is_planned(@uploads.list, @uploads.upload_cost, line * line_size)
       start: Size = line * line_size
       lines = masks.clear_first_set_bit(lines)
       changed = sync_line(@current[start..start + line_size], edit @sent[start..start + line_size])
@@ -232,16 +220,6 @@ simd fn Block.plan_touched_lines(edit self) {
 
       spec from = line + 1
     }
-
-    prove every skipped in from..(group + 1) * lines_per_group {
-      not is_touched(old @touched, skipped)
-    }
-
-    prove every at in from * line_size..min((group + 1) * group_size, @sent.size) {
-      @current[at] == (old @sent)[at]
-    }
-
-    prove every word in from * 16..group * 1024 + 1024 { not change.alters(word) }
   }
 
   @first_group = @touched.size
@@ -307,7 +285,6 @@ inline fn add_changed_words(
     prove has_bit(changed, first)
     prove every k in first..end { has_bit(changed, k) }
     prove not has_bit(changed, 16) and first < 16
-    prove end <= 16 and not has_bit(changed, end)
     add_words(edit uploads, start, first, end, change)
     spec from = end + 1
   }
@@ -330,6 +307,5 @@ inline fn add_words(
   claim change.is_planned(uploads.list, uploads.upload_cost, start + 4 * end)
   claim uploads.upload_cost == old uploads.upload_cost
 
-  prove if uploads.list.last() is some(last) { last.end <= start + 4 * first }
   uploads.add(start + first * word_size, start + end * word_size)
 }

@@ -85,11 +85,7 @@ pub proof fn uploads_suffice(
   require is_copied(ranges, wanted, before, after)
   claim after == wanted
 
-  if on_device is none {
-    prove wanted.size == 0 or ranges[0].end == wanted.size
-    return
-  }
-
+  // A byte that differs is in a changed word, and each of those was copied.
   prove every at in 0..wanted.size {
     before[at] == wanted[at] or Change { before, after: wanted }.alters(at / 4)
   }
@@ -99,8 +95,4 @@ pub proof fn uploads_suffice(
 pub proof fn no_change_is_no_upload(ranges: [Range], wanted: [u8], upload_cost: Int) {
   require are_right_uploads(ranges, some(wanted), wanted, upload_cost)
   claim ranges.size == 0
-
-  if ranges.size > 0 {
-    prove not Change { before: wanted, after: wanted }.alters(ranges[0].start / 4)
-  }
 }

@@ -7,8 +7,8 @@ import ./device { Alignment, Frequency, Numbers, Piece, Shape, register_size, wo
 import ./offset_lemmas { items_are_apart, number_is_in_its_item }
 import ./offsets {
   are_in_order, end_of_fields, extent, fits_its_stride, is_clear_of, is_field_of, is_within,
-  item_of, numbers_in, padded_offset, start_of, offsets_in, offsets_of_record, offsets_of_shape,
-  reach, start_after,
+  item_of, numbers_in, offsets_in, offsets_of_record, offsets_of_shape, padded_offset, reach,
+  start_after, start_of,
 }
 
 pub type DeclarationError = duplicate_name(Text) | no_fields(Text) | too_large(Text)
@@ -87,8 +87,7 @@ pub type Layout {
     every earlier in @placements[..i] { are_apart(earlier, later) }
   }
 
-  // The numbers of each parameter and field fit its room, and only a record shares any with
-  // another.
+  // Each placement's numbers fit its room. None are shared, except by a record and its own fields.
   claim every placement in @placements {
     fits_its_stride(placement) and reach(placement) <= @used[Int(placement.frequency)]
   }
@@ -148,6 +147,7 @@ spec fn Layout.declares(
     and offsets_in(placed.pieces) == expected
 }
 
+// `field` is where the device expects `fields[at]`, and all of it is inside its record.
 spec fn is_placed_in(record: Placement, fields: [Field], at: Int, field: Placement) -> Bool {
   require 0 <= at < fields.size
 
@@ -168,45 +168,6 @@ pub spec fn Layout.may_overlap(self, a: Parameter, b: Parameter) -> Bool {
     and (a.index == b.index
       or is_field_of(@placements, a.index, b.index)
       or is_field_of(@placements, b.index, a.index))
-}
-
-// Any other two have no byte in common.
-pub proof fn numbers_are_apart(
-  layout: Layout,
-  a: Parameter,
-  a_number: Int,
-  b: Parameter,
-  b_number: Int,
-) {
-  require layout.placement(a) is some(placed) and 0 <= a_number < numbers_in(placed, a.count)
-  require layout.placement(b) is some(placed) and 0 <= b_number < numbers_in(placed, b.count)
-  require not layout.may_overlap(a, b)
-  claim if layout.placement(a) is some(x)
-      and layout.placement(b) is some(y)
-      and x.frequency == y.frequency {
-    distance = start_of(x, a.first)
-      + padded_offset(x, a_number)
-      - start_of(y, b.first)
-      - padded_offset(y, b_number)
-    distance >= 4 or distance <= -4
-  }
-
-  (x, y) = (layout.placements[a.index], layout.placements[b.index])
-  (i, j) = (a.first + item_of(x, a_number), b.first + item_of(y, b_number))
-  number_is_in_its_item(x, a.first, a.count, a_number)
-  number_is_in_its_item(y, b.first, b.count, b_number)
-  if x.frequency != y.frequency { return }
-  if a.index == b.index
-      or is_field_of(layout.placements, a.index, b.index)
-      or is_field_of(layout.placements, b.index, a.index) {
-    prove is_within(x, y) or is_within(y, x)
-    prove i != j
-  } else {
-    prove is_clear_of(x, y) or is_clear_of(y, x)
-  }
-
-  items_are_apart(x, i, y, j)
-  items_are_apart(y, j, x, i)
 }
 
 pub fn Layout.new() -> Layout { Layout {} }
@@ -474,7 +435,6 @@ fn add_pieces(edit pieces: List<Piece>, shape: Shape, start: Size) {
   claim offsets_in(pieces).size == offsets_in(old pieces).size + shape.rows * shape.columns
 
   for column, piece in device.pieces(shape) {
-    invariant are_in_order(pieces)
     invariant extent(pieces)
       <= if column == 0 { start } else { start + 16 * (column - 1) + 4 * shape.rows }
     invariant offsets_in(pieces)
@@ -504,4 +464,34 @@ fn add_piece(edit pieces: List<Piece>, offset: Size, words: device.Extent) {
 fn kind_of_numbers(fields: [Field]) -> Numbers {
   if fields.all(((_, shape)) => shape.numbers == :floats) { return :floats }
   if fields.all(((_, shape)) => shape.numbers == :ints) { :ints } else { :mixed }
+}
+
+// Two handles that may not overlap have no byte in common.
+pub proof fn numbers_are_apart(
+  layout: Layout,
+  a: Parameter,
+  a_number: Int,
+  b: Parameter,
+  b_number: Int,
+) {
+  require layout.placement(a) is some(placed) and 0 <= a_number < numbers_in(placed, a.count)
+  require layout.placement(b) is some(placed) and 0 <= b_number < numbers_in(placed, b.count)
+  require not layout.may_overlap(a, b)
+  claim if layout.placement(a) is some(x)
+      and layout.placement(b) is some(y)
+      and x.frequency == y.frequency {
+    distance = start_of(x, a.first)
+      + padded_offset(x, a_number)
+      - start_of(y, b.first)
+      - padded_offset(y, b_number)
+    distance >= 4 or distance <= -4
+  }
+
+  (x, y) = (layout.placements[a.index], layout.placements[b.index])
+  (i, j) = (a.first + item_of(x, a_number), b.first + item_of(y, b_number))
+  number_is_in_its_item(x, a.first, a.count, a_number)
+  number_is_in_its_item(y, b.first, b.count, b_number)
+  if x.frequency != y.frequency { return }
+  items_are_apart(x, i, y, j)
+  items_are_apart(y, j, x, i)
 }

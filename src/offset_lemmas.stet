@@ -25,6 +25,7 @@ pub proof fn item_is_in_order(pieces: [Piece]) {
   if pieces.size > 0 { item_is_in_order(pieces[..pieces.size - 1]) }
 }
 
+// The padded offset of a number, from its item and its index within that.
 pub proof fn number_of_item(placed: Placement, item: Int, within: Int) {
   spec in_item = offsets_in(placed.pieces)
 
@@ -32,10 +33,6 @@ pub proof fn number_of_item(placed: Placement, item: Int, within: Int) {
 
   claim padded_offset(placed, numbers_in(placed, item) + within)
     == item * placed.stride + in_item[within]
-
-  number = item * in_item.size + within
-  mul_nonnegative(item, in_item.size)
-  prove number / in_item.size == item and number % in_item.size == within
 }
 
 // Padding never brings two numbers closer than they are when they're packed.
@@ -46,7 +43,6 @@ pub proof fn padding_only_spreads(placed: Placement, first: Int, second: Int) {
   item_is_in_order(placed.pieces)
   each_item = offsets_in(placed.pieces).size
   (a, b) = (first / each_item, second / each_item)
-  prove a <= b
   if a < b { mul_monotonic(4 * each_item, placed.stride, b - a - 1) }
 }
 
@@ -63,11 +59,7 @@ pub proof fn numbers_are_in_items(placed: Placement, items: Int) {
   }
 
   item_is_in_order(placed.pieces)
-  each_item = offsets_in(placed.pieces).size
-  mul_monotonic(1, each_item, items)
   if items == 0 { return }
-  number_of_item(placed, 0, 0)
-  number_of_item(placed, items - 1, each_item - 1)
   prove every number in 0..count {
     4 * number <= padded_offset(placed, number) <= end - 4 * (count - number)
   } by {
@@ -91,12 +83,6 @@ pub proof fn numbers_of_piece(placed: Placement, item: Int, at: Int) {
   }
 
   offsets_grow(placed.pieces, at + 1)
-  prove every word in 0..piece.words {
-    padded_offset(placed, numbers_in(placed, item) + earlier + word)
-      == item * placed.stride + piece.offset + 4 * word
-  } by {
-    number_of_item(placed, item, earlier + word)
-  }
 }
 
 proof fn offsets_grow(pieces: [Piece], count: Int) {
@@ -117,9 +103,10 @@ pub proof fn number_is_in_its_item(placed: Placement, first: Int, count: Int, nu
   claim 0 <= item < count, 0 <= within <= extent(placed.pieces) - 4
 
   item_is_in_order(placed.pieces)
-  number_of_item(placed, item, number % offsets_in(placed.pieces).size)
 }
 
+// Items of placements that are clear of each other share no byte, and nor do different items of a
+// record and its field.
 pub proof fn items_are_apart(a: Placement, a_item: Int, b: Placement, b_item: Int) {
   spec a_start = start_of(a, a_item)
   spec b_start = start_of(b, b_item)
@@ -130,9 +117,4 @@ pub proof fn items_are_apart(a: Placement, a_item: Int, b: Placement, b_item: In
   claim if is_clear_of(a, b) or (is_within(a, b) and a_item != b_item) {
     a_start + extent(a.pieces) <= b_start or b_start + extent(b.pieces) <= a_start
   }
-
-  mul_nonnegative(a_item, a.stride)
-  mul_monotonic(b_item + 1, b.count, b.stride)
-  if a_item < b_item { mul_monotonic(a_item + 1, b_item, a.stride) }
-  if b_item < a_item { mul_monotonic(b_item + 1, a_item, a.stride) }
 }

@@ -82,6 +82,7 @@ pub spec fn end_of_fields(fields: [Field]) -> Int {
   aligned(end_of_fields(fields[..fields.size - 1]), shape) + device.size_of(shape)
 }
 
+// The first offset from this one on where the shape may begin.
 pub spec fn aligned(offset: Int, shape: Shape) -> Int {
   match shape.alignment {
     4 => (offset + 3) / 4 * 4
@@ -97,6 +98,7 @@ pub spec fn offsets_of_record(fields: [Field]) -> [Int] {
   offsets_of_record(earlier) + offsets_of_shape(shape, start_after(earlier, shape))
 }
 
+// Where an item begins in its block.
 pub spec fn start_of(placed: Placement, item: Int) -> Int { placed.offset + item * placed.stride }
 
 // How many numbers there are in this many items.

@@ -67,6 +67,8 @@ pub inline fn spread(
 
       proof numbers_of_piece(placed, item, at)
       to: Size = item * placed.stride + piece.offset
+
+      // The piece's numbers go at `to`, which is after every earlier number and inside `bytes`.
       prove padded_offset(placed, from) == to
       prove every number in from..from + piece.words {
         padded_offset(placed, number) == to + 4 * (number - from)
@@ -87,6 +89,7 @@ pub inline fn spread(
         else => store_words<1>(edit bytes, to, from, word_at)
       }
 
+      // Only those words were written.
       prove every other in 0..bytes.size {
         to <= other < to + 4 * piece.words or bytes[other] == before[other]
       }
