@@ -70,13 +70,30 @@ A set marks the 64-byte lines that it wrote, and a draw compares just those with
 | 1,024 matrices are set, and one has changed | 4 µs |
 
 ## What's proved
-- Each declared parameter is in its frequency's block, at an aligned offset, and an array's stride is a multiple of 16. The room that's reserved for one never overlaps another's or passes the end of the block. That its numbers fit that room, and where a record's fields go, is only tested.
-- Given a block's changed ranges, joining them drops no changed byte, leaves no gap that costs less than an upload, and adds no bytes but those of such gaps. Finding those ranges and sending the result is only tested.
-- A declaration or a value that's refused changes nothing. Which ones are refused is only tested.
-- `items` succeeds exactly when the items are inside the array.
+These hold for every layout, value and upload cost. Rules about several calls are in proved.stet, which makes the real calls. There `draw_with` is given a `send` that copies each upload to a buffer, or else fails and leaves junk in it.
+
+**Drawing**
+- After a draw's uploads, the device's bytes exactly match the current parameters. That holds for `draw_with` and `draw`, whatever the device started with, and after any sets, failed uploads and lost devices. It relies on your copying each upload as it's given, and calling `forget_device` if the device loses its memory or an upload from `draw`'s list fails.
+- A draw sends each changed word, and joins two changes exactly when they touch or the gap costs less than an upload. It sends no other words, unless the device may hold anything, and then it sends the whole block.
+- Setting a parameter to its existing value causes no upload, and nor does changing it and changing it back between two draws.
+
+**Setting**
+- A value is accepted exactly when the layout knows its handle, and it has the size and the kind of numbers that the layout recorded.
+- Each number's bits are stored at the place that the layout gives it, and no other byte of any block changes. `set_bytes` and `set_ints` keep every bit.
+- Setting one parameter never changes another, nor other items of its array, nor other fields of its record. A record and its own fields are the same numbers, so setting one does set the other.
+
+**Declaring**
+- Each parameter is in its frequency's block, at an aligned offset, and an array's stride is a multiple of 16. The room that's reserved for one never overlaps another's or passes the end of the block, and a later declaration never moves it.
+- A parameter's numbers fit its room, with a register for each column. A record's fields are inside it and apart, each at the next offset that's aligned for it.
+- If `find` returns a handle, it's for the whole of a parameter with that name. `items` succeeds exactly when the items are inside the array.
+
+A declaration or a value that's refused changes nothing. Declaring, setting and drawing never panic, unless memory runs out or your `send` panics. The compiler still keeps some guards, which `stet add` counts, but those calls are proved not to fail them.
 
 ## What's only tested
-- After a draw's uploads, the device's bytes exactly match the current parameters, even after a failed upload or a lost device.
-- Setting a parameter to its existing value causes no upload, and setting one never changes another.
+- That the shapes' sizes and alignments are those in the table above, since the proofs read the package's own table. Also that nothing gets more padding than it needs, and whether a parameter is recorded as floats, ints or both.
+- Which declarations are refused, that `find` knows every declared name, and which error a refusal gives.
+- That a handle from another layout is refused. Names are told apart by a 64-bit hash, so two that were chosen to collide would pass for each other at the same position.
+- That `set` stores every NaN as the same bits, which comes from `F32.bits`.
+- That the three blocks are sent in order, and that a failed upload makes only its own block be sent whole.
 
-Random shaders and edits are compared with a plain model, upload for upload, and a script runs a block of a million lights. Indexes into the blocks are checked at run time.
+Random shaders and edits are compared with a plain model, upload for upload, at costs from 0 to some thousands of bytes. A script runs a block of a million lights.
