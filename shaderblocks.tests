@@ -76,6 +76,16 @@ test "a handle from another layout works only if its name and position are the s
   expect blocks.floats(:material) == [1, 0, 0, 0]
 }
 
+test "a handle from another layout is refused even if the two names have the same hash" {
+  // These names collide under 64-bit FNV-1a.
+  var layout = Layout.new(), other = Layout.new()
+  _ = layout.add("hsgAsfhcDjyjp", :frame, :float)
+  stranger = other.add("EmsjoswzjCema", :frame, :float)
+  var blocks = Blocks.new(layout, 64)
+  expect blocks.set(each(stranger, stranger.item(0)), [1]) fails :unknown_parameter
+  expect blocks.floats(:frame) == [0, 0, 0, 0]
+}
+
 test "a record that mixes numbers refuses ints too" {
   var layout = Layout.new()
   lights = layout.add_records("lights", :frame, [("radius", :float), ("kind", :int)], 1)
