@@ -79,6 +79,7 @@ These hold for every layout, value and upload cost. Rules about several calls ar
 
 **Setting**
 - A value is accepted exactly when the layout knows its handle, and it has the size and the kind of numbers that the layout recorded.
+- A handle from another layout never sets a parameter with a different name.
 - Each number's bits are stored at the place that the layout gives it, and no other byte of any block changes. `set_bytes` and `set_ints` keep every bit.
 - Setting one parameter never changes another, nor other items of its array, nor other fields of its record. A record and its own fields are the same numbers, so setting one does set the other.
 
@@ -92,7 +93,7 @@ A declaration or a value that's refused changes nothing. Declaring, setting and 
 ## What's only tested
 - That the shapes' sizes and alignments are those in the table above, since the proofs read the package's own table. Also that nothing gets more padding than it needs, and whether a parameter is recorded as floats, ints or both.
 - Which declarations are refused, that `find` knows every declared name, and which error a refusal gives.
-- That a handle from another layout is refused. Names are told apart by a 64-bit hash, so two that were chosen to collide would pass for each other at the same position.
+- That a handle from another layout is refused if its name is at a different position here.
 - That `set` stores every NaN as the same bits, which comes from `F32.bits`.
 - That the three blocks are sent in order, and that a failed upload makes only its own block be sent whole.
 

@@ -2,7 +2,6 @@
 //
 // Parameters stay in the order they were declared. A shader can then list them in the same order,
 // and a programmer can keep those that change together next to each other.
-import fnv
 import ./device { Alignment, Frequency, Numbers, Piece, Shape, register_size, word_size }
 import ./offset_lemmas { items_are_apart, number_is_in_its_item }
 import ./offsets {
@@ -40,11 +39,11 @@ pub data Placement {
   is_field: Bool = false,  // A field shares the bytes of the records that it's in.
 }
 
-// A handle for setting a parameter without looking up its name. It holds the name's hash, so that
-// a handle from another shader's layout isn't taken for the parameter at the same index.
+// A handle for setting a parameter without looking up its name. It holds the name, so that a
+// handle from another shader's layout isn't taken for the parameter at the same index.
 pub type Parameter {
   index: Size,
-  name_hash: u64,
+  name: Frozen<Text>,  // Shared, so that copying or narrowing a handle doesn't allocate.
 
   // The items of the array that it stands for, which are all of them until `items` narrows it.
   pub readonly first: Size,
@@ -64,7 +63,7 @@ pub inline fn Parameter.items(self, first: Int, count: Int) -> Parameter fails N
   claim never panics
   claim succeeds == (first >= 0 and count >= 0 and first + count <= @count)
   claim if succeeds { result.first == @first + first and result.count == count }
-  claim if succeeds { result.index == @index and result.name_hash == @name_hash }
+  claim if succeeds { result.index == @index and result.name.value == @name.value }
 
   if first < 0 or count < 0 or count > @count - first {
     fail NoSuchItems { first, count, available: @count }
@@ -77,10 +76,9 @@ pub inline fn Parameter.item(self, index: Int) -> Parameter fails NoSuchItems { 
 
 pub type Layout {
   pub readonly placements: List<Placement> = [],
-  name_hashes: List<u64> = [],
   by_name: Map<Text, Parameter> = Map(),
   used: [Size; 3] = [0; 3],  // The bytes taken so far in each frequency's block.
-} where name_hashes.size == placements.size
+}
   // Every declared parameter is inside its block, and no two share a byte.
   claim every placement in @placements { is_inside(placement, @used) }
   claim every i, later in @placements {
@@ -105,15 +103,13 @@ pub type Layout {
   claim every name, parameter in @by_name {
     parameter.index < @placements.size
       and @placements[parameter.index].name == name
-      and @name_hashes[parameter.index] == parameter.name_hash
+      and parameter.name.value == name
       and parameter.first == 0
       and parameter.count == @placements[parameter.index].count
   }
 
   // A later declaration never moves an earlier one, or spoils its handle.
-  claim every pub method {
-    (old @placements).is_prefix_of(@placements) and (old @name_hashes).is_prefix_of(@name_hashes)
-  }
+  claim every pub method { (old @placements).is_prefix_of(@placements) }
 
 spec fn is_inside(placement: Placement, used: [Size; 3]) -> Bool {
   placement.is_field or end_of(placement) <= used[Int(placement.frequency)]
@@ -256,9 +252,7 @@ pub fn Layout.add_records(
     invariant @placements.size == records.index + 1 + at
     invariant identical(@placements[..records.index], old @placements)
     invariant identical(@placements[records.index], record)
-    invariant (old @name_hashes).is_prefix_of(@name_hashes)
     invariant @used[Int(frequency)] == offset + stride * count
-    invariant @name_hashes[records.index] == records.name_hash
     invariant every done in 0..at {
       is_placed_in(record, fields, done, @placements[records.index + 1 + done])
     }
@@ -296,8 +290,8 @@ pub fn Layout.find(self, name: Str) -> Parameter? {
 pub inline fn Layout.placement(self, parameter: Parameter) -> read Placement? {
   from self
 
-  if @name_hashes.get(parameter.index) != parameter.name_hash { return none }
-  placed = @placements[parameter.index]
+  placed = try @placements.get(parameter.index)
+  if placed.name != parameter.name.value { return none }
   if parameter.first + parameter.count > placed.count { return none }
   placed
 }
@@ -357,10 +351,9 @@ fn Layout.register(edit self, take placement: Placement) -> Parameter {
     }
   }
 
-  name_hash = fnv.hash_64(placement.name)
-  parameter = Parameter { index: @placements.size, name_hash, first: 0, count: placement.count }
+  name = Frozen.of(placement.name)
+  parameter = Parameter { index: @placements.size, name, first: 0, count: placement.count }
   @by_name[placement.name] = parameter
-  @name_hashes.push(name_hash)
   @placements.push(placement)
   parameter
 }
