@@ -246,6 +246,41 @@ test "a block is sent whole after any of its uploads fails, even the last or a w
   expect blocks.drawn() == []
 }
 
+// Draws on a device that has only one block.
+fn Blocks.draw_on(edit self, edit device: [u8]) {
+  @draw_with((upload, bytes) => device[upload.offset..upload.offset + upload.size].copy_from(bytes))
+}
+
+test "the device matches after blocks that were saved are put back" {
+  var layout = Layout.new()
+  tint = layout.add("tint", :material, :vec3)
+  var blocks = Blocks.new(layout, 64), saved = List<Blocks>(), device = List.filled(16, u8(0xcd))
+  blocks.set(tint, [1, 2, 3])
+  blocks.draw_on(edit device)
+
+  saved.push(blocks)
+  blocks.set(tint, [7, 8, 9])
+  blocks.draw_on(edit device)
+
+  blocks = try saved.pop()
+  blocks.draw_on(edit device)
+  expect blocks.floats(:material) == [1, 2, 3, 0]
+  expect device == blocks.bytes(:material)
+}
+
+test "a new device matches blocks that start from another's values" {
+  var layout = Layout.new()
+  tint = layout.add("tint", :material, :vec3)
+  var original = Blocks.new(layout, 64), device = List.filled(16, u8(0xcd))
+  original.set(tint, [1, 2, 3])
+  _ = original.draw()
+
+  var others: List<Blocks> = [original]
+  others[0].draw_on(edit device)
+  expect device == original.bytes(:material)
+  expect original.drawn() == []
+}
+
 test "some items of an array, or one field of one record, can be set by themselves" {
   var layout = Layout.new()
   lights = layout.add_records("lights", :frame, [("color", :vec3), ("radius", :float)], 4)
