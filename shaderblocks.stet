@@ -46,8 +46,9 @@ pub SetError is Shown {
   }
 }
 
-// The current values of one shader's parameters, and what one device has of them.
-pub type Blocks { pub readonly layout: Layout, blocks: [Block; 3] }
+// The current values of one shader's parameters, and what one device has of them. It can't be
+// copied, since the copy would be wrong about the device as soon as the original drew.
+pub unique type Blocks { pub readonly layout: Layout, blocks: [Block; 3] }
   claim every frequency: Frequency {
     block = @blocks[Int(frequency)]
     block.bytes().size == @layout.block_size(frequency)
