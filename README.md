@@ -45,6 +45,7 @@ demo/main.stet is a small renderer. Build it with `stet build demo/main.stet -o 
 | `blocks.draw_with(send)` | Calls `send` with each upload and its bytes. If `send` fails, the next draw makes up for it. |
 | `blocks.draw()` | Returns the uploads as a list, to copy from `blocks.bytes(frequency)`. If one fails, call `forget_device`. |
 | `blocks.forget_device()` | Makes the next draw upload everything, as the first one does. |
+| `blocks.snapshot()` | Returns blocks with the same values, to put back later or to draw on another device. Their first draw uploads everything. There's no other way to copy a `Blocks`. |
 
 ## The device
 It has a buffer for each frequency, and takes uploads of whole four-byte words. Numbers are 32 bits and little-endian. Parameters stay in the order that they were declared.
@@ -73,7 +74,7 @@ A set marks the 64-byte lines that it wrote, and a draw compares just those with
 These hold for every layout, value and upload cost. Rules about several calls are in proved.stet, which makes the real calls. There `draw_with` is given a `send` that copies each upload to a buffer, or else fails and leaves junk in it.
 
 **Drawing**
-- After a draw's uploads, the device's bytes exactly match the current parameters. That holds for `draw_with` and `draw`, whatever the device started with, and after any sets, failed uploads and lost devices. It relies on your copying each upload as it's given, and calling `forget_device` if the device loses its memory or an upload from `draw`'s list fails.
+- After a draw's uploads, the device's bytes exactly match the current parameters. That holds for `draw_with` and `draw`, whatever the device started with, and after any sets, failed uploads, lost devices and restored snapshots. It relies on your copying each upload as it's given, and calling `forget_device` if the device loses its memory or an upload from `draw`'s list fails.
 - A draw sends each changed word, and joins two changes exactly when they touch or the gap costs less than an upload. It sends no other words, unless the device may hold anything, and then it sends the whole block.
 - Setting a parameter to its existing value causes no upload, and nor does changing it and changing it back between two draws.
 

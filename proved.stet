@@ -279,9 +279,11 @@ pub type Step =
   | draw_with(Fault?)
   | draw
   | lose_memory(u8)  // The device's buffer is filled with this byte, and `forget_device` is called.
+  | save
+  | restore  // The blocks go back to the last snapshot that was saved.
 
-// Whatever a device starts with, and whatever is set, drawn, failed or lost, the next draw that
-// succeeds leaves it with the current bytes.
+// Whatever a device starts with, and whatever is set, drawn, failed, lost or restored, the next
+// draw that succeeds leaves it with the current bytes.
 pub fn matches_after(
   layout: Layout,
   upload_cost: Size,
@@ -293,9 +295,11 @@ pub fn matches_after(
   claim succeeds and result
 
   var blocks = Blocks.new(layout, upload_cost)
+  var saved = blocks.snapshot()
   for step in steps {
     // Between steps, the blocks are never wrong about what the device holds.
     invariant is_in_step(blocks, frequency, memory)
+    invariant saved.on_device(frequency) is none and saved.bytes(frequency).size == memory.size
 
     match step {
       :set(parameter, value) => set_value(edit blocks, parameter, value) catch _ {}
@@ -307,6 +311,8 @@ pub fn matches_after(
         memory.fill(junk)
         blocks.forget_device()
       }
+      :save => saved = blocks.snapshot()
+      :restore => blocks = saved.snapshot()
     }
   }
 

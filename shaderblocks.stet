@@ -316,3 +316,17 @@ pub fn Blocks.forget_device(edit self) {
 
   for edit block in @blocks { block.forget_device() }
 }
+
+// Returns blocks with the same values, to put back later or to draw on another device. Their first
+// draw uploads everything.
+pub fn Blocks.snapshot(self) -> Blocks {
+  claim never panics
+  claim identical(result.layout, @layout) and result.upload_cost() == @upload_cost()
+  claim every frequency: Frequency {
+    result.on_device(frequency) is none and result.bytes(frequency) == @bytes(frequency)
+  }
+
+  var snapshot = Blocks { layout: @layout, blocks: @blocks }
+  snapshot.forget_device()
+  snapshot
+}

@@ -258,7 +258,7 @@ test "the device matches after blocks that were saved are put back" {
   blocks.set(tint, [1, 2, 3])
   blocks.draw_on(edit device)
 
-  saved.push(blocks)
+  saved.push(blocks.snapshot())
   blocks.set(tint, [7, 8, 9])
   blocks.draw_on(edit device)
 
@@ -275,8 +275,8 @@ test "a new device matches blocks that start from another's values" {
   original.set(tint, [1, 2, 3])
   _ = original.draw()
 
-  var others: List<Blocks> = [original]
-  others[0].draw_on(edit device)
+  var other = original.snapshot()
+  other.draw_on(edit device)
   expect device == original.bytes(:material)
   expect original.drawn() == []
 }
