@@ -72,7 +72,14 @@ pub inline fn Parameter.items(self, first: Int, count: Int) -> Parameter fails N
   Parameter { ..self, first: @first + first, count }
 }
 
-pub inline fn Parameter.item(self, index: Int) -> Parameter fails NoSuchItems { @items(index, 1) }
+pub inline fn Parameter.item(self, index: Int) -> Parameter fails NoSuchItems {
+  claim never panics
+  claim succeeds == (0 <= index < @count)
+  claim if succeeds { result.first == @first + index and result.count == 1 }
+  claim if succeeds { result.index == @index and result.name.value == @name.value }
+
+  @items(index, 1)
+}
 
 pub type Layout {
   pub readonly placements: List<Placement> = [],
@@ -99,7 +106,8 @@ pub type Layout {
     }
   }
 
-  // A name finds the whole of the parameter that has it.
+  // Each name finds the whole of the parameter that has it.
+  claim every placement in @placements { @by_name.has(placement.name) }
   claim every name, parameter in @by_name {
     parameter.index < @placements.size
       and @placements[parameter.index].name == name
@@ -143,12 +151,14 @@ spec fn Layout.declares(
     and offsets_in(placed.pieces) == expected
 }
 
-// `field` is where the device expects `fields[at]`, and all of it is inside its record.
+// `field` has the full name of `fields[at]`, is where the device expects it, and is inside its
+// record.
 spec fn is_placed_in(record: Placement, fields: [Field], at: Int, field: Placement) -> Bool {
   require 0 <= at < fields.size
 
   shape = fields[at].1
   field.is_field
+    and field.name.bytes == record.name.bytes + ['.'] + fields[at].0.bytes
     and field.frequency == record.frequency
     and field.stride == record.stride
     and field.count == record.count
@@ -276,6 +286,7 @@ pub fn Layout.add_records(
 }
 
 pub fn Layout.find(self, name: Str) -> Parameter? {
+  claim (result is none) == every placed in @placements { placed.name != name }
   claim if result is some(found) {
     @placement(found) is some(placed)
       and placed.name == name
