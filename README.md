@@ -85,14 +85,14 @@ These hold for every layout, value and upload cost. Rules about several calls ar
 - Setting one parameter never changes another, nor other items of its array, nor other fields of its record. A record and its own fields are the same numbers, so setting one does set the other.
 
 **Declaring**
-- Each parameter is in its frequency's block, at an aligned offset, and an array's stride is a multiple of 16. The room that's reserved for one never overlaps another's or passes the end of the block, and a later declaration never moves it.
+- Each parameter is in its frequency's block, at the next offset that's aligned for it. An array's stride and a block's size are the least multiple of 16 that fits. The room that's reserved for one never overlaps another's or passes the end of the block, and a later declaration never moves it.
 - A parameter's numbers fit its room, with a register for each column. A record's fields are inside it and apart, each at the next offset that's aligned for it.
 - `find` knows every declared name and each field's full name, and returns a handle for the whole of a parameter or field with that name. `item` and `items` succeed exactly when the items are inside the array, and stand for just those.
 
 A declaration or a value that's refused changes nothing. Declaring, setting and drawing never panic, unless memory runs out or your `send` panics. The compiler still keeps some guards, which `stet add` counts, but those calls are proved not to fail them.
 
 ## What's only tested
-- That the shapes' sizes and alignments are those in the table above, since the proofs read the package's own table. Also that nothing gets more padding than it needs, and whether a parameter is recorded as floats, ints or both.
+- That the shapes' sizes and alignments are those in the table above, since the proofs read the package's own table. Also whether a parameter is recorded as floats, ints or both.
 - Which declarations are refused, such as a name that's used twice, and which error a refusal gives.
 - That a handle from another layout is refused if its name is at a different position here.
 - That `set` stores every NaN as the same bits, which comes from `F32.bits`.

@@ -151,6 +151,15 @@ spec fn Layout.declares(
     and offsets_in(placed.pieces) == expected
 }
 
+// `placed` begins less than one alignment after the room that `before` had taken in its block, and
+// takes no room but its own. So a shader that lists the parameters in order agrees on each offset.
+spec fn Layout.appends(self, placed: Placement, alignment: Int, before: Layout) -> Bool {
+  0 <= placed.offset - before.used[Int(placed.frequency)] < alignment
+    and every block, used in @used {
+      used == if block == Int(placed.frequency) { end_of(placed) } else { before.used[block] }
+    }
+}
+
 // `field` has the full name of `fields[at]`, is where the device expects it, and is inside its
 // record.
 spec fn is_placed_in(record: Placement, fields: [Field], at: Int, field: Placement) -> Bool {
@@ -176,7 +185,11 @@ pub spec fn Layout.may_overlap(self, a: Parameter, b: Parameter) -> Bool {
       or is_field_of(@placements, b.index, a.index))
 }
 
-pub fn Layout.new() -> Layout { Layout {} }
+pub fn Layout.new() -> Layout {
+  claim result.placements.is_empty() and every used in result.used { used == 0 }
+
+  Layout {}
+}
 
 // Declares a single value, such as a color or a matrix.
 pub fn Layout.add(edit self, name: Str, frequency: Frequency, shape: Shape) -> Parameter
@@ -189,6 +202,10 @@ pub fn Layout.add(edit self, name: Str, frequency: Frequency, shape: Shape) -> P
   }
 
   claim if succeeds { @declares(result, name, 1, offsets_of_shape(shape, 0)) }
+  claim if succeeds {
+    placed = @placements[result.index]
+    @appends(placed, shape.alignment, old self) and placed.stride == device.size_of(shape)
+  }
 
   @check_name(name)
   size = device.size_of(shape)
@@ -215,6 +232,10 @@ pub fn Layout.add_array(
   }
 
   claim if succeeds { @declares(result, name, count, offsets_of_shape(shape, 0)) }
+  claim if succeeds {
+    placed = @placements[result.index]
+    @appends(placed, 16, old self) and 0 <= placed.stride - device.size_of(shape) < 16
+  }
 
   @check_name(name)
   stride = device.size_of(shape).round_up(register_size)
@@ -242,6 +263,10 @@ pub fn Layout.add_records(
   }
 
   claim if succeeds { @declares(result, name, count, offsets_of_record(fields)) }
+  claim if succeeds {
+    placed = @placements[result.index]
+    @appends(placed, 16, old self) and 0 <= placed.stride - end_of_fields(fields) < 16
+  }
 
   // Each field is inside its record, where the device expects it.
   claim if succeeds {
@@ -263,6 +288,7 @@ pub fn Layout.add_records(
     invariant identical(@placements[..records.index], old @placements)
     invariant identical(@placements[records.index], record)
     invariant @used[Int(frequency)] == offset + stride * count
+    invariant @appends(record, 16, old self)
     invariant every done in 0..at {
       is_placed_in(record, fields, done, @placements[records.index + 1 + done])
     }
@@ -401,6 +427,7 @@ fn arrange(fields: [Field]) -> Record {
       and result.field_offsets[at] + device.size_of(shape) <= result.size
   }
 
+  claim result.size == end_of_fields(fields)
   claim are_in_order(result.pieces), extent(result.pieces) <= result.size
   claim offsets_in(result.pieces) == offsets_of_record(fields)
   claim result.packed_size == 4 * offsets_in(result.pieces).size
