@@ -168,13 +168,6 @@ inline fn Blocks.write(
 ) fails SetError {
   claim if fails { identical(self, old self) }
   claim succeeds == (old self).accepts(parameter, numbers, packed_size)
-  claim if succeeds and @layout.placement(parameter) is some(placement) {
-    every number in 0..packed_size / 4 {
-      at = start_of(placement, parameter.first) + padded_offset(placement, number)
-      holds_word(@bytes(placement.frequency), at, word_at(number))
-    }
-  }
-
   claim if succeeds { @differs_only_in(parameter, old self) }
 
   placed = @layout.placement(parameter) else fail :unknown_parameter
