@@ -4,6 +4,9 @@
 - **What does the device demand?** The spec invents it and gives no numbers. It has OpenGL's std140 alignments here, and takes uploads of whole four-byte words.
 - **Is a gap sent when it costs exactly as much as another upload?** No. The spec joins when the gap costs less, and both choices cost the same.
 - **Does each material and object keep a block of its own?** No. There is one block for each frequency, and the renderer sets the next object's values before it draws that object.
+- **Should a handle work in another layout that gives its name a different shape?** It does, if the name and position are the same, and the value is read as this layout's shape. So a light that's packed as (radius, color) is taken for (color, radius) without an error. The alternative is to refuse a handle unless the whole declaration matches.
+- **Should `draw`'s list carry its bytes?** It has only the ranges, as the spec says, so they have to be copied before the next set. A caller that sets a value, copies late, and then sets the old value back leaves the device wrong. `draw_with` has no such trap.
+- **Does an empty array take any room?** It has no bytes, but is still aligned, so a float, an empty array and a float put the second float at 16. A shader that leaves the array out would expect it at 4. The alternative is to skip the alignment.
 
 ## Rules that must always hold
 1. After I make a draw's uploads, the device's bytes are exactly my current parameters.
@@ -21,4 +24,5 @@
 - An array may have no items, but a record needs a field. Records don't nest, and a field can't be an array.
 - A record that mixes floats and ints is set by its fields, or by `set_bytes`.
 - Blocks keep the layout as it was when they were made. They refuse a handle from another layout, unless that parameter has the same name and position in both, and the items exist here.
+- A NaN that `set_bytes` stored with other bits is uploaded again if `set` then stores a NaN there.
 - After a failed `send`, the next draw uploads that block whole, and the other blocks' changes as usual.

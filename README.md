@@ -43,7 +43,7 @@ demo/main.stet is a small renderer. Build it with `stet build demo/main.stet -o 
 | `Blocks.new(layout, upload_cost)` | Makes the three blocks, filled with zeros. The cost is in bytes. |
 | `blocks.set(parameter, floats)`, `set_ints`, `set_bytes` | Set a tightly packed value. One of the wrong size or kind is refused. |
 | `blocks.draw_with(send)` | Calls `send` with each upload and its bytes. If `send` fails, the next draw makes up for it. |
-| `blocks.draw()` | Returns the uploads as a list, to copy from `blocks.bytes(frequency)`. If one fails, call `forget_device`. |
+| `blocks.draw()` | Returns the uploads as a list, to copy from `blocks.bytes(frequency)` before you set anything else. If one fails, call `forget_device`. |
 | `blocks.forget_device()` | Makes the next draw upload everything, as the first one does. |
 | `blocks.snapshot()` | Returns blocks with the same values, to put back later or to draw on another device. Their first draw uploads everything. There's no other way to copy a `Blocks`. |
 
@@ -61,7 +61,7 @@ It has a buffer for each frequency, and takes uploads of whole four-byte words. 
 A record's fields are aligned in the same way. Each record and each item of an array starts at a multiple of 16 bytes and is padded to one, and so is each block.
 
 ## Speed
-A set marks the 64-byte lines that it wrote, and a draw compares just those with a copy of the device's bytes. So each block is held twice. These times are from bench/main.stet on one core of a Xeon server, and each includes the draw.
+A set marks the 64-byte lines from its first number to its last, and a draw compares just those with a copy of the device's bytes. So each block is held twice. These times are from bench/main.stet on one core of a Xeon server, and each includes the draw.
 
 | Work | Time |
 |-|-|
@@ -74,9 +74,9 @@ A set marks the 64-byte lines that it wrote, and a draw compares just those with
 These hold for every layout, value and upload cost. Rules about several calls are in proved.stet, which makes the real calls. There `draw_with` is given a `send` that copies each upload to a buffer, or else fails and leaves junk in it.
 
 **Drawing**
-- After a draw's uploads, the device's bytes exactly match the current parameters. That holds for `draw_with` and `draw`, whatever the device started with, and after any sets, failed uploads, lost devices and restored snapshots. It relies on your copying each upload as it's given, and calling `forget_device` if the device loses its memory or an upload from `draw`'s list fails.
+- After a draw's uploads, the device's bytes exactly match the current parameters. That holds for `draw_with` and `draw`, whatever the device started with, and after any sets, failed uploads, lost devices and restored snapshots. It relies on your copying each upload before the next set. You also have to call `forget_device` if the device loses its memory, an upload from `draw`'s list fails, or anything else writes to its buffers, such as another `Blocks`.
 - A draw sends each changed word, and joins two changes exactly when they touch or the gap costs less than an upload. It sends no other words, unless the device may hold anything, and then it sends the whole block.
-- Setting a parameter to its existing value causes no upload, and nor does changing it and changing it back between two draws.
+- Setting a parameter to its existing value, bit for bit, causes no upload, and nor does changing it and changing it back between two draws.
 
 **Setting**
 - A value is accepted exactly when the layout knows its handle, and it has the size and the kind of numbers that the layout recorded.

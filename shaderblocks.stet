@@ -262,7 +262,7 @@ internal spec fn ranges_in(uploads: [Upload], frequency: Frequency) -> [Range] {
 }
 
 // Returns a draw's uploads as a list, for a device that takes them in a batch. Copy them from
-// `bytes`. They count as made, so if one of them fails, call `forget_device`.
+// `bytes` before the next set. They count as made, so if one of them fails, call `forget_device`.
 pub inline fn Blocks.draw(edit self) -> List<Upload> {
   claim terminates
   claim never panics
@@ -300,7 +300,8 @@ pub inline fn Blocks.draw(edit self) -> List<Upload> {
   uploads
 }
 
-// Makes the next draw upload everything, as is needed when the device has lost its memory.
+// Makes the next draw upload everything, as is needed when the device has lost its memory, or
+// something else has written to its buffers.
 pub fn Blocks.forget_device(edit self) {
   claim never panics
   claim every frequency: Frequency {

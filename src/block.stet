@@ -1,8 +1,8 @@
 // One block's bytes, and how they differ from the device's.
 //
 // A write only notes which 64-byte lines it touched. A draw then compares those lines with a copy
-// of what the device has. So the work follows the size of the edits and not of the block, and a
-// value that's changed and changed back costs no upload.
+// of what the device has. So a value that's changed and changed back costs no upload, and the bytes
+// between two writes cost only a test of one word for each 4 KiB.
 import masks
 import ./change { Change, are_right_uploads }
 import ./device { word_size }
