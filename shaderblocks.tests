@@ -311,6 +311,21 @@ test "a handle for a longer array of the same name can't write past this one" {
   expect blocks.set(longer.item(2), [1]) fails :unknown_parameter
 }
 
+fn fog_layout() -> Layout {
+  var layout = Layout.new()
+  _ = layout.add("fog", :frame, :float) catch _ { panic("the layout is empty") }
+  layout
+}
+
+const fog_shader: Layout = fog_layout()
+const fog_density: Parameter = fog_shader.find("fog") else panic("it was declared")
+
+test "a layout and its handles can be constants" {
+  var blocks = Blocks.new(fog_shader, 64)
+  blocks.set(fog_density, [2])
+  expect blocks.floats(:frame) == [2, 0, 0, 0]
+}
+
 test "each refusal says what was wrong" {
   expect "{SetError.wrong_size("tint", 12, 16)}" == "tint takes 12 packed bytes, but got 16"
   expect "{SetError.wrong_numbers("mode", :ints)}" == "mode holds ints"
