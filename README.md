@@ -70,6 +70,8 @@ A set marks the 64-byte lines from its first number to its last, and a draw comp
 | 1,024 lights all move | 10 µs |
 | 1,024 matrices are set, and one has changed | 4 µs |
 
+`find`, `item` and `items` copy the parameter's name, which takes about 15 ns, so keep the handles that a hot loop uses.
+
 ## What's proved
 These hold for every layout, value and upload cost. Rules about several calls are in proved.stet, which makes the real calls. There `draw_with` is given a `send` that copies each upload to a buffer, or else fails and leaves junk in it.
 

@@ -43,7 +43,7 @@ pub data Placement {
 // handle from another shader's layout isn't taken for the parameter at the same index.
 pub type Parameter {
   index: Size,
-  name: Frozen<Text>,  // Shared, so that copying or narrowing a handle doesn't allocate.
+  name: Text,
 
   // The items of the array that it stands for, which are all of them until `items` narrows it.
   pub readonly first: Size,
@@ -63,7 +63,7 @@ pub inline fn Parameter.items(self, first: Int, count: Int) -> Parameter fails N
   claim never panics
   claim succeeds == (first >= 0 and count >= 0 and first + count <= @count)
   claim if succeeds { result.first == @first + first and result.count == count }
-  claim if succeeds { result.index == @index and result.name.value == @name.value }
+  claim if succeeds { result.index == @index and result.name == @name }
 
   if first < 0 or count < 0 or count > @count - first {
     fail NoSuchItems { first, count, available: @count }
@@ -76,7 +76,7 @@ pub inline fn Parameter.item(self, index: Int) -> Parameter fails NoSuchItems {
   claim never panics
   claim succeeds == (0 <= index < @count)
   claim if succeeds { result.first == @first + index and result.count == 1 }
-  claim if succeeds { result.index == @index and result.name.value == @name.value }
+  claim if succeeds { result.index == @index and result.name == @name }
 
   @items(index, 1)
 }
@@ -111,7 +111,7 @@ pub type Layout {
   claim every name, parameter in @by_name {
     parameter.index < @placements.size
       and @placements[parameter.index].name == name
-      and parameter.name.value == name
+      and parameter.name == name
       and parameter.first == 0
       and parameter.count == @placements[parameter.index].count
   }
@@ -328,7 +328,7 @@ pub inline fn Layout.placement(self, parameter: Parameter) -> read Placement? {
   from self
 
   placed = try @placements.get(parameter.index)
-  if placed.name != parameter.name.value { return none }
+  if placed.name != parameter.name { return none }
   if parameter.first + parameter.count > placed.count { return none }
   placed
 }
@@ -388,8 +388,13 @@ fn Layout.register(edit self, take placement: Placement) -> Parameter {
     }
   }
 
-  name = Frozen.of(placement.name)
-  parameter = Parameter { index: @placements.size, name, first: 0, count: placement.count }
+  parameter = Parameter {
+    index: @placements.size,
+    name: placement.name,
+    first: 0,
+    count: placement.count,
+  }
+
   @by_name[placement.name] = parameter
   @placements.push(placement)
   parameter
