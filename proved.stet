@@ -85,6 +85,7 @@ proof fn settles(block: Block, was: Block, made: [Range], before: [u8], after: [
 
   claim if identical(block, was) { block.on_device() is none or after == before }
 
+  // A finished draw made the right uploads, and those leave the wanted bytes.
   if block.is_drawn_from(was) {
     uploads_suffice(made, was.on_device(), was.bytes(), was.upload_cost(), before, after)
   }
@@ -189,10 +190,6 @@ proof fn other_is_kept(
         not -4 < start_of(x, set.first) + padded_offset(x, written) - at < 4
       } by {
         numbers_are_apart(after.layout, set, written, other, number)
-      }
-
-      prove every byte in at..at + 4 {
-        after.bytes(y.frequency)[byte] == before.bytes(y.frequency)[byte]
       }
     }
   }

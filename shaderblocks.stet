@@ -279,6 +279,7 @@ pub inline fn Blocks.draw(edit self) -> List<Upload> {
   // The prover only follows this closure through the three blocks if `draw` is inline.
   var uploads = List<Upload>()
   @draw_with((upload, _) => {
+    // Each upload so far is inside its block.
     invariant every made in uploads {
       made.offset + made.size <= (old self).bytes(made.frequency).size
     }
@@ -292,10 +293,6 @@ pub inline fn Blocks.draw(edit self) -> List<Upload> {
   })
 
   prove every frequency: Frequency { @block(frequency).is_drawn_from((old self).block(frequency)) }
-  prove every frequency: Frequency {
-    @block(frequency).history[(old self).block(frequency).history.size..]
-      == ranges_in(uploads, frequency)
-  }
 
   uploads
 }

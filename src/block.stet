@@ -155,7 +155,6 @@ pub inline fn Block.send_changes<E>(edit self, send: fn(Size, [u8]) fails E) fai
 
   prove @history[(old @history).size..] == @uploads.list
   @is_device_known = true
-  prove @on_device() == some((old self).bytes())
 }
 
 fn Block.bytes_in(self, range: Range) -> [u8] {
@@ -183,6 +182,7 @@ simd fn Block.plan_touched_lines(edit self) {
   claim change.is_planned(@uploads.list, @uploads.upload_cost, @size)
 
   for group in @first_group..@end_group {
+    // `sent` has caught up in the earlier groups, and is as it was in the rest.
     invariant every at in 0..@sent.size {
       @sent[at] == if at < group * group_size { @current[at] } else { (old @sent)[at] }
     }

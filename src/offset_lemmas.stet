@@ -60,6 +60,8 @@ pub proof fn numbers_are_in_items(placed: Placement, items: Int) {
 
   item_is_in_order(placed.pieces)
   if items == 0 { return }
+
+  // Each number is at least as far from the first and the last as it is when they're packed.
   prove every number in 0..count {
     4 * number <= padded_offset(placed, number) <= end - 4 * (count - number)
   } by {
