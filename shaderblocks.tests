@@ -311,6 +311,82 @@ test "a handle for a longer array of the same name can't write past this one" {
   expect blocks.set(longer.item(2), [1]) fails :unknown_parameter
 }
 
+// Blocks that have been drawn once, so that the next draw shows just what was set.
+fn drawn_blocks(take layout: Layout) -> Blocks {
+  var blocks = Blocks.new(layout, 64)
+  _ = blocks.draw()
+  blocks
+}
+
+test "a handle for records whose fields were reordered is refused, and changes nothing" {
+  var layout = Layout.new(), other = Layout.new()
+  lights = other.add_records("lights", :frame, [("radius", :float), ("color", :vec3)], 2)
+  _ = layout.add_records("lights", :frame, [("color", :vec3), ("radius", :float)], 2)
+  var blocks = drawn_blocks(layout)
+  expect blocks.set(lights.item(0), [10, 1, 0.5, 0]) fails :unknown_parameter
+  expect blocks.set_bytes(lights.item(0), [1; 16]) fails :unknown_parameter
+  expect blocks.drawn() == []
+}
+
+test "a handle for reordered fields is refused even if their shapes are the same" {
+  var layout = Layout.new(), other = Layout.new()
+  lights = other.add_records("lights", :frame, [("position", :vec3), ("color", :vec3)], 2)
+  _ = layout.add_records("lights", :frame, [("color", :vec3), ("position", :vec3)], 2)
+  var blocks = drawn_blocks(layout)
+  expect blocks.set(lights.item(0), [1, 2, 3, 4, 5, 6]) fails :unknown_parameter
+}
+
+test "a handle for another shape, another frequency or a record of one field is refused" {
+  var layout = Layout.new(), other = Layout.new()
+  _ = layout.add("tint", :material, :vec4)
+  tint = match each(0..4) {
+    0 => other.add("tint", :material, :mat2)
+    1 => other.add("tint", :material, :ivec4)
+    2 => other.add("tint", :object, :vec4)
+    else => other.add_records("tint", :material, [(each("value", "tint", ""), :vec4)], 1)
+  }
+
+  var blocks = drawn_blocks(layout)
+  expect blocks.set_bytes(tint, [1; 16]) fails :unknown_parameter
+  expect blocks.set(tint, [1, 2, 3, 4]) fails :unknown_parameter
+  expect blocks.set_ints(tint, [1, 2, 3, 4]) fails :unknown_parameter
+  expect blocks.drawn() == []
+}
+
+test "a handle for the same value, or for an array of one, is accepted" {
+  var layout = Layout.new(), other = Layout.new()
+  _ = layout.add("tint", :material, :vec4)
+  tint = if each(true, false) {
+    other.add("tint", :material, :vec4)
+  } else {
+    other.add_array("tint", :material, :vec4, 1)
+  }
+
+  var blocks = drawn_blocks(layout)
+  blocks.set(tint, [1, 2, 3, 4])
+  expect blocks.drawn() == [(:material, 0, 16)]
+}
+
+test "shaders with different counts share handles for the items that both have" {
+  var short = Layout.new(), long = Layout.new()
+  few = short.add_array("bones", :object, :mat4, 4)
+  many = long.add_array("bones", :object, :mat4, 8)
+  var short_blocks = drawn_blocks(short), long_blocks = drawn_blocks(long)
+  long_blocks.set(few.item(3), [1; 16])
+  expect long_blocks.drawn() == [(:object, 192, 64)]
+  expect short_blocks.set(many.item(5), [1; 16]) fails :unknown_parameter
+}
+
+test "a field's handle is accepted whatever the other fields are" {
+  var layout = Layout.new(), other = Layout.new()
+  lights = other.add_records("lights", :frame, [("color", :vec3), ("radius", :float)], 2)
+  _ = layout.add_records("lights", :frame, [("color", :vec3), ("kind", :int)], 2)
+  var blocks = drawn_blocks(layout)
+  expect blocks.set_bytes(lights, [1; 32]) fails :unknown_parameter
+  blocks.set(try other.find("lights.color"), [1, 1, 1, 2, 2, 2])
+  expect blocks.drawn() == [(:frame, 0, 28)]
+}
+
 fn fog_layout() -> Layout {
   var layout = Layout.new()
   _ = layout.add("fog", :frame, :float) catch _ { panic("the layout is empty") }
