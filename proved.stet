@@ -264,10 +264,11 @@ pub proof fn items_keep_their_placement(layout: Layout, array: Parameter, first:
   }
 }
 
-// Whichever layout a handle came from, no other takes it for a parameter with a different name.
-pub proof fn handle_keeps_its_name(layout: Layout, other: Layout, parameter: Parameter) {
+// Whichever layout a handle came from, no other takes it for a parameter with a different name or
+// frequency.
+pub proof fn handle_keeps_its_meaning(layout: Layout, other: Layout, parameter: Parameter) {
   claim if layout.placement(parameter) is some(here) and other.placement(parameter) is some(there) {
-    here.name == there.name
+    here.name == there.name and here.frequency == there.frequency
   }
 }
 
