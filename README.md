@@ -47,6 +47,13 @@ demo/main.stet is a small renderer. Build it with `stet build demo/main.stet -o 
 | `blocks.forget_device()` | Makes the next draw upload everything, as the first one does. |
 | `blocks.snapshot()` | Returns blocks with the same values, to put back later or to draw on another device. Their first draw uploads everything. There's no other way to copy a `Blocks`. |
 
+## Sharing handles
+Shaders can share a handle. Blocks accept one exactly when their layout's parameter at the same position has the handle's items, and has the same name, frequency and kind of item. Any other is refused with `unknown_parameter`.
+- A position is an index in `layout.placements`, where a record's fields follow it.
+- The same kind of item is the same shape, or for records the same field names and shapes in the same order. A record never matches a plain shape, even if it has only one field.
+- Lengths needn't match, and a single value counts as one item.
+- A field's handle is judged as an array of that field's shape, whatever the other fields are.
+
 ## The device
 It has a buffer for each frequency, and takes uploads of whole four-byte words. Numbers are 32 bits and little-endian. Parameters stay in the order that they were declared.
 
@@ -70,7 +77,7 @@ A set marks the 64-byte lines from its first number to its last, and a draw comp
 | 1,024 lights all move | 10 µs |
 | 1,024 matrices are set, and one has changed | 4 µs |
 
-`find`, `item` and `items` copy the parameter's name, which takes about 15 ns, so keep the handles that a hot loop uses.
+A handle holds its parameter's name and any field names as one run of bytes, which a set compares. That adds about 5 ns for a record of 12 fields. `find`, `item` and `items` copy those bytes, which takes up to about 15 ns, so keep the handles that a hot loop uses.
 
 ## What's proved
 These hold for every layout, value and upload cost. Rules about several calls are in proved.stet, which makes the real calls. There `draw_with` is given a `send` that copies each upload to a buffer, or else fails and leaves junk in it.
@@ -82,7 +89,7 @@ These hold for every layout, value and upload cost. Rules about several calls ar
 
 **Setting**
 - A value is accepted exactly when the layout knows its handle, and it has the size and the kind of numbers that the layout recorded.
-- A handle from another layout never sets a parameter with a different name.
+- A layout knows a handle exactly when its parameter at that position has the handle's items, and was declared with the same name, frequency and kind of item as the handle's. That holds for any names, and for narrowed handles. So a layout always knows its own handles, whatever it declares later.
 - Each number's bits are stored at the place that the layout gives it, and no other byte of any block changes. `set_bytes` and `set_ints` keep every bit.
 - Setting one parameter never changes another, nor other items of its array, nor other fields of its record. A record and its own fields are the same numbers, so setting one does set the other.
 
@@ -96,8 +103,7 @@ A declaration or a value that's refused changes nothing. Declaring, setting and 
 ## What's only tested
 - That the shapes' sizes and alignments are those in the table above, since the proofs read the package's own table. Also whether a parameter is recorded as floats, ints or both.
 - Which declarations are refused, such as a name that's used twice, and which error a refusal gives.
-- That a handle from another layout is refused if its name is at a different position here.
 - That `set` stores every NaN as the same bits, which comes from `F32.bits`.
 - That the three blocks are sent in order, and that a failed upload makes only its own block be sent whole.
 
-Random shaders and edits are compared with a plain model, upload for upload, at costs from 0 to some thousands of bytes. A script runs a block of a million lights.
+Random shaders and edits are compared with a plain model, upload for upload, at costs from 0 to some thousands of bytes. Their handles are tried on variants of them, with awkward names. A script runs a block of a million lights.

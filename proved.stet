@@ -5,7 +5,7 @@ import ./shaderblocks {
 }
 import ./src/block { Block }
 import ./src/change { are_right_uploads, is_copied, no_change_is_no_upload, uploads_suffice }
-import ./src/layout { numbers_are_apart }
+import ./src/layout { item_for, numbers_are_apart }
 import ./src/offsets { holds_word, numbers_in, padded_offset, start_of }
 import ./src/ranges { Range }
 
@@ -264,11 +264,13 @@ pub proof fn items_keep_their_placement(layout: Layout, array: Parameter, first:
   }
 }
 
-// Whichever layout a handle came from, no other takes it for a parameter with a different name or
-// frequency.
+// Whichever layout a handle came from, no other takes it for a parameter with a different name,
+// frequency or kind of item.
 pub proof fn handle_keeps_its_meaning(layout: Layout, other: Layout, parameter: Parameter) {
   claim if layout.placement(parameter) is some(here) and other.placement(parameter) is some(there) {
-    here.name == there.name and here.frequency == there.frequency
+    here.name == there.name
+      and here.frequency == there.frequency
+      and item_for(layout, parameter) == item_for(other, parameter)
   }
 }
 

@@ -63,15 +63,13 @@ test "a parameter of another shader, or one that was declared too late, is refus
   expect blocks.set(each(glow, late), [1, 2, 3]) fails :unknown_parameter
 }
 
-test "a handle from another layout works only if its name and position are the same here" {
+test "a handle from another layout works only if its position is the same here" {
   var layout = Layout.new(), other = Layout.new()
   for name in ["tint", "glow", "fog"] { _ = layout.add(name, :material, :float) }
-  tint = other.add("tint", :object, :vec4)
+  tint = other.add("tint", :material, :float)
   fog = other.add("fog", :material, :float)
   var blocks = Blocks.new(layout, 64)
   expect blocks.set(fog, [2]) fails :unknown_parameter
-
-  // This layout's block and shape apply, and not the other's.
   blocks.set(tint, [1])
   expect blocks.floats(:material) == [1, 0, 0, 0]
 }
@@ -387,19 +385,45 @@ test "a field's handle is accepted whatever the other fields are" {
   expect blocks.drawn() == [(:frame, 0, 28)]
 }
 
+test "a field's handle and an array's are shared if they have the same name and position" {
+  var with_field = Layout.new(), with_array = Layout.new()
+  _ = with_field.add_records("lights", :frame, [("color", :vec3)], 2)
+  field = try with_field.find("lights.color")
+  _ = with_array.add("time", :frame, :float)
+  array = with_array.add_array("lights.color", :frame, :vec3, 2)
+  var field_blocks = drawn_blocks(with_field), array_blocks = drawn_blocks(with_array)
+  field_blocks.set(array.item(1), [1, 2, 3])
+  array_blocks.set(field.item(1), [1, 2, 3])
+  expect field_blocks.drawn() == [(:frame, 16, 12)]
+  expect array_blocks.drawn() == [(:frame, 32, 12)]
+}
+
+test "records whose field names only run together in the same way don't share handles" {
+  between = each("", ".", ":", " ", ":float ", "\0", "ÿ\0")
+  var layout = Layout.new(), other = Layout.new()
+  _ = layout.add_records("sun", :frame, [("a{between}b", :float), ("c", :float)], 1)
+  sun = other.add_records("sun", :frame, [("a", :float), ("b{between}c", :float)], 1)
+  var blocks = drawn_blocks(layout)
+  expect blocks.set(sun, [1, 2]) fails :unknown_parameter
+}
+
 fn fog_layout() -> Layout {
   var layout = Layout.new()
   _ = layout.add("fog", :frame, :float) catch _ { panic("the layout is empty") }
+  _ = layout.add_records("sun", :object, [("size", :float)], 1) catch _ { panic("the name is new") }
   layout
 }
 
 const fog_shader: Layout = fog_layout()
 const fog_density: Parameter = fog_shader.find("fog") else panic("it was declared")
+const fog_sun: Parameter = fog_shader.find("sun") else panic("it was declared")
 
 test "a layout and its handles can be constants" {
   var blocks = Blocks.new(fog_shader, 64)
   blocks.set(fog_density, [2])
+  blocks.set(fog_sun, [3])
   expect blocks.floats(:frame) == [2, 0, 0, 0]
+  expect blocks.floats(:object) == [3, 0, 0, 0]
 }
 
 test "each refusal says what was wrong" {

@@ -59,6 +59,24 @@ fn time_lights() {
   }
 }
 
+// A handle for records is checked against every field's name and shape.
+fn time_one_light() {
+  names = List.filled_by(12, at => "light_property_{at}")
+  fields: List<Field> = List.filled_by(12, at => (names[at][..], :float))
+  var layout = Layout.new(), values = List.filled(12, F32(1))
+  lights = layout.add_records("lights", :frame, fields, 8)
+  light = lights.item(3)
+  time("a light of 12 fields, by a kept handle", layout, 64, 10_000_000, (edit blocks, x) => {
+    values[0] = x
+    blocks.set(light, values)
+  })
+
+  time("a light of 12 fields, by a new handle", layout, 64, 10_000_000, (edit blocks, x) => {
+    values[0] = x
+    blocks.set(lights.item(3), values)
+  })
+}
+
 fn time_bones(count: Size, rounds: Int) {
   var layout = Layout.new(), values = List.filled(count * 16, F32(1))
   bones = layout.add_array("bones", :object, :mat4, count)
@@ -77,6 +95,7 @@ fn time_bones(count: Size, rounds: Int) {
 fn main() {
   time_objects()
   time_lights()
+  time_one_light()
   time_bones(1024, 50_000)
   time_bones(4_194_304, 10)
 }

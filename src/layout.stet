@@ -9,6 +9,7 @@ import ./offsets {
   item_of, numbers_in, offsets_in, offsets_of_record, offsets_of_shape, padded_offset, reach,
   start_after, start_of,
 }
+import ./signature { Item, Meaning, Signature }
 
 pub type DeclarationError = duplicate_name(Text) | no_fields(Text) | too_large(Text)
 
@@ -39,16 +40,19 @@ pub data Placement {
   is_field: Bool = false,  // A field shares the bytes of the records that it's in.
 }
 
-// A handle for setting a parameter without looking up its name. It holds the name, so that a
-// handle from another shader's layout isn't taken for the parameter at the same index.
+// A handle for setting a parameter without looking up its name. It holds a signature, so that a
+// handle from another shader's layout isn't taken for a different parameter at the same index.
 pub type Parameter {
   index: Size,
-  name: Text,
+  signature: Signature,
 
   // The items of the array that it stands for, which are all of them until `items` narrows it.
   pub readonly first: Size,
   pub readonly count: Size,
 } where first + count <= 1 << 56
+
+// What the handle was made for.
+spec fn Parameter.meaning(self) -> Meaning { @signature.meaning }
 
 pub data NoSuchItems { first: Int, count: Int, available: Int }
 
@@ -63,7 +67,7 @@ pub inline fn Parameter.items(self, first: Int, count: Int) -> Parameter fails N
   claim never panics
   claim succeeds == (first >= 0 and count >= 0 and first + count <= @count)
   claim if succeeds { result.first == @first + first and result.count == count }
-  claim if succeeds { result.index == @index and result.name == @name }
+  claim if succeeds { result.index == @index and result.meaning() == @meaning() }
 
   if first < 0 or count < 0 or count > @count - first {
     fail NoSuchItems { first, count, available: @count }
@@ -76,13 +80,14 @@ pub inline fn Parameter.item(self, index: Int) -> Parameter fails NoSuchItems {
   claim never panics
   claim succeeds == (0 <= index < @count)
   claim if succeeds { result.first == @first + index and result.count == 1 }
-  claim if succeeds { result.index == @index and result.name == @name }
+  claim if succeeds { result.index == @index and result.meaning() == @meaning() }
 
   @items(index, 1)
 }
 
 pub type Layout {
   pub readonly placements: List<Placement> = [],
+  signatures: List<Signature> = [],  // One for each placement.
   by_name: Map<Text, Parameter> = Map(),
   used: [Size; 3] = [0; 3],  // The bytes taken so far in each frequency's block.
 }
@@ -106,18 +111,43 @@ pub type Layout {
     }
   }
 
+  // Each signature is its placement's.
+  claim @signatures.size == @placements.size
+    and every i, placement in @placements { is_signature_of(placement, @signatures[i]) }
+
   // Each name finds the whole of the parameter that has it.
   claim every placement in @placements { @by_name.has(placement.name) }
   claim every name, parameter in @by_name {
     parameter.index < @placements.size
       and @placements[parameter.index].name == name
-      and parameter.name == name
+      and parameter.meaning() == @signatures[parameter.index].meaning
       and parameter.first == 0
       and parameter.count == @placements[parameter.index].count
   }
 
   // A later declaration never moves an earlier one, or spoils its handle.
   claim every pub method { (old @placements).is_prefix_of(@placements) }
+  claim every pub method {
+    every parameter: Parameter {
+      (old self).placement(parameter) is none or @placement(parameter) is not none
+    }
+  }
+
+// The kind of item that was declared at a position.
+spec fn Layout.item_at(self, index: Int) -> Item {
+  require 0 <= index < @placements.size
+
+  @signatures[index].meaning.item
+}
+
+// The kind of item that a layout would take a handle's value for.
+pub spec fn item_for(layout: Layout, parameter: Parameter) -> Item? {
+  if layout.placement(parameter) is none { none } else { layout.item_at(parameter.index) }
+}
+
+spec fn is_signature_of(placement: Placement, signature: Signature) -> Bool {
+  signature.meaning.name == placement.name and signature.meaning.frequency == placement.frequency
+}
 
 spec fn is_inside(placement: Placement, used: [Size; 3]) -> Bool {
   placement.is_field or end_of(placement) <= used[Int(placement.frequency)]
@@ -203,6 +233,10 @@ pub fn Layout.add(edit self, name: Str, frequency: Frequency, shape: Shape) -> P
 
   claim if succeeds { @declares(result, name, 1, offsets_of_shape(shape, 0)) }
   claim if succeeds {
+    result.meaning() == Meaning { name, frequency, item: :plain(shape) }
+  }
+
+  claim if succeeds {
     placed = @placements[result.index]
     @appends(placed, shape.alignment, old self) and placed.stride == device.size_of(shape)
   }
@@ -210,7 +244,8 @@ pub fn Layout.add(edit self, name: Str, frequency: Frequency, shape: Shape) -> P
   @check_name(name)
   size = device.size_of(shape)
   offset = @reserve(name, frequency, shape.alignment, size, 1)
-  @register(place(name, frequency, shape, offset, size, 1))
+  signature = Signature.of_shape(name, frequency, shape)
+  @register(place(name, frequency, shape, offset, size, 1), signature)
 }
 
 // Declares an array, such as a skeleton's matrices.
@@ -233,6 +268,10 @@ pub fn Layout.add_array(
 
   claim if succeeds { @declares(result, name, count, offsets_of_shape(shape, 0)) }
   claim if succeeds {
+    result.meaning() == Meaning { name, frequency, item: :plain(shape) }
+  }
+
+  claim if succeeds {
     placed = @placements[result.index]
     @appends(placed, 16, old self) and 0 <= placed.stride - device.size_of(shape) < 16
   }
@@ -240,7 +279,8 @@ pub fn Layout.add_array(
   @check_name(name)
   stride = device.size_of(shape).round_up(register_size)
   offset = @reserve(name, frequency, register_size, stride, count)
-  @register(place(name, frequency, shape, offset, stride, count))
+  signature = Signature.of_shape(name, frequency, shape)
+  @register(place(name, frequency, shape, offset, stride, count), signature)
 }
 
 // Declares an array of records, such as lights. Each field is also an array that can be set by
@@ -264,14 +304,19 @@ pub fn Layout.add_records(
 
   claim if succeeds { @declares(result, name, count, offsets_of_record(fields)) }
   claim if succeeds {
+    result.meaning() == Meaning { name, frequency, item: :record(fields) }
+  }
+
+  claim if succeeds {
     placed = @placements[result.index]
     @appends(placed, 16, old self) and 0 <= placed.stride - end_of_fields(fields) < 16
   }
 
-  // Each field is inside its record, where the device expects it.
+  // Each field is inside its record, where the device expects it, and is an array of its shape.
   claim if succeeds {
     @placements.size == result.index + 1 + fields.size and every at in 0..fields.size {
       is_placed_in(@placements[result.index], fields, at, @placements[result.index + 1 + at])
+        and @item_at(result.index + 1 + at) == :plain(fields[at].1)
     }
   }
 
@@ -280,8 +325,10 @@ pub fn Layout.add_records(
   Record { numbers, field_offsets, pieces, packed_size, size } = arrange(fields)
   stride = size.round_up(register_size)
   offset = @reserve(name, frequency, register_size, stride, count)
-  records =
-    @register(Placement { name, frequency, numbers, offset, stride, count, packed_size, pieces })
+  records = @register(
+    Placement { name, frequency, numbers, offset, stride, count, packed_size, pieces },
+    Signature.of_record(name, frequency, fields),
+  )
   spec record = @placements[records.index]
   for at, (field, shape) in fields {
     invariant @placements.size == records.index + 1 + at
@@ -291,6 +338,7 @@ pub fn Layout.add_records(
     invariant @appends(record, 16, old self)
     invariant every done in 0..at {
       is_placed_in(record, fields, done, @placements[records.index + 1 + done])
+        and @item_at(records.index + 1 + done) == :plain(fields[done].1)
     }
 
     invariant every done in records.index + 1..@placements.size {
@@ -305,7 +353,8 @@ pub fn Layout.add_records(
       place(field_name(name, field), frequency, shape, offset + field_offsets[at], stride, count)
     prove end_of_fields(fields[..at + 1]) == field_offsets[at] + device.size_of(shape)
     prove end_of_fields(fields[..at]) <= field_offsets[at]
-    _ = @register(Placement { ..placed, is_field: true })
+    signature = Signature.of_shape(placed.name, frequency, shape)
+    _ = @register(Placement { ..placed, is_field: true }, signature)
   }
 
   records
@@ -323,12 +372,19 @@ pub fn Layout.find(self, name: Str) -> Parameter? {
   @by_name.get(name)
 }
 
-// Returns none if the handle is from a layout that has something else at its index.
+// Returns none unless the parameter at the handle's position has the name, frequency and kind of
+// item that the handle was made for, and has the handle's items.
 pub inline fn Layout.placement(self, parameter: Parameter) -> read Placement? {
   from self
+  claim (result is not none)
+    == (@placements.get(parameter.index) is some(here)
+      and here.name == parameter.meaning().name
+      and here.frequency == parameter.meaning().frequency
+      and @item_at(parameter.index) == parameter.meaning().item
+      and parameter.first + parameter.count <= here.count)
 
   placed = try @placements.get(parameter.index)
-  if placed.name != parameter.name { return none }
+  if @signatures[parameter.index] != parameter.signature { return none }
   if parameter.first + parameter.count > placed.count { return none }
   placed
 }
@@ -376,7 +432,8 @@ fn Layout.reserve(
   offset
 }
 
-fn Layout.register(edit self, take placement: Placement) -> Parameter {
+fn Layout.register(edit self, take placement: Placement, take signature: Signature) -> Parameter {
+  proved require is_signature_of(placement, signature)
   proved require is_inside(placement, @used)
   proved require every earlier in @placements { are_apart(earlier, placement) }
   proved require fits_its_stride(placement), reach(placement) <= @used[Int(placement.frequency)]
@@ -388,15 +445,10 @@ fn Layout.register(edit self, take placement: Placement) -> Parameter {
     }
   }
 
-  parameter = Parameter {
-    index: @placements.size,
-    name: placement.name,
-    first: 0,
-    count: placement.count,
-  }
-
+  parameter = Parameter { index: @placements.size, signature, first: 0, count: placement.count }
   @by_name[placement.name] = parameter
   @placements.push(placement)
+  @signatures.push(signature)
   parameter
 }
 
