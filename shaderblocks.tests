@@ -407,6 +407,50 @@ test "records whose field names only run together in the same way don't share ha
   expect blocks.set(sun, [1, 2]) fails :unknown_parameter
 }
 
+// A float, an array of lights and another float.
+fn lit_layout(has_records: Bool, count: Size) -> Layout {
+  var layout = Layout.new()
+  _ = layout.add("time", :frame, :float)
+  _ = if has_records {
+    layout.add_records("lights", :frame, [("color", :vec3)], count)
+  } else {
+    layout.add_array("lights", :frame, :vec4, count)
+  }
+
+  _ = layout.add("fog", :frame, :float)
+  layout
+}
+
+fn offset_of(layout: Layout, name: Str) -> Size? {
+  (try layout.placement(try layout.find(name))).offset
+}
+
+test "an empty array doesn't move the float after it" {
+  layout = lit_layout(each(false, true), 0)
+  expect offset_of(layout, "fog") == 4 and layout.block_size(:frame) == 16
+  var blocks = drawn_blocks(layout)
+  blocks.set(try layout.find("fog"), [1])
+  expect blocks.drawn() == [(:frame, 4, 4)]
+}
+
+test "an empty array keeps its name and position, and can be set to no values" {
+  has_records = each(false, true)
+  var layout = lit_layout(has_records, 0), blocks = drawn_blocks(layout)
+  lights = try layout.find("lights")
+  blocks.set(lights, [])
+  if has_records { blocks.set(try layout.find("lights.color"), []) }
+  expect blocks.drawn() == []
+  expect lights.item(0) fails NoSuchItems { .. }
+  expect layout.add("lights", :object, :float) fails :duplicate_name("lights")
+  expect blocks.set(try lit_layout(has_records, 1).find("fog"), [1]) succeeds
+}
+
+test "an array of one item is still aligned and padded" {
+  layout = lit_layout(each(false, true), 1)
+  expect offset_of(layout, "lights") == 16 and offset_of(layout, "fog") == 32
+  expect layout.block_size(:frame) == 48
+}
+
 fn fog_layout() -> Layout {
   var layout = Layout.new()
   _ = layout.add("fog", :frame, :float) catch _ { panic("the layout is empty") }
