@@ -190,6 +190,13 @@ spec fn Layout.appends(self, placed: Placement, alignment: Int, before: Layout) 
     }
 }
 
+// Each block has the size that it had in `before`, and ends at the same byte. That's all that a
+// later declaration's offset depends on, so it goes where it would have gone there.
+spec fn Layout.has_room_of(self, before: Layout) -> Bool {
+  @used == before.used
+    and every frequency: Frequency { @block_size(frequency) == before.block_size(frequency) }
+}
+
 // `field` has the full name of `fields[at]`, is where the device expects it, and is inside its
 // record.
 spec fn is_placed_in(record: Placement, fields: [Field], at: Int, field: Placement) -> Bool {
@@ -276,6 +283,8 @@ pub fn Layout.add_array(
     @appends(placed, 16, old self) and 0 <= placed.stride - device.size_of(shape) < 16
   }
 
+  claim if count == 0 { @has_room_of(old self) }
+
   @check_name(name)
   stride = device.size_of(shape).round_up(register_size)
   offset = @reserve(name, frequency, register_size, stride, count)
@@ -311,6 +320,8 @@ pub fn Layout.add_records(
     placed = @placements[result.index]
     @appends(placed, 16, old self) and 0 <= placed.stride - end_of_fields(fields) < 16
   }
+
+  claim if count == 0 { @has_room_of(old self) }
 
   // Each field is inside its record, where the device expects it, and is an array of its shape.
   claim if succeeds {

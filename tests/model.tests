@@ -41,7 +41,8 @@ fn put_value(edit bytes: List<u8>, shape: Shape, words: [u32]) {
 fn plain_block(model: [Declared], frequency: Frequency) -> List<u8> {
   var bytes = List<u8>()
   for declared in model {
-    if declared.frequency != frequency { continue }
+    // A shader leaves out an array that has no items.
+    if declared.frequency != frequency or declared.words.is_empty() { continue }
     if declared.form != :value { pad(edit bytes, 16) }
     for item in declared.words {
       for field, words in item { put_value(edit bytes, declared.shapes[field], words) }
@@ -238,4 +239,22 @@ test "after each draw the device has the current parameters, by the cheapest upl
   }
 
   check_draw(edit blocks, edit device, model, upload_cost)
+}
+
+test "a layout is the same with or without its empty arrays, wherever they're declared" (
+  seed: u32,
+) {
+  var rng = random.new(seed), sparse = Layout.new(), dense = Layout.new()
+  for at in 0..40 {
+    var declared = any_declaration(edit rng, "p{at}")
+    if declared.form != :value and rng.below(4) > 0 { declared.words.clear() }
+    _ = declare(edit sparse, declared)
+    if not declared.words.is_empty() { _ = declare(edit dense, declared) }
+
+    for frequency in Frequency.all {
+      expect sparse.block_size(frequency) == dense.block_size(frequency)
+    }
+  }
+
+  expect sparse.placements.filter(placed => placed.count > 0) == dense.placements
 }
