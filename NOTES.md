@@ -5,7 +5,6 @@
 - **Is a gap sent when it costs exactly as much as another upload?** No. The spec joins when the gap costs less, and both choices cost the same.
 - **Does each material and object keep a block of its own?** No. There is one block for each frequency, and the renderer sets the next object's values before it draws that object.
 - **Should `draw`'s list carry its bytes?** It has only the ranges, as the spec says, so they have to be copied before the next set. A caller that sets a value, copies late, and then sets the old value back leaves the device wrong. `draw_with` has no such trap.
-- **Does an empty array take any room?** It has no bytes, but is still aligned, so a float, an empty array and a float put the second float at 16. A shader that leaves the array out would expect it at 4. The alternative is to skip the alignment.
 
 ## Rules that must always hold
 1. After I make a draw's uploads, the device's bytes are exactly my current parameters.
@@ -16,13 +15,15 @@
 6. A declaration or a value that's refused changes nothing.
 7. A handle never sets a parameter whose name, frequency or kind of item differs from the one that it was made for.
 8. A layout never refuses its own handle as unknown.
+9. Declaring an empty array never moves another parameter or changes a block's size.
 
 ## Other rules
 - Values are compared by their bits, so a change from 0 to -0 is uploaded, and setting a NaN again isn't. `set` stores every NaN as the same bits, and `set_bytes` keeps the bits that it's given.
 - Changed words that touch are one upload, even if the upload cost is 0.
 - A block that has no bytes is never uploaded.
 - A name is unique across all three blocks, and so is a field's full name, such as "lights.color".
-- An array may have no items, but a record needs a field. Records don't nest, and a field can't be an array.
+- An empty array is accepted even in a block that's full.
+- A record needs a field. Records don't nest, and a field can't be an array.
 - A record that mixes floats and ints is set by its fields, or by `set_bytes`.
 - Blocks keep the layout as it was when they were made. So they refuse a handle that was declared later.
 - A handle for no items, such as `items(5, 0)`, is refused by an array that ends before it starts.

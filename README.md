@@ -67,6 +67,8 @@ It has a buffer for each frequency, and takes uploads of whole four-byte words. 
 
 A record's fields are aligned in the same way. Each record and each item of an array starts at a multiple of 16 bytes and is padded to one, and so is each block.
 
+An array with no items, of values or of records, takes no room and causes no padding. Every other offset and each block's size is what it would be without it, so a shader can leave it out. It still holds its name and position, can be found along with its fields, and can be set to no values. Its offset is reported as 0, and its fields' as their offsets within a record, though they have no bytes.
+
 ## Speed
 A set marks the 64-byte lines from its first number to its last, and a draw compares just those with a copy of the device's bytes. So each block is held twice. These times are from bench/main.stet on one core of a Xeon server, and each includes the draw.
 
@@ -94,7 +96,8 @@ These hold for every layout, value and upload cost. Rules about several calls ar
 - Setting one parameter never changes another, nor other items of its array, nor other fields of its record. A record and its own fields are the same numbers, so setting one does set the other.
 
 **Declaring**
-- Each parameter is in its frequency's block, at the next offset that's aligned for it. An array's stride and a block's size are the least multiple of 16 that fits. The room that's reserved for one never overlaps another's or passes the end of the block, and a later declaration never moves it.
+- Each parameter that has items is in its frequency's block, at the next offset that's aligned for it. An array's stride and a block's size are the least multiple of 16 that fits. The room that's reserved for one never overlaps another's or passes the end of the block, and a later declaration never moves it.
+- An empty array takes no room and causes no padding, so it moves no other parameter and changes no block's size.
 - A parameter's numbers fit its room, with a register for each column. A record's fields are inside it and apart, each at the next offset that's aligned for it.
 - `find` knows every declared name and each field's full name, and returns a handle for the whole of a parameter or field with that name. `item` and `items` succeed exactly when the items are inside the array, and stand for just those.
 
@@ -103,6 +106,7 @@ A declaration or a value that's refused changes nothing. Declaring, setting and 
 ## What's only tested
 - That the shapes' sizes and alignments are those in the table above, since the proofs read the package's own table. Also whether a parameter is recorded as floats, ints or both.
 - Which declarations are refused, such as a name that's used twice, and which error a refusal gives.
+- Which offset is reported for an empty array.
 - That `set` stores every NaN as the same bits, which comes from `F32.bits`.
 - That the three blocks are sent in order, and that a failed upload makes only its own block be sent whole.
 

@@ -156,6 +156,7 @@ spec fn is_inside(placement: Placement, used: [Size; 3]) -> Bool {
 spec fn are_apart(earlier: Placement, later: Placement) -> Bool {
   earlier.is_field
     or later.is_field
+    or later.count == 0
     or earlier.frequency != later.frequency
     or end_of(earlier) <= later.offset
 }
@@ -280,7 +281,8 @@ pub fn Layout.add_array(
 
   claim if succeeds {
     placed = @placements[result.index]
-    @appends(placed, 16, old self) and 0 <= placed.stride - device.size_of(shape) < 16
+    (count == 0 or @appends(placed, 16, old self))
+      and 0 <= placed.stride - device.size_of(shape) < 16
   }
 
   claim if count == 0 { @has_room_of(old self) }
@@ -318,7 +320,8 @@ pub fn Layout.add_records(
 
   claim if succeeds {
     placed = @placements[result.index]
-    @appends(placed, 16, old self) and 0 <= placed.stride - end_of_fields(fields) < 16
+    (count == 0 or @appends(placed, 16, old self))
+      and 0 <= placed.stride - end_of_fields(fields) < 16
   }
 
   claim if count == 0 { @has_room_of(old self) }
@@ -345,8 +348,8 @@ pub fn Layout.add_records(
     invariant @placements.size == records.index + 1 + at
     invariant identical(@placements[..records.index], old @placements)
     invariant identical(@placements[records.index], record)
-    invariant @used[Int(frequency)] == offset + stride * count
-    invariant @appends(record, 16, old self)
+    invariant @used[Int(frequency)] >= offset + stride * count
+    invariant if count == 0 { @used == old @used } else { @appends(record, 16, old self) }
     invariant every done in 0..at {
       is_placed_in(record, fields, done, @placements[records.index + 1 + done])
         and @item_at(records.index + 1 + done) == :plain(fields[done].1)
@@ -425,7 +428,8 @@ fn Layout.check_fields(self, name: Str, fields: [Field]) {
 
 fn field_name(record: Str, field: Str) -> Text { "{record}.{field}" }
 
-// Takes room for `count` items at the end of a block, and returns where it starts.
+// Takes room for `count` items at the end of a block, and returns where it starts. An empty array
+// takes none, and is said to be at 0, which is aligned and leaves its fields' offsets addressable.
 fn Layout.reserve(
   edit self,
   name: Str,
@@ -434,10 +438,10 @@ fn Layout.reserve(
   stride: Size,
   count: Size,
 ) -> Size {
-  offset = @used[Int(frequency)].round_up(alignment)
+  if count == 0 { return 0 }
 
-  // Even an empty array's fields have offsets, which lie where its first item would be.
-  end = i128(offset) + i128(stride) * max(count, 1)
+  offset = @used[Int(frequency)].round_up(alignment)
+  end = i128(offset) + i128(stride) * count
   if Size.of(end) is none { fail DeclarationError.too_large(name) }
   @used[Int(frequency)] = offset + stride * count
   offset

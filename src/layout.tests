@@ -118,10 +118,11 @@ test "an empty array is accepted, for a shader that's built with no lights" {
   expect layout.block_size(:frame) == 0
 }
 
-test "an empty array is refused if its fields' offsets couldn't be addressed" {
+test "an empty array fits even in a block that's full" {
   var layout = Layout.new()
   _ = layout.add_array("all", :frame, :vec4, 1 << 52)
-  expect layout.add_records("lights", :frame, [("a", :vec3), ("b", :vec3)], 0) fails :too_large(
-    "lights"
-  )
+  _ = layout.add_records("lights", :frame, [("a", :vec3), ("b", :vec3)], 0)
+  _ = layout.add_array("bones", :frame, :mat4, 0)
+  expect layout.offsets() == [0, 0, 0, 16, 0] and layout.block_size(:frame) == 1 << 56
+  expect layout.add_array("one", :frame, :float, 1) fails :too_large("one")
 }

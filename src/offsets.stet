@@ -49,9 +49,11 @@ pub spec fn reach(placed: Placement) -> Int {
   placed.offset + placed.stride * placed.count - placed.stride + extent(placed.pieces)
 }
 
-// `later` comes after all of `earlier`, or else each of its items is between two of `earlier`'s.
+// `later` has no items, or comes after all of `earlier`, or else each of its items is between two
+// of `earlier`'s.
 pub spec fn is_clear_of(later: Placement, earlier: Placement) -> Bool {
   later.frequency != earlier.frequency
+    or later.count == 0
     or reach(earlier) <= later.offset
     or (later.stride == earlier.stride
       and earlier.offset + extent(earlier.pieces) <= later.offset
