@@ -1,10 +1,7 @@
 # Notes
 
 ## Open questions about the spec
-- **What does the device demand?** The spec invents it and gives no numbers. It has OpenGL's std140 alignments here, and takes uploads of whole four-byte words.
-- **Is a gap sent when it costs exactly as much as another upload?** No. The spec joins when the gap costs less, and both choices cost the same.
-- **Does each material and object keep a block of its own?** No. There is one block for each frequency, and the renderer sets the next object's values before it draws that object.
-- **Should `draw`'s list carry its bytes?** It has only the ranges, as the spec says, so they have to be copied before the next set. A caller that sets a value, copies late, and then sets the old value back leaves the device wrong. `draw_with` has no such trap.
+None.
 
 ## Rules that must always hold
 1. After I make a draw's uploads, the device's bytes are exactly my current parameters.
@@ -18,6 +15,9 @@
 9. Declaring an empty array never moves another parameter or changes a block's size.
 
 ## Other rules
+- The device's alignments, which README.md lists, are those of OpenGL's std140.
+- There is one block for each frequency, and not one for each material or object. The renderer sets the next object's values before it draws that object.
+- A gap that costs exactly as much as another upload isn't sent, so the two changes stay apart.
 - Values are compared by their bits, so a change from 0 to -0 is uploaded, and setting a NaN again isn't. `set` stores every NaN as the same bits, and `set_bytes` keeps the bits that it's given.
 - Changed words that touch are one upload, even if the upload cost is 0.
 - A block that has no bytes is never uploaded.
