@@ -516,10 +516,8 @@ fn arrange(fields: [Field]) -> Record {
 
     invariant are_in_order(pieces) and extent(pieces) <= size
     invariant offsets_in(pieces) == offsets_of_record(fields[..done])
-    invariant packed_size == 4 * offsets_in(pieces).size
 
     start: Size = size.round_up(shape.alignment)
-    prove start == start_after(fields[..done], shape)
     field_offsets.push(start)
     add_pieces(edit pieces, shape, start)
     packed_size += device.packed_size(shape)

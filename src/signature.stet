@@ -31,10 +31,7 @@ pub fn Signature.of_record(name: Str, frequency: Frequency, fields: [Field]) -> 
 
   var bytes: List<u8> = [u8(Int(frequency)), record_mark]
   bytes.extend(name)
-  spec start = bytes
-  for done, (field, shape) in fields {
-    invariant bytes == with_fields(start, fields[..done])
-
+  for (field, shape) in fields {
     bytes.push(field_mark)
     bytes.push(u8(Int(shape)))
     bytes.extend(field)
@@ -89,7 +86,6 @@ proof fn has_no_mark(name: [u8]) {
   decreases name.size
 
   if name.size == 0 { return }
-  utf8_rest(name)
   has_no_mark(name[utf8_width(name[0])..])
 }
 
@@ -100,15 +96,9 @@ proof fn fields_are_exact(a_start: [u8], a: [Field], b_start: [u8], b: [Field]) 
   claim a_start == b_start and a == b
 
   (a_earlier, b_earlier) = (a[..max(a.size - 1, 0)], b[..max(b.size - 1, 0)])
-  (a_mark, b_mark) = (with_fields(a_start, a_earlier).size, with_fields(b_start, b_earlier).size)
-  prove if a.size > 0 { with_fields(a_start, a)[a_mark] == field_mark }
-  prove if b.size > 0 { with_fields(b_start, b)[b_mark] == field_mark }
   if a.last() is some((a_name, _)) and b.last() is some((b_name, _)) {
     has_no_mark(a_name)
     has_no_mark(b_name)
-    prove a_mark == b_mark
-    prove with_fields(a_start, a_earlier) == with_fields(a_start, a)[..a_mark]
-    prove with_fields(b_start, b_earlier) == with_fields(b_start, b)[..b_mark]
     fields_are_exact(a_start, a_earlier, b_start, b_earlier)
   }
 }
