@@ -6,21 +6,31 @@ None.
 ## Rules that must always hold
 1. After I make a draw's uploads, the device's bytes are exactly my current parameters.
 2. Setting a parameter to the value it has causes no upload, and nor does changing it and changing it back between two draws.
-3. Two changed ranges in a block are joined whenever the gap costs less than another upload. No other unchanged words are resent.
+3. Two changed ranges in a buffer are joined whenever the gap costs less than another upload. No other unchanged words are resent.
 4. Every parameter is where the device expects it: in its frequency's block, aligned and padded.
 5. Setting one parameter never changes another.
-6. A declaration or a value that's refused changes nothing.
+6. Every refusal changes nothing.
 7. A handle never sets a parameter whose name, frequency or kind of item differs from the one that it was made for.
 8. A layout never refuses its own handle as unknown.
 9. Declaring an empty array never moves another parameter or changes a block's size.
+10. Setting, adding or removing a material or object never moves another, or changes its values.
+11. Blocks never again accept an id that they've removed.
+12. After a draw's uploads, the device holds every material's and object's current values at its own offset.
+13. No id crashes the program, whichever blocks gave it.
 
 ## Other rules
 - The device's alignments, which README.md lists, are those of OpenGL's std140.
-- There is one block for each frequency, and not one for each material or object. The renderer sets the next object's values before it draws that object.
+- Each material and object has a place of its own in its buffer, and the frame buffer is one block. A new one takes the lowest free place, and starts as zeros.
+- The frame buffer isn't padded to the binding alignment. It reports room for 1, with 1 in use.
+- A buffer is too large to address if it has more than 2^48 bytes, which is the most that a list can hold. So places of no bytes can have any room.
+- Removing changes no bytes, so a value that was set just before is still uploaded by the next draw.
+- A set that names an id is checked for its id, its handle, its frequency, its kind of numbers and its size, in that order.
+- Enlarging a room makes the next draw send that buffer whole. Asking for the same room doesn't.
+- Adding, setting, drawing and removing a million objects takes seconds at most, in any order.
 - A gap that costs exactly as much as another upload isn't sent, so the two changes stay apart.
 - Values are compared by their bits, so a change from 0 to -0 is uploaded, and setting a NaN again isn't. `set` stores every NaN as the same bits, and `set_bytes` keeps the bits that it's given.
 - Changed words that touch are one upload, even if the upload cost is 0.
-- A block that has no bytes is never uploaded.
+- A buffer that has no bytes is never uploaded.
 - A name is unique across all three blocks, and so is a field's full name, such as "lights.color".
 - An empty array is accepted even in a block that's full.
 - A record needs a field. Records don't nest, and a field can't be an array.
@@ -28,4 +38,4 @@ None.
 - Blocks keep the layout as it was when they were made. So they refuse a handle that was declared later.
 - A handle for no items, such as `items(5, 0)`, is refused by an array that ends before it starts.
 - A NaN that `set_bytes` stored with other bits is uploaded again if `set` then stores a NaN there.
-- After a failed `send`, the next draw uploads that block whole, and the other blocks' changes as usual.
+- After a failed `send`, the next draw uploads that buffer whole, and the other buffers' changes as usual.
