@@ -13,6 +13,7 @@ import ./src/offsets {
   start_of,
 }
 import ./src/padding
+import ./src/places { Places, is_allowed_room, spacing_of }
 import ./src/ranges { Range }
 
 pub type Alignment = device.Alignment
@@ -28,6 +29,8 @@ pub type Layout = layout.Layout
 pub type NoSuchItems = layout.NoSuchItems
 pub type Parameter = layout.Parameter
 pub type Placement = layout.Placement
+
+pub type RoomError = places.RoomError
 
 pub type SetError =
   | unknown_parameter
@@ -48,10 +51,11 @@ pub SetError is Shown {
 
 // The current values of one shader's parameters, and what one device has of them. It can't be
 // copied, since the copy would be wrong about the device as soon as the original drew.
-pub unique type Blocks { pub readonly layout: Layout, blocks: [Block; 3] }
+pub unique type Blocks { pub readonly layout: Layout, blocks: [Block; 3], rows: [Places; 3] }
   claim every frequency: Frequency {
-    block = @blocks[Int(frequency)]
-    block.bytes().size == @layout.block_size(frequency)
+    (block, row) = (@blocks[Int(frequency)], @rows[Int(frequency)])
+    block.bytes().size == row.room * row.spacing
+      and @layout.block_size(frequency) <= row.spacing
       and block.upload_cost() == @blocks[0].upload_cost()
   }
   claim every pub method {
@@ -65,7 +69,10 @@ pub unique type Blocks { pub readonly layout: Layout, blocks: [Block; 3] }
 
 pub spec fn Blocks.upload_cost(self) -> Int { @blocks[0].upload_cost() }
 
-// What the device is taken to hold in a block, or none if it may hold anything.
+// The bytes from the start of one place in a buffer to the start of the next.
+pub spec fn Blocks.spacing(self, frequency: Frequency) -> Int { @rows[Int(frequency)].spacing }
+
+// What the device is taken to hold in a buffer, or none if it may hold anything.
 pub spec fn Blocks.on_device(self, frequency: Frequency) -> [u8]? {
   @blocks[Int(frequency)].on_device()
 }
@@ -107,20 +114,83 @@ pub spec fn Blocks.differs_only_in(self, parameter: Parameter, before: Blocks) -
   }
 }
 
-// Every parameter starts as zeros. `upload_cost` is the fixed cost of one upload, as the number of
-// bytes that the device could be sent instead.
+// Makes blocks with room for one material and one object. Every parameter starts as zeros.
+// `upload_cost` is the fixed cost of one upload, as the number of bytes that the device could be
+// sent instead.
 pub fn Blocks.new(take layout: Layout, upload_cost: Size) -> Blocks {
   claim never panics
   claim identical(result.layout, layout) and result.upload_cost() == upload_cost
+  claim result.is_new()
   claim every frequency: Frequency {
-    result.on_device(frequency) is none and every byte in result.bytes(frequency) { byte == 0 }
+    result.room(frequency) == 1 and result.buffer_size(frequency) == layout.block_size(frequency)
   }
 
-  frame = Block.new(layout.block_size(:frame), upload_cost)
-  material = Block.new(layout.block_size(:material), upload_cost)
-  object = Block.new(layout.block_size(:object), upload_cost)
-  Blocks { layout, blocks: [frame, material, object] }
+  frame = Places.single(layout.block_size(:frame))
+  material = Places.single(layout.block_size(:material))
+  object = Places.single(layout.block_size(:object))
+  Blocks.of_rows(layout, upload_cost, [frame, material, object])
 }
+
+// Makes blocks with room for this many materials and objects, counting the first of each.
+// `alignment` is the device's, for an offset that's bound: a power of two that's at least 16.
+pub fn Blocks.with_room(
+  take layout: Layout,
+  upload_cost: Size,
+  materials: Int,
+  objects: Int,
+  alignment: Int,
+) -> Blocks fails RoomError {
+  claim never panics
+  claim succeeds
+    == (is_allowed_room(materials, layout.block_size(:material), alignment)
+      and is_allowed_room(objects, layout.block_size(:object), alignment))
+  claim if succeeds {
+    identical(result.layout, layout) and result.upload_cost() == upload_cost and result.is_new()
+  }
+
+  claim if succeeds {
+    result.room(:frame) == 1
+      and result.spacing(:frame) == layout.block_size(:frame)
+      and result.room(:material) == materials
+      and result.spacing(:material) == spacing_of(layout.block_size(:material), alignment)
+      and result.room(:object) == objects
+      and result.spacing(:object) == spacing_of(layout.block_size(:object), alignment)
+  }
+
+  frame = Places.single(layout.block_size(:frame))
+  material = Places.new(materials, layout.block_size(:material), alignment)
+  object = Places.new(objects, layout.block_size(:object), alignment)
+  Blocks.of_rows(layout, upload_cost, [frame, material, object])
+}
+
+// Every byte is zero, and the device may hold anything.
+pub spec fn Blocks.is_new(self) -> Bool {
+  every frequency: Frequency {
+    @on_device(frequency) is none and every byte in @bytes(frequency) { byte == 0 }
+  }
+}
+
+fn Blocks.of_rows(take layout: Layout, upload_cost: Size, take rows: [Places; 3]) -> Blocks {
+  proved require every frequency: Frequency {
+    layout.block_size(frequency) <= rows[Int(frequency)].spacing
+  }
+
+  frame = Block.new(rows[0].buffer_size(), upload_cost)
+  material = Block.new(rows[1].buffer_size(), upload_cost)
+  object = Block.new(rows[2].buffer_size(), upload_cost)
+  Blocks { layout, blocks: [frame, material, object], rows }
+}
+
+// The size of the buffer that the device needs.
+pub fn Blocks.buffer_size(self, frequency: Frequency) -> Size {
+  claim never panics
+  claim result == @bytes(frequency).size and result == @room(frequency) * @spacing(frequency)
+
+  @rows[Int(frequency)].buffer_size()
+}
+
+// How many places a buffer has. The frame's has one.
+pub fn Blocks.room(self, frequency: Frequency) -> Int { @rows[Int(frequency)].room }
 
 // Sets a parameter from tightly packed floats, such as 9 for a mat3 or 6 for an array of two vec3s.
 pub fn Blocks.set(edit self, parameter: Parameter, values: [F32]) fails SetError {
@@ -211,19 +281,19 @@ inline fn Blocks.write(
   prove keeps_other_bytes(before, after, placed, start, packed_size / 4)
 }
 
-// A block's current bytes, in the device's arrangement. Its padding is zeros.
+// A whole buffer's current bytes, in the device's arrangement. Its padding is zeros.
 pub fn Blocks.bytes(self, frequency: Frequency) -> [u8] {
   claim never panics
 
   @blocks[Int(frequency)].bytes()
 }
 
-// A range of bytes to copy to the same offset in the device's block for `frequency`.
+// A range of bytes to copy to the same offset in the device's buffer for `frequency`.
 pub data Upload { frequency: Frequency, offset: Size, size: Size }
 
-// Calls `send` with each upload that a draw needs and its bytes, in order of block and offset. The
-// first draw sends each block whole. If `send` fails, the draw stops, and the next one sends that
-// block whole, since the device may have got any part of the upload.
+// Calls `send` with each upload that a draw needs and its bytes, in order of buffer and offset. The
+// first draw sends each buffer whole. If `send` fails, the draw stops, and the next one sends that
+// buffer whole, since the device may have got any part of the upload.
 pub fn Blocks.draw_with<E>(edit self, send: fn(Upload, [u8]) fails E) fails E {
   claim every frequency: Frequency { @bytes(frequency) == (old self).bytes(frequency) }
 
@@ -317,7 +387,7 @@ pub fn Blocks.snapshot(self) -> Blocks {
     result.on_device(frequency) is none and result.bytes(frequency) == @bytes(frequency)
   }
 
-  var snapshot = Blocks { layout: @layout, blocks: @blocks }
+  var snapshot = Blocks { layout: @layout, blocks: @blocks, rows: @rows }
   snapshot.forget_device()
   snapshot
 }

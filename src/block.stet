@@ -1,4 +1,4 @@
-// One block's bytes, and how they differ from the device's.
+// One buffer's bytes, and how they differ from the device's. It may hold a row of blocks.
 //
 // A write only notes which 64-byte lines it touched. A draw then compares those lines with a copy
 // of what the device has. So a value that's changed and changed back costs no upload, and the bytes

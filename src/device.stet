@@ -7,7 +7,7 @@ pub const word_size = 4
 // array starts a new register, and a block is padded to a whole number of them.
 pub const register_size = 16
 
-// How often a parameter changes. The device has one block for each.
+// How often a parameter changes. The device has one buffer for each.
 pub type Frequency = frame | material | object
 
 // The numbers that a parameter is made of. Only a record can mix the two kinds.
