@@ -13,7 +13,7 @@ import ./src/offsets {
   start_of,
 }
 import ./src/padding
-import ./src/places { Places, is_allowed_room, spacing_of }
+import ./src/places { Occupant, Places, first_occupant, is_allowed_room, spacing_of }
 import ./src/ranges { Range }
 
 pub type Alignment = device.Alignment
@@ -31,6 +31,34 @@ pub type Parameter = layout.Parameter
 pub type Placement = layout.Placement
 
 pub type RoomError = places.RoomError
+
+// The two things that can be added, and the buffer that each is in.
+pub table Kind | frequency: Frequency {
+  material     | :material
+  object       | :object
+}
+
+// Stands for one material or object. It's only meaningful to the blocks that gave it, and to
+// snapshots that were taken afterward.
+pub type Id { pub readonly kind: Kind, occupant: Occupant }
+
+pub Id is Equal
+
+pub data Full { kind: Kind, room: Int }
+
+pub Full is Shown {
+  fn text(self) -> Text { "all {@room} {@kind.name} places are in use" }
+}
+
+pub type IdError = unknown_id
+
+pub IdError is Shown {
+  fn text(self) -> Text {
+    match self {
+      :unknown_id => "the id isn't that of a material or object in these blocks"
+    }
+  }
+}
 
 pub type SetError =
   | unknown_parameter
@@ -78,6 +106,13 @@ pub spec fn Blocks.on_device(self, frequency: Frequency) -> [u8]? {
 }
 
 internal spec fn Blocks.block(self, frequency: Frequency) -> Block { @blocks[Int(frequency)] }
+
+// The blocks accept this id.
+pub spec fn Blocks.has(self, id: Id) -> Bool { @rows[Int(id.kind.frequency)].has(id.occupant) }
+
+pub spec fn Blocks.offset_of(self, id: Id) -> Int {
+  id.occupant.place * @spacing(id.kind.frequency)
+}
 
 // The parameter is in this layout, has this many packed bytes, and is made of these numbers, which
 // are none for raw bytes.
@@ -191,6 +226,36 @@ pub fn Blocks.buffer_size(self, frequency: Frequency) -> Size {
 
 // How many places a buffer has. The frame's has one.
 pub fn Blocks.room(self, frequency: Frequency) -> Int { @rows[Int(frequency)].room }
+
+// How many of a buffer's places are in use, counting the first.
+pub fn Blocks.in_use(self, frequency: Frequency) -> Size { @rows[Int(frequency)].in_use() }
+
+// The material or object that blocks start with. It's at offset 0, and is the one that `set`,
+// `set_ints` and `set_bytes` change.
+pub fn Blocks.first(self, kind: Kind) -> Id {
+  claim result.kind == kind and @has(result) and @offset_of(result) == 0
+
+  Id { kind, occupant: first_occupant }
+}
+
+// Where a material or object is in its buffer, which is the offset to bind to draw it.
+pub fn Blocks.offset(self, id: Id) -> Size fails IdError {
+  claim never panics
+  claim succeeds == @has(id)
+  claim if succeeds {
+    result == @offset_of(id)
+      and result + @layout.block_size(id.kind.frequency) <= @bytes(id.kind.frequency).size
+  }
+
+  @rows[Int(id.kind.frequency)].offset(id.occupant) else fail :unknown_id
+}
+
+// Adds a material or an object in the lowest free place. Its parameters start as zeros.
+pub fn Blocks.add(edit self, kind: Kind) -> Id fails Full {
+  frequency = kind.frequency
+  occupant = @rows[Int(frequency)].add() else fail Full { kind, room: @room(frequency) }
+  Id { kind, occupant }
+}
 
 // Sets a parameter from tightly packed floats, such as 9 for a mat3 or 6 for an array of two vec3s.
 pub fn Blocks.set(edit self, parameter: Parameter, values: [F32]) fails SetError {

@@ -15,9 +15,16 @@ pub RoomError is Shown {
   }
 }
 
+// A material or an object, as its buffer knows it.
+pub data Occupant { place: Size }
+
+// The first place is always in use.
+pub const first_occupant = Occupant { place: 0 }
+
 // Place i begins at byte `i * spacing`.
-pub type Places { pub readonly room: Int, pub readonly spacing: Size }
-  claim @room >= 1 and @spacing % 16 == 0 and @room * @spacing <= 1 << 56
+pub type Places { pub readonly room: Int, pub readonly spacing: Size, used: Size = 1 }
+  claim @spacing % 16 == 0 and @room * @spacing <= 1 << 56
+  claim 1 <= @used <= @room
 
 // Room for just one block.
 pub fn Places.single(block_size: Size) -> Places {
@@ -54,3 +61,25 @@ pub spec fn is_allowed_room(room: Int, block_size: Int, alignment: Int) -> Bool 
 fn is_addressable(room: Int, spacing: Int) -> Bool { i128(room) * spacing <= Size.max_items() }
 
 pub fn Places.buffer_size(self) -> Size { @room * @spacing }
+
+pub fn Places.in_use(self) -> Size { @used }
+
+pub fn Places.has(self, occupant: Occupant) -> Bool { occupant.place < @used }
+
+pub fn Places.offset(self, occupant: Occupant) -> Size? {
+  claim never panics
+  claim (result is not none) == @has(occupant)
+  claim if result is some(offset) {
+    offset == occupant.place * @spacing and offset + @spacing <= @room * @spacing
+  }
+
+  if not @has(occupant) { return none }
+  occupant.place * @spacing
+}
+
+// Takes the lowest free place, or returns none if they're all in use.
+pub fn Places.add(edit self) -> Occupant? {
+  if @used == @room { return none }
+  @used += 1
+  Occupant { place: @used - 1 }
+}

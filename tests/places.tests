@@ -1,5 +1,5 @@
 // Materials and objects that each have their own place on the device.
-import shaderblocks { Blocks, Frequency, Layout, RoomError }
+import shaderblocks { Blocks, Frequency, Full, Id, IdError, Kind, Layout, RoomError }
 
 // Its blocks have 64, 32 and 64 bytes.
 fn shader() -> Layout {
@@ -64,4 +64,37 @@ test "each refusal of a room says what was wrong" {
   expect "{RoomError.too_small(0, 1)}" == "the room has to be at least 1, but is 0"
   expect "{RoomError.too_large(9)}"
     == "room for 9 would make a buffer larger than memory can address"
+}
+
+test "each object that's added takes the next place, until they're all in use" {
+  var blocks = Blocks.with_room(shader(), 64, materials: 3, objects: 4, alignment: 256)
+  expect Frequency.all.all(frequency => blocks.in_use(frequency) == 1)
+  expect blocks.offset(blocks.first(each(Kind.all))) == 0
+  objects = List.filled_by(3, _ => blocks.add(:object))
+  expect objects.map(id => Int(blocks.offset(id))) == [256, 512, 768]
+  expect blocks.add(:object) fails Full { kind: :object, room: 4 }
+  expect Frequency.all.map(frequency => Int(blocks.in_use(frequency))) == [1, 1, 4]
+  expect drawn(edit blocks) == [(:frame, 0, 64), (:material, 0, 768), (:object, 0, 1024)]
+}
+
+test "blocks that are made without a room are full" {
+  var blocks = Blocks.new(shader(), 64)
+  kind = each(Kind.all)
+  expect blocks.add(kind) fails Full { kind, room: 1 }
+}
+
+test "an id can be a key" {
+  var blocks = Blocks.with_room(shader(), 64, materials: 2, objects: 2, alignment: 16)
+  ids = [blocks.first(:object), blocks.first(:object), blocks.add(:object), blocks.add(:material)]
+  expect Set<Id>.of(ids).size == 3
+}
+
+test "an id for a place that other blocks have is refused" {
+  var other = Blocks.with_room(shader(), 64, materials: 1, objects: 2, alignment: 16)
+  expect Blocks.new(shader(), 64).offset(other.add(:object)) fails :unknown_id
+}
+
+test "each refusal of an id says what was wrong" {
+  expect "{Full { kind: :object, room: 4 }}" == "all 4 object places are in use"
+  expect "{IdError.unknown_id}" == "the id isn't that of a material or object in these blocks"
 }
