@@ -50,12 +50,18 @@ pub Full is Shown {
   fn text(self) -> Text { "all {@room} {@kind.name} places are in use" }
 }
 
-pub type IdError = unknown_id
+// These aren't cases of SetError, so that a set that names no id needn't be ready for them.
+pub type IdError =
+  | unknown_id
+  // The parameter's name and frequency, and the id's kind.
+  | wrong_frequency(Text, Frequency, Kind)
 
 pub IdError is Shown {
   fn text(self) -> Text {
     match self {
       :unknown_id => "the id isn't that of a material or object in these blocks"
+      :wrong_frequency(name, frequency, kind) =>
+        "{name} is set for each {frequency.name}, not for each {kind.name}"
     }
   }
 }
@@ -122,31 +128,49 @@ pub spec fn Blocks.accepts(self, parameter: Parameter, numbers: Numbers?, size: 
     and size == 4 * numbers_in(placed, parameter.count)
 }
 
-// The parameter's numbers have these bits, each at the place that the layout gives it.
-pub spec fn Blocks.holds(self, parameter: Parameter, words: [u32]) -> Bool {
+// The blocks know this id, and the parameter is one of its frequency.
+pub spec fn Blocks.suits(self, id: Id, parameter: Parameter) -> Bool {
+  @has(id)
+    and @layout.placement(parameter) is some(placed)
+    and placed.frequency == id.kind.frequency
+}
+
+// In the block that begins at `base`, the parameter's numbers have these bits, each where the
+// layout puts it.
+pub spec fn Blocks.holds_at(self, base: Int, parameter: Parameter, words: [u32]) -> Bool {
   @layout.placement(parameter) is some(placed)
     and words.size == numbers_in(placed, parameter.count)
     and every number, word in words {
-      at = start_of(placed, parameter.first) + padded_offset(placed, number)
+      at = base + start_of(placed, parameter.first) + padded_offset(placed, number)
       holds_word(@bytes(placed.frequency), at, word)
     }
 }
 
-// No byte of any block differs from `before`, except those of the parameter's own numbers.
-pub spec fn Blocks.differs_only_in(self, parameter: Parameter, before: Blocks) -> Bool {
+// No byte of any buffer differs from `before`, except those of the parameter's own numbers in the
+// block that begins at `base`.
+pub spec fn Blocks.differs_only_at(self, base: Int, parameter: Parameter, before: Blocks) -> Bool {
   @layout.placement(parameter) is some(placed) and every frequency: Frequency {
     if frequency == placed.frequency {
       keeps_other_bytes(
         before.bytes(frequency),
         @bytes(frequency),
         placed,
-        start_of(placed, parameter.first),
+        base + start_of(placed, parameter.first),
         numbers_in(placed, parameter.count),
       )
     } else {
       @bytes(frequency) == before.bytes(frequency)
     }
   }
+}
+
+// The same two rules, for the frame and for the first material and object.
+pub spec fn Blocks.holds(self, parameter: Parameter, words: [u32]) -> Bool {
+  @holds_at(0, parameter, words)
+}
+
+pub spec fn Blocks.differs_only_in(self, parameter: Parameter, before: Blocks) -> Bool {
+  @differs_only_at(0, parameter, before)
 }
 
 // Makes blocks with room for one material and one object. Every parameter starts as zeros.
@@ -258,6 +282,7 @@ pub fn Blocks.add(edit self, kind: Kind) -> Id fails Full {
 }
 
 // Sets a parameter from tightly packed floats, such as 9 for a mat3 or 6 for an array of two vec3s.
+// A material or object parameter is set for the first one.
 pub fn Blocks.set(edit self, parameter: Parameter, values: [F32]) fails SetError {
   claim never panics
   claim if fails { identical(self, old self) }
@@ -265,7 +290,7 @@ pub fn Blocks.set(edit self, parameter: Parameter, values: [F32]) fails SetError
   claim if succeeds { @holds(parameter, values.map(value => value.bits())) }
   claim if succeeds { @differs_only_in(parameter, old self) }
 
-  @write(parameter, :floats, values.size * word_size, at => values[at].bits())
+  @write(0, parameter, :floats, values.size * word_size, at => values[at].bits())
 }
 
 pub fn Blocks.set_ints(edit self, parameter: Parameter, values: [i32]) fails SetError {
@@ -275,7 +300,7 @@ pub fn Blocks.set_ints(edit self, parameter: Parameter, values: [i32]) fails Set
   claim if succeeds { @holds(parameter, values.map(value => u32.wrap(value))) }
   claim if succeeds { @differs_only_in(parameter, old self) }
 
-  @write(parameter, :ints, values.size * word_size, at => u32.wrap(values[at]))
+  @write(0, parameter, :ints, values.size * word_size, at => u32.wrap(values[at]))
 }
 
 // Sets a parameter of any kind from tightly packed little-endian words.
@@ -286,24 +311,87 @@ pub fn Blocks.set_bytes(edit self, parameter: Parameter, bytes: [u8]) fails SetE
   claim if succeeds { @holds(parameter, words_in(bytes)) }
   claim if succeeds { @differs_only_in(parameter, old self) }
 
-  @write(parameter, none, bytes.size, at => bytes.load_le32(at * word_size))
+  @write(0, parameter, none, bytes.size, at => bytes.load_le32(at * word_size))
+}
+
+// Sets a parameter of one material or object, as `set` does for the first.
+pub fn Blocks.set_for(edit self, id: Id, parameter: Parameter, values: [F32])
+    fails SetError | IdError {
+  claim never panics
+  claim if fails { identical(self, old self) }
+  claim succeeds
+    == ((old self).suits(id, parameter) and (old self).accepts(parameter, :floats, 4 * values.size))
+  claim if succeeds {
+    @holds_at(@offset_of(id), parameter, values.map(value => value.bits()))
+  }
+
+  claim if succeeds { @differs_only_at(@offset_of(id), parameter, old self) }
+
+  base = @base_for(id, parameter)
+  @write(base, parameter, :floats, values.size * word_size, at => values[at].bits())
+}
+
+pub fn Blocks.set_ints_for(edit self, id: Id, parameter: Parameter, values: [i32])
+    fails SetError | IdError {
+  claim never panics
+  claim if fails { identical(self, old self) }
+  claim succeeds
+    == ((old self).suits(id, parameter) and (old self).accepts(parameter, :ints, 4 * values.size))
+  claim if succeeds {
+    @holds_at(@offset_of(id), parameter, values.map(value => u32.wrap(value)))
+  }
+
+  claim if succeeds { @differs_only_at(@offset_of(id), parameter, old self) }
+
+  base = @base_for(id, parameter)
+  @write(base, parameter, :ints, values.size * word_size, at => u32.wrap(values[at]))
+}
+
+pub fn Blocks.set_bytes_for(edit self, id: Id, parameter: Parameter, bytes: [u8])
+    fails SetError | IdError {
+  claim never panics
+  claim if fails { identical(self, old self) }
+  claim succeeds
+    == ((old self).suits(id, parameter) and (old self).accepts(parameter, none, bytes.size))
+  claim if succeeds { @holds_at(@offset_of(id), parameter, words_in(bytes)) }
+  claim if succeeds { @differs_only_at(@offset_of(id), parameter, old self) }
+
+  base = @base_for(id, parameter)
+  @write(base, parameter, none, bytes.size, at => bytes.load_le32(at * word_size))
+}
+
+// Where the id's block begins, so long as the parameter is in that kind of block.
+inline fn Blocks.base_for(self, id: Id, parameter: Parameter) -> Size fails SetError | IdError {
+  base = @offset(id)
+  placed = @layout.placement(parameter) else fail SetError.unknown_parameter
+  if placed.frequency != id.kind.frequency {
+    fail IdError.wrong_frequency(placed.name, placed.frequency, id.kind)
+  }
+
+  base
 }
 
 internal spec fn words_in(bytes: [u8]) -> [u32] {
   range_list(0, bytes.size / 4).map(word => bytes.load_le32(4 * word))
 }
 
-// `numbers` is none for raw bytes, which suit any parameter.
+// Writes to the block that begins at `base`. `numbers` is none for raw bytes, which suit any
+// parameter.
 inline fn Blocks.write(
   edit self,
+  base: Size,
   parameter: Parameter,
   numbers: Numbers?,
   packed_size: Int,
   word_at: fn(Size) -> u32,
 ) fails SetError {
+  proved require if @layout.placement(parameter) is some(placed) {
+    base + @layout.block_size(placed.frequency) <= @bytes(placed.frequency).size
+  }
+
   claim if fails { identical(self, old self) }
   claim succeeds == (old self).accepts(parameter, numbers, packed_size)
-  claim if succeeds { @differs_only_in(parameter, old self) }
+  claim if succeeds { @differs_only_at(base, parameter, old self) }
 
   placed = @layout.placement(parameter) else fail :unknown_parameter
   if numbers is some(given) and given != placed.numbers {
@@ -311,7 +399,7 @@ inline fn Blocks.write(
   }
 
   // The items are inside the block, so no size or offset below can overflow.
-  prove fits_its_stride(placed) and reach(placed) <= @bytes(placed.frequency).size
+  prove fits_its_stride(placed) and base + reach(placed) <= @bytes(placed.frequency).size
   proof numbers_are_in_items(placed, parameter.count)
   proof mul_monotonic(parameter.first + parameter.count, placed.count, placed.stride)
   proof mul_nonnegative(parameter.first, placed.stride)
@@ -322,15 +410,15 @@ inline fn Blocks.write(
   if packed_size == 0 { return }
 
   proof mul_nonnegative(parameter.count - 1, placed.stride)
-  start = placed.offset + parameter.first * placed.stride
+  start = base + placed.offset + parameter.first * placed.stride
   end = start + padding.padded_size(placed, parameter.count)
-  prove end <= reach(placed)
+  prove end <= base + reach(placed)
   spec before = @bytes(placed.frequency)
   @blocks[Int(placed.frequency)].edit_bytes(start, end, (edit bytes) => {
     padding.spread(edit bytes, placed, parameter.count, packed_size, word_at)
   })
 
-  // What `spread` claims of its slice carries over to the whole block.
+  // What `spread` claims of its slice carries over to the whole buffer.
   spec after = @bytes(placed.frequency)
   prove after.size == before.size
     and every at in 0..after.size { start <= at < end or after[at] == before[at] }

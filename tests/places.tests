@@ -1,5 +1,6 @@
 // Materials and objects that each have their own place on the device.
-import shaderblocks { Blocks, Frequency, Full, Id, IdError, Kind, Layout, RoomError }
+import random
+import shaderblocks { Blocks, Frequency, Full, Id, IdError, Kind, Layout, Parameter, RoomError }
 
 // Its blocks have 64, 32 and 64 bytes.
 fn shader() -> Layout {
@@ -97,4 +98,121 @@ test "an id for a place that other blocks have is refused" {
 test "each refusal of an id says what was wrong" {
   expect "{Full { kind: :object, room: 4 }}" == "all 4 object places are in use"
   expect "{IdError.unknown_id}" == "the id isn't that of a material or object in these blocks"
+  expect "{IdError.wrong_frequency("tint", :material, :object)}"
+    == "tint is set for each material, not for each object"
+}
+
+fn handle(name: Str) -> Parameter { shader().find(name) else panic("it was declared") }
+
+const ones: [F32; 16] = [1; 16]
+const twos: [F32; 16] = [2; 16]
+
+// The materials M and N, and the objects A, B and C.
+data Scene { m: Id, n: Id, a: Id, b: Id, c: Id }
+
+// Blocks with room for four of each kind, which were drawn once before the scene was added.
+fn with_scene(upload_cost: Size = 64, alignment: Int = 16) -> (Blocks, Scene) {
+  var blocks = Blocks.with_room(shader(), upload_cost, materials: 4, objects: 4, alignment)
+  _ = blocks.draw()
+  (m, n) = (blocks.add(:material), blocks.add(:material))
+  (a, b, c) = (blocks.add(:object), blocks.add(:object), blocks.add(:object))
+  (blocks, Scene { m, n, a, b, c })
+}
+
+test "changes to neighboring objects are joined like any others" {
+  upload_cost: Size = each(64, 65)
+  var (blocks, scene) = with_scene(upload_cost)
+  model = handle("model")
+  expect drawn(edit blocks) == []
+  for id in [scene.a, scene.b] { blocks.set_for(id, model, ones) }
+  expect drawn(edit blocks) == [(:object, 64, 128)]
+
+  for id in [scene.a, scene.c] { blocks.set_for(id, model, twos) }
+  expect drawn(edit blocks)
+    == if upload_cost == 65 {
+      [(:object, 64, 192)]
+    } else {
+      [(:object, 64, 64), (:object, 192, 64)]
+    }
+
+  blocks.set_for(scene.a, model, ones)
+  blocks.set_for(scene.a, model, twos)
+  expect drawn(edit blocks) == []
+}
+
+test "the padding between places is a gap, and a set with no id is for the first material" {
+  alignment = each(16, 256)
+  var (blocks, scene) = with_scene(alignment: alignment)
+  gloss = handle("gloss")
+  expect [scene.m, scene.n].map(id => Int(blocks.offset(id)))
+    == if alignment == 16 { [32, 64] } else { [256, 512] }
+
+  for id in [scene.m, scene.n] { blocks.set_for(id, gloss, [1]) }
+  expect drawn(edit blocks)
+    == if alignment == 16 {
+      [(:material, 48, 36)]
+    } else {
+      [(:material, 272, 4), (:material, 528, 4)]
+    }
+
+  blocks.set(gloss, [1])
+  expect drawn(edit blocks) == [(:material, 16, 4)]
+  blocks.set_for(blocks.first(:material), gloss, [1])
+  expect drawn(edit blocks) == []
+}
+
+test "a parameter of another frequency, or a value that doesn't suit it, is refused" {
+  var (blocks, scene) = with_scene()
+  (camera, tint, model) = (handle("camera"), handle("tint"), handle("model"))
+  expect blocks.set_for(scene.a, tint, ones[..4]) fails :wrong_frequency("tint", :material, :object)
+  expect blocks.set_for(scene.a, camera, ones) fails :wrong_frequency("camera", :frame, :object)
+  expect blocks.set_for(scene.m, model, ones) fails :wrong_frequency("model", :object, :material)
+  expect blocks.set_ints_for(scene.m, model, [1]) fails :wrong_frequency(_, _, _)
+  expect blocks.set_bytes_for(scene.m, model, [1; 64]) fails :wrong_frequency(_, _, _)
+  expect blocks.set_for(scene.a, model, ones[..15]) fails :wrong_size("model", 64, 60)
+  expect blocks.set_ints_for(scene.a, model, [1; 16]) fails :wrong_numbers("model", :floats)
+
+  var other = Layout.new()
+  stranger = other.add("glow", each(Frequency.all), :float)
+  expect blocks.set_for(scene.a, stranger, [1]) fails :unknown_parameter
+  expect drawn(edit blocks) == [] and blocks.in_use(:object) == 4
+}
+
+test "each setter takes an id with a field, some items or an empty array" {
+  var layout = Layout.new()
+  decals = layout.add_records("decals", :object, [("kind", :int), ("size", :float)], 2)
+  bones = layout.add_array("bones", :object, :mat4, 0)
+  var blocks = Blocks.with_room(layout, 0, materials: 1, objects: 2, alignment: 64)
+  id = blocks.add(:object)
+  blocks.set_bytes_for(id, decals.item(0), [1, 0, 0, 0, 2, 0, 0, 0])
+  blocks.set_ints_for(id, (try layout.find("decals.kind")).item(1), [3])
+  blocks.set_for(id, (try layout.find("decals.size")).item(1), [F32.from_bits(4)])
+  blocks.set_for(id, bones, [])
+  expect blocks.set_for(blocks.first(:material), bones, []) fails :wrong_frequency(_, _, _)
+  expect blocks.bytes(:object)[64..96].load_le32s(word => word) == [1, 2, 0, 0, 3, 4, 0, 0]
+  expect blocks.bytes(:object).count(byte => byte != 0) == 4
+}
+
+fn translation(x: F32) -> [F32; 16] { [1, 0, 0, 0, 0, 1, 0, 0, 0, 0, 1, 0, x, 0, 0, 1] }
+
+test "a still scene costs one upload of 4 bytes when the camera moves, in any order" {
+  var blocks = Blocks.with_room(shader(), 64, materials: 20, objects: 500, alignment: 16)
+  materials = [blocks.first(:material)] + List.filled_by(19, _ => blocks.add(:material))
+  objects = [blocks.first(:object)] + List.filled_by(499, _ => blocks.add(:object))
+  (tint, gloss, model) = (handle("tint"), handle("gloss"), handle("model"))
+  var order = List.filled_by(500, at => at), rng = random.new(1)
+  for frame in 1..=4 {
+    var uploads = List<(Frequency, Int, Int)>()
+    blocks.set(handle("camera"), translation(F32(frame)))
+    for at in order {
+      material = at % 20
+      blocks.set_for(objects[at], model, translation(F32(at)))
+      blocks.set_for(materials[material], tint, [F32(material), 0, 0, 1])
+      blocks.set_for(materials[material], gloss, [F32(material)])
+      uploads += drawn(edit blocks)
+    }
+
+    if frame > 1 { expect uploads == [(:frame, 48, 4)] }
+    rng.shuffle(edit order)
+  }
 }
