@@ -53,6 +53,7 @@ pub Full is Shown {
 // These aren't cases of SetError, so that a set that names no id needn't be ready for them.
 pub type IdError =
   | unknown_id
+  | is_first(Kind)  // The first material and the first object can't be removed.
   // The parameter's name and frequency, and the id's kind.
   | wrong_frequency(Text, Frequency, Kind)
 
@@ -60,6 +61,7 @@ pub IdError is Shown {
   fn text(self) -> Text {
     match self {
       :unknown_id => "the id isn't that of a material or object in these blocks"
+      :is_first(kind) => "the first {kind.name} can't be removed"
       :wrong_frequency(name, frequency, kind) =>
         "{name} is set for each {frequency.name}, not for each {kind.name}"
     }
@@ -278,7 +280,22 @@ pub fn Blocks.offset(self, id: Id) -> Size fails IdError {
 pub fn Blocks.add(edit self, kind: Kind) -> Id fails Full {
   frequency = kind.frequency
   occupant = @rows[Int(frequency)].add() else fail Full { kind, room: @room(frequency) }
-  Id { kind, occupant }
+  id = Id { kind, occupant }
+  start = @offset(id) catch _ { panic("it was just added") }
+  size = @layout.block_size(frequency)
+  if size > 0 {
+    @blocks[Int(frequency)].edit_bytes(start, start + size, (edit bytes) => bytes.fill(0))
+  }
+
+  id
+}
+
+// Frees a material's or an object's place, and changes no bytes. Its id is refused from then on.
+pub fn Blocks.remove(edit self, id: Id) fails IdError {
+  edit row = @rows[Int(id.kind.frequency)]
+  if not row.has(id.occupant) { fail :unknown_id }
+  if id.occupant == first_occupant { fail :is_first(id.kind) }
+  row.remove(id.occupant)
 }
 
 // Sets a parameter from tightly packed floats, such as 9 for a mat3 or 6 for an array of two vec3s.

@@ -1,4 +1,4 @@
-// The row of places in one buffer, each of which can hold a block.
+// The row of places in one buffer, each of which can hold a block, and who is in them.
 
 pub type RoomError =
   | bad_alignment(Int)
@@ -15,16 +15,47 @@ pub RoomError is Shown {
   }
 }
 
-// A material or an object, as its buffer knows it.
-pub data Occupant { place: Size }
+// A material or an object, as its buffer knows it. No serial number is given twice, so it differs
+// from all that have its place before or after it.
+pub data Occupant { place: Size, serial: Int }
 
 // The first place is always in use.
-pub const first_occupant = Occupant { place: 0 }
+pub const first_occupant = Occupant { place: 0, serial: 0 }
 
 // Place i begins at byte `i * spacing`.
-pub type Places { pub readonly room: Int, pub readonly spacing: Size, used: Size = 1 }
+pub type Places {
+  pub readonly room: Int,
+  pub readonly spacing: Size,
+
+  // The serial number of each place's occupant, up to the highest place that has ever had one. It
+  // can't cover the whole room, which has no limit if the places have no bytes.
+  serials: List<Int?> = [0],
+  last_serial: Int = 0,
+
+  // The places in `serials` that are empty.
+  freed: Heap<Size> = Heap(),
+}
   claim @spacing % 16 == 0 and @room * @spacing <= 1 << 56
-  claim 1 <= @used <= @room
+  claim 1 <= @serials.size <= @room and @serials[0] == some(0)
+  claim every entry in @serials {
+    entry is none or (entry is some(serial) and serial <= @last_serial)
+  }
+  claim is_heap(@freed.items(), is_lower)
+  claim every place: Size {
+    @freed.items().count_of(place) == Int(place < @serials.size and @serials[place] is none)
+  }
+  claim @freed.size == @serials.count(serial => serial is none)
+
+fn is_lower(a: Size, b: Size) -> Bool { a < b }
+
+pub spec fn Places.is_taken(self, place: Int) -> Bool {
+  0 <= place < @serials.size and @serials[place] is not none
+}
+
+// It isn't here, and its serial number is too old to be given to anyone who's added later.
+pub spec fn Places.has_retired(self, occupant: Occupant) -> Bool {
+  occupant.serial <= @last_serial and not @has(occupant)
+}
 
 // Room for just one block.
 pub fn Places.single(block_size: Size) -> Places {
@@ -62,9 +93,16 @@ fn is_addressable(room: Int, spacing: Int) -> Bool { i128(room) * spacing <= Siz
 
 pub fn Places.buffer_size(self) -> Size { @room * @spacing }
 
-pub fn Places.in_use(self) -> Size { @used }
+pub fn Places.in_use(self) -> Size {
+  claim never panics
+  claim 1 <= result <= @room
 
-pub fn Places.has(self, occupant: Occupant) -> Bool { occupant.place < @used }
+  @serials.size - @freed.size
+}
+
+pub fn Places.has(self, occupant: Occupant) -> Bool {
+  occupant.place < @serials.size and @serials[occupant.place] == some(occupant.serial)
+}
 
 pub fn Places.offset(self, occupant: Occupant) -> Size? {
   claim never panics
@@ -79,7 +117,51 @@ pub fn Places.offset(self, occupant: Occupant) -> Size? {
 
 // Takes the lowest free place, or returns none if they're all in use.
 pub fn Places.add(edit self) -> Occupant? {
-  if @used == @room { return none }
-  @used += 1
-  Occupant { place: @used - 1 }
+  claim never panics except [out_of_serials]
+  claim @room == old @room and @spacing == old @spacing
+  claim (result is none) == ((old self).in_use() == @room)
+  claim if result is none { identical(self, old self) }
+  claim if result is some(added) {
+    @has(added)
+      and @in_use() == (old self).in_use() + 1
+      and not (old self).is_taken(added.place)
+      and not (old self).has_retired(added)
+      and every place in 0..added.place { (old self).is_taken(place) }
+  }
+
+  claim every other: Occupant {
+    result == some(other)
+      or (@has(other) == (old self).has(other)
+        and (@has_retired(other) or not (old self).has_retired(other)))
+  }
+
+  if @in_use() == @room { return none }
+
+  serial = @last_serial.checked_add(1) else out_of_serials()
+  @last_serial = serial
+  if @freed.pop(is_lower) is some(place) {
+    @serials[place] = serial
+    return Occupant { place, serial }
+  }
+
+  @serials.push(serial)
+  Occupant { place: @serials.size - 1, serial }
+}
+
+// Adding one every nanosecond would take 292 years to get here.
+pub fn out_of_serials() -> never { panic("every serial number has been used") }
+
+pub fn Places.remove(edit self, occupant: Occupant) {
+  proved require @has(occupant), occupant != first_occupant
+  claim never panics
+  claim @room == old @room and @spacing == old @spacing
+  claim @has_retired(occupant) and @in_use() == (old self).in_use() - 1
+  claim every other: Occupant {
+    other == occupant
+      or (@has(other) == (old self).has(other)
+        and @has_retired(other) == (old self).has_retired(other))
+  }
+
+  @serials[occupant.place] = none
+  @freed.push(occupant.place, is_lower)
 }

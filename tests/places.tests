@@ -98,6 +98,7 @@ test "an id for a place that other blocks have is refused" {
 test "each refusal of an id says what was wrong" {
   expect "{Full { kind: :object, room: 4 }}" == "all 4 object places are in use"
   expect "{IdError.unknown_id}" == "the id isn't that of a material or object in these blocks"
+  expect "{IdError.is_first(:material)}" == "the first material can't be removed"
   expect "{IdError.wrong_frequency("tint", :material, :object)}"
     == "tint is set for each material, not for each object"
 }
@@ -215,4 +216,96 @@ test "a still scene costs one upload of 4 bytes when the camera moves, in any or
     if frame > 1 { expect uploads == [(:frame, 48, 4)] }
     rng.shuffle(edit order)
   }
+}
+
+fn expect_unknown(edit blocks: Blocks, id: Id) {
+  model = handle("model")
+  expect blocks.set_for(id, model, twos) fails :unknown_id
+  expect blocks.set_ints_for(id, model, [2; 16]) fails :unknown_id
+  expect blocks.set_bytes_for(id, model, [2; 64]) fails :unknown_id
+  expect blocks.offset(id) fails :unknown_id
+  expect blocks.remove(id) fails :unknown_id
+}
+
+test "a new object takes the lowest free place and starts as zeros, and the old id stays unknown" {
+  var (blocks, scene) = with_scene()
+  blocks.set_for(scene.a, handle("model"), ones)
+  _ = blocks.draw()
+  blocks.remove(scene.a)
+  blocks.remove(scene.c)
+  expect_unknown(edit blocks, scene.a)
+  expect drawn(edit blocks) == [] and blocks.in_use(:object) == 2
+
+  d = blocks.add(:object)
+  expect blocks.offset(d) == 64 and d != scene.a
+  expect_unknown(edit blocks, scene.a)
+  if each(true, false) {
+    blocks.set_for(d, handle("model"), ones)
+    expect drawn(edit blocks) == []
+  } else {
+    expect drawn(edit blocks) == [(:object, 64, 64)]
+    expect blocks.bytes(:object).all(byte => byte == 0)
+  }
+
+  expect blocks.offset(blocks.add(:object)) == 192
+}
+
+test "the first material and object can't be removed" {
+  var (blocks, _) = with_scene()
+  kind = each(Kind.all)
+  expect blocks.remove(blocks.first(kind)) fails :is_first(kind)
+  expect drawn(edit blocks) == [] and blocks.in_use(:material) == 3 and blocks.in_use(:object) == 4
+}
+
+test "a value that was set just before its object is removed is still uploaded" {
+  var (blocks, scene) = with_scene()
+  blocks.set_for(scene.b, handle("model"), ones)
+  blocks.remove(scene.b)
+  expect drawn(edit blocks) == [(:object, 128, 64)]
+}
+
+test "places of no bytes can be added, removed and filled" {
+  var blocks = Blocks.with_room(Layout.new(), 64, materials: 2, objects: 1 << 60, alignment: 16)
+  kind = each(Kind.all)
+  removed = blocks.add(kind)
+  blocks.remove(removed)
+  expect blocks.offset(blocks.add(kind)) == 0
+  expect blocks.offset(removed) fails :unknown_id
+  expect (blocks.add(kind) succeeds) == (kind == :object)
+}
+
+data DeviceBusy {}
+
+test "a snapshot has the same places and ids, and then goes its own way" {
+  var (original, scene) = with_scene()
+  original.set_for(scene.a, handle("model"), ones)
+  original.remove(scene.b)
+  var snapshot = original.snapshot()
+  original.remove(scene.a)
+  expect snapshot.offset(scene.a) == 64
+  expect_unknown(edit snapshot, scene.b)
+  expect snapshot.offset(snapshot.add(:object)) == 128
+  expect drawn(edit snapshot) == [(:frame, 0, 64), (:material, 0, 128), (:object, 0, 256)]
+  expect snapshot.bytes(:object) == ones_at(64, 256)
+
+  snapshot.set_for(scene.c, handle("model"), ones)
+  expect snapshot.draw_with((_, _) => fail DeviceBusy {}) fails DeviceBusy {}
+  expect drawn(edit snapshot) == [(:object, 0, 256)]
+  expect original.in_use(:object) == 2 and original.bytes(:object) == ones_at(64, 256)
+}
+
+// A buffer of zeros, but for one matrix of ones.
+fn ones_at(offset: Size, size: Size) -> List<u8> {
+  var bytes = List.filled(size, u8(0))
+  for at in offset..offset + 64 by 4 { bytes.store_le32(at, F32(1).bits()) }
+  bytes
+}
+
+test "an id that the original gave after a snapshot can't free a place twice" {
+  var (original, scene) = with_scene()
+  original.remove(scene.b)
+  var snapshot = original.snapshot()
+  expect_unknown(edit snapshot, original.add(:object))
+  expect snapshot.offset(snapshot.add(:object)) == 128
+  expect snapshot.add(:object) fails Full { .. }
 }
