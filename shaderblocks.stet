@@ -298,6 +298,15 @@ pub fn Blocks.remove(edit self, id: Id) fails IdError {
   row.remove(id.occupant)
 }
 
+// Makes room for this many materials or objects in all. Ids, offsets and values stay. If the room
+// grows, make a new buffer of `buffer_size` bytes on the device, which the next draw sends whole.
+pub fn Blocks.enlarge(edit self, kind: Kind, room: Int) fails RoomError {
+  edit row = @rows[Int(kind.frequency)]
+  if room == row.room { return }
+  row.enlarge(room)
+  @blocks[Int(kind.frequency)].enlarge(row.buffer_size())
+}
+
 // Sets a parameter from tightly packed floats, such as 9 for a mat3 or 6 for an array of two vec3s.
 // A material or object parameter is set for the first one.
 pub fn Blocks.set(edit self, parameter: Parameter, values: [F32]) fails SetError {

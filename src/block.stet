@@ -97,6 +97,18 @@ pub fn Block.new(size: Size, upload_cost: Size) -> Block {
   }
 }
 
+// Adds zeros at the end. The device needs a new buffer for them, so the next draw uploads it whole.
+pub fn Block.enlarge(edit self, size: Size) {
+  require size % word_size == 0, size >= @size
+
+  lines = size.ceil_div(line_size)
+  @touched.grow_to(lines.ceil_div(lines_per_group), 0)
+  @current.grow_to(lines * line_size, 0)
+  @sent.grow_to(lines * line_size, 0)
+  @size = size
+  @is_device_known = false
+}
+
 pub fn Block.bytes(self) -> [u8] { @current[..@size] }
 
 // Lets `write` change the bytes in `start..end`, which the next draw will look at.

@@ -91,6 +91,12 @@ pub spec fn is_allowed_room(room: Int, block_size: Int, alignment: Int) -> Bool 
 // A buffer's bytes are held in a list, so none can be larger than a list.
 fn is_addressable(room: Int, spacing: Int) -> Bool { i128(room) * spacing <= Size.max_items() }
 
+pub fn Places.enlarge(edit self, room: Int) fails RoomError {
+  if room < @room { fail :too_small(room, @room) }
+  if not is_addressable(room, @spacing) { fail :too_large(room) }
+  @room = room
+}
+
 pub fn Places.buffer_size(self) -> Size { @room * @spacing }
 
 pub fn Places.in_use(self) -> Size {

@@ -309,3 +309,40 @@ test "an id that the original gave after a snapshot can't free a place twice" {
   expect snapshot.offset(snapshot.add(:object)) == 128
   expect snapshot.add(:object) fails Full { .. }
 }
+
+test "an enlarged buffer keeps its ids and values, and is sent whole" {
+  var (blocks, scene) = with_scene()
+  blocks.set_for(scene.a, handle("model"), ones)
+  _ = blocks.draw()
+  blocks.enlarge(:object, 8)
+  blocks.set_for(scene.m, handle("gloss"), [1])
+  expect drawn(edit blocks) == [(:material, 48, 4), (:object, 0, 512)]
+  expect blocks.bytes(:object) == ones_at(64, 512) and blocks.offset(scene.a) == 64
+  expect blocks.offset(blocks.add(:object)) == 256
+
+  blocks.enlarge(:object, 8)
+  expect blocks.enlarge(:object, 7) fails :too_small(7, 8)
+  too_many = each((1 << 42) + 1, 1 << 56, Int.max_value())
+  expect blocks.enlarge(:object, too_many) fails :too_large(too_many)
+  expect drawn(edit blocks) == [] and blocks.room(:object) == 8
+}
+
+test "blocks that are made without a room can be enlarged, with changes still to draw" {
+  var blocks = Blocks.new(shader(), 64)
+  _ = blocks.draw()
+  blocks.set(handle("gloss"), [1])
+  blocks.enlarge(:material, 2)
+  added = blocks.add(:material)
+  expect drawn(edit blocks) == [(:material, 0, 64)]
+
+  blocks.set(handle("gloss"), [1])
+  blocks.set_for(added, handle("gloss"), [1])
+  expect drawn(edit blocks) == [(:material, 48, 4)]
+}
+
+test "a room whose places have no bytes can be enlarged to any size" {
+  var blocks = Blocks.new(Layout.new(), 64)
+  kind = each(Kind.all)
+  blocks.enlarge(kind, Int.max_value())
+  expect blocks.offset(blocks.add(kind)) == 0 and drawn(edit blocks) == []
+}
