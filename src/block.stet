@@ -2,7 +2,7 @@
 //
 // A write only notes which 64-byte lines it touched. A draw then compares those lines with a copy
 // of what the device has. So a value that's changed and changed back costs no upload, and the bytes
-// between two writes cost only a test of one word for each 4 KiB.
+// between two writes cost nothing, however far apart they are.
 import masks
 import ./change { Change, are_right_uploads }
 import ./device { word_size }
@@ -22,21 +22,18 @@ pub type Block {
   // While this is false, the device may hold anything, and `sent` means nothing.
   is_device_known: Bool = false,
 
-  // A bit for each line that was written since the last draw, in groups of 64. Only the groups in
-  // `first_group..end_group` can have any bits set.
+  // A bit for each line that was written since the last draw, in groups of 64.
   touched: List<u64>,
-  first_group: Size,
-  end_group: Size = 0,
+
+  // The groups that have any bits set, in the order that they were first written.
+  touched_groups: List<Size> = [],
 
   // Kept between draws so that its memory is reused.
   uploads: Ranges,
 
   // Each range that a `send` has accepted. proved.stet shows that these are the real calls.
   pub readonly history: ProofOnly<List<Range>> = proof_only([]),
-}
-  where current.size == sent.size,
-    size <= current.size <= touched.size * group_size,
-    end_group <= touched.size
+} where current.size == sent.size, size <= current.size <= touched.size * group_size
   claim @size % word_size == 0 and @current.size % line_size == 0
   claim every at in @size..@current.size { @current[at] == @sent[at] }
 
@@ -45,9 +42,10 @@ pub type Block {
     @current[at] == @sent[at] or is_touched(@touched, at / line_size)
   }
   claim every line in 0..@touched.size * lines_per_group {
-    if is_touched(@touched, line) {
-      @first_group <= line / lines_per_group < @end_group and line * line_size < @current.size
-    }
+    if is_touched(@touched, line) { line * line_size < @current.size }
+  }
+  claim every group: Size {
+    @touched_groups.count_of(group) == Int(group < @touched.size and @touched[group] != 0)
   }
 
 spec fn is_touched(touched: [u64], line: Int) -> Bool {
@@ -92,7 +90,6 @@ pub fn Block.new(size: Size, upload_cost: Size) -> Block {
     current: List.filled(lines * line_size, u8(0)),
     sent: List.filled(lines * line_size, u8(0)),
     touched: List.filled(groups, u64(0)),
-    first_group: groups,
     uploads: Ranges.new(upload_cost),
   }
 }
@@ -131,15 +128,17 @@ inline fn Block.touch(edit self, first_line: Size, last_line: Size) {
   from_first_line = u64.max_value() <<% (first_line % lines_per_group)
   to_last_line = u64.max_value() >> (63 - last_line % lines_per_group)
   if first == last {
-    @touched[first] |= from_first_line & to_last_line
+    @touch_group(first, from_first_line & to_last_line)
   } else {
-    @touched[first] |= from_first_line
-    @touched[first + 1..last].fill(u64.max_value())
-    @touched[last] |= to_last_line
+    @touch_group(first, from_first_line)
+    for group in first + 1..last { @touch_group(group, u64.max_value()) }
+    @touch_group(last, to_last_line)
   }
+}
 
-  @first_group = min(@first_group, first)
-  @end_group = max(@end_group, last + 1)
+inline fn Block.touch_group(edit self, group: Size, lines: u64) {
+  if @touched[group] == 0 { @touched_groups.push(group) }
+  @touched[group] |= lines
 }
 
 pub fn Block.forget_device(edit self) { @is_device_known = false }
@@ -149,7 +148,7 @@ pub inline fn Block.send_changes<E>(edit self, send: fn(Size, [u8]) fails E) fai
   claim @has_values_of(old self)
   claim if succeeds { @is_drawn_from(old self) } else { @on_device() is none }
 
-  if @is_device_known and @first_group >= @end_group { return }
+  if @is_device_known and @touched_groups.is_empty() { return }
 
   @uploads.clear()
   if @is_device_known { @plan_touched_lines() } else { @plan_whole_upload() }
@@ -181,7 +180,7 @@ fn Block.plan_whole_upload(edit self) {
 
   @sent.copy_from(@current)
   @touched.fill(0)
-  (@first_group, @end_group) = (@touched.size, 0)
+  @touched_groups.clear()
   if @size > 0 { @uploads.add(0, @size) }
 }
 
@@ -193,13 +192,22 @@ simd fn Block.plan_touched_lines(edit self) {
   claim @sent == @current
   claim change.is_planned(@uploads.list, @uploads.upload_cost, @size)
 
-  for group in @first_group..@end_group {
-    // `sent` has caught up in the earlier groups, and is as it was in the rest.
-    invariant every at in 0..@sent.size {
-      @sent[at] == if at < group * group_size { @current[at] } else { (old @sent)[at] }
+  if @touched_groups.size > 1 { @touched_groups.sort() }
+
+  // The groups before `next` are done.
+  spec var next = 0
+  for done, group in @touched_groups {
+    invariant next == if done == 0 { 0 } else { @touched_groups[done - 1] + 1 }
+    invariant every at, bits in @touched {
+      bits == if at < next { 0 } else { (old @touched)[at] }
     }
 
-    invariant change.is_planned(@uploads.list, @uploads.upload_cost, group * group_size)
+    // `sent` has caught up in the earlier groups, and is as it was in the rest.
+    invariant every at in 0..@sent.size {
+      @sent[at] == if at < next * group_size { @current[at] } else { (old @sent)[at] }
+    }
+
+    invariant change.is_planned(@uploads.list, @uploads.upload_cost, next * group_size)
 
     var lines = replace(edit @touched[group], 0)
 
@@ -232,10 +240,11 @@ simd fn Block.plan_touched_lines(edit self) {
 
       spec from = line + 1
     }
+
+    spec next = group + 1
   }
 
-  @first_group = @touched.size
-  @end_group = 0
+  @touched_groups.clear()
 }
 
 // Copies a line to `sent`, and returns a bit for each of its 16 words that was different.
