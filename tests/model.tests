@@ -1,7 +1,7 @@
 // Runs random shaders and edits through the package, a fake device and a plain model. The model
 // keeps each parameter tightly packed, and lays out a whole block from nothing at every draw.
 import random
-import shaderblocks { Blocks, Field, Frequency, Layout, Parameter, Shape, Upload }
+import shaderblocks { Blocks, Field, Frequency, Full, Id, Kind, Layout, Parameter, Shape, Upload }
 import ../src/plain
 
 type Form = value | array | records
@@ -52,6 +52,10 @@ fn plain_block(model: [Declared], frequency: Frequency) -> List<u8> {
 
   pad(edit bytes, 16)
   bytes
+}
+
+fn plain_blocks(model: [Declared]) -> List<List<u8>> {
+  Frequency.all.map(frequency => plain_block(model, frequency))
 }
 
 fn any_declaration(edit rng: random.Rng, name: Str) -> Declared {
@@ -109,7 +113,7 @@ fn setter_for(shapes: [Shape]) -> Setter {
 }
 
 // Sets some items of a parameter or of one of its fields, and leaves some of their words the same.
-fn edit_both(edit rng: random.Rng, edit blocks: Blocks, edit declared: Declared) {
+fn edit_both(edit rng: random.Rng, edit blocks: Blocks, edit declared: Declared, id: Id? = none) {
   first = rng.below(declared.words.size + 1)
   count = if rng.below(2) == 0 {
     declared.words.size - first
@@ -141,30 +145,37 @@ fn edit_both(edit rng: random.Rng, edit blocks: Blocks, edit declared: Declared)
 
   name = if only_field is some(at) { "{declared.name}.{field_names[at]}" } else { declared.name }
   whole = blocks.layout.find(name) else panic("it was declared")
-  set_words(edit blocks, whole.items(first, count), packed, setter)
+  set_words(edit blocks, whole.items(first, count), packed, setter, id)
 }
 
-fn set_words(edit blocks: Blocks, parameter: Parameter, words: [u32], setter: Setter) {
-  match setter {
-    :floats => blocks.set(parameter, words.map(word => F32.from_bits(word)))
-    :ints => blocks.set_ints(parameter, words.map(word => i32.wrap(word)))
-    :bytes => blocks.set_bytes(parameter, words.flat_map(word => word.le_bytes().list()))
+fn set_words(edit blocks: Blocks, parameter: Parameter, words: [u32], setter: Setter, id: Id?) {
+  floats = words.map(word => F32.from_bits(word))
+  ints = words.map(word => i32.wrap(word))
+  bytes = words.flat_map(word => word.le_bytes().list())
+  match (setter, id) {
+    (:floats, none) => blocks.set(parameter, floats)
+    (:ints, none) => blocks.set_ints(parameter, ints)
+    (:bytes, none) => blocks.set_bytes(parameter, bytes)
+    (:floats, some(named)) => blocks.set_for(named, parameter, floats)
+    (:ints, some(named)) => blocks.set_ints_for(named, parameter, ints)
+    (:bytes, some(named)) => blocks.set_bytes_for(named, parameter, bytes)
   }
 }
 
 // The device starts full of junk, and `is_known` says which blocks have been written since.
 data Device { memory: List<List<u8>>, is_known: [Bool; 3] = [false; 3] }
 
-fn lost_device(layout: Layout) -> Device {
+fn lost_device(blocks: Blocks) -> Device {
   Device {
-    memory: Frequency.all.map(frequency => List.filled(layout.block_size(frequency), u8(0xcd))),
+    memory: Frequency.all.map(frequency => List.filled(blocks.buffer_size(frequency), u8(0xcd))),
   }
 }
 
-fn check_draw(edit blocks: Blocks, edit device: Device, model: [Declared], upload_cost: Int) {
+// `buffers` is what the model says that the device should hold.
+fn check_draw(edit blocks: Blocks, edit device: Device, buffers: [List<u8>], upload_cost: Int) {
   var expected = List<Upload>()
   for at, frequency in Frequency.all {
-    wanted = plain_block(model, frequency)
+    wanted = buffers[at]
     whole: List<(Int, Int)> = if wanted.is_empty() { [] } else { [(0, wanted.size)] }
     ranges = if device.is_known[at] {
       plain.uploads(device.memory[at], wanted, upload_cost)
@@ -188,7 +199,7 @@ fn check_draw(edit blocks: Blocks, edit device: Device, model: [Declared], uploa
   device.is_known = [true; 3]
   expect made == expected
   for at, frequency in Frequency.all {
-    expect device.memory[at] == plain_block(model, frequency)
+    expect device.memory[at] == buffers[at]
     expect device.memory[at] == blocks.bytes(frequency)
   }
 }
@@ -222,15 +233,15 @@ test "after each draw the device has the current parameters, by the cheapest upl
   var model = List.filled_by(1 + rng.below(9), at => any_declaration(edit rng, "p{at}"))
   for declared in model { _ = declare(edit layout, declared) }
 
-  var blocks = Blocks.new(layout, upload_cost), device = lost_device(layout)
+  var blocks = Blocks.new(layout, upload_cost), device = lost_device(blocks)
   for _ in 0..40 {
     match rng.below(20) {
       0 => {
-        device = lost_device(layout)
+        device = lost_device(blocks)
         blocks.forget_device()
       }
       1..=2 => draw_badly(edit blocks, edit device, rng.below(4))
-      3..=6 => check_draw(edit blocks, edit device, model, upload_cost)
+      3..=6 => check_draw(edit blocks, edit device, plain_blocks(model), upload_cost)
       else => {
         at = rng.below(model.size)
         edit_both(edit rng, edit blocks, edit model[at])
@@ -238,7 +249,7 @@ test "after each draw the device has the current parameters, by the cheapest upl
     }
   }
 
-  check_draw(edit blocks, edit device, model, upload_cost)
+  check_draw(edit blocks, edit device, plain_blocks(model), upload_cost)
 }
 
 test "a layout is the same with or without its empty arrays, wherever they're declared" (
@@ -257,4 +268,129 @@ test "a layout is the same with or without its empty arrays, wherever they're de
   }
 
   expect sparse.placements.filter(placed => placed.count > 0) == dense.placements
+}
+
+// A free place has no id, and keeps the values that were last there.
+data Place { id: Id?, values: List<Declared> }
+
+// The model of many materials and objects has a row of places for each frequency.
+data Scene {
+  zeros: List<Declared>,
+  alignment: Int,
+  rows: List<List<Place>>,
+  removed: List<Id> = [],
+}
+
+fn Scene.buffers(self) -> List<List<u8>> {
+  Frequency.all.map(frequency => {
+    var bytes = List<u8>()
+    for place in @rows[Int(frequency)] {
+      bytes += plain_block(place.values, frequency)
+      if frequency != :frame { pad(edit bytes, @alignment) }
+    }
+
+    bytes
+  })
+}
+
+fn any_scene(edit rng: random.Rng, upload_cost: Size) -> (Blocks, Scene) {
+  var layout = Layout.new()
+  zeros = List.filled_by(1 + rng.below(6), at => any_declaration(edit rng, "p{at}"))
+  for declared in zeros { _ = declare(edit layout, declared) }
+
+  (materials, objects, alignment) = (1 + rng.below(4), 1 + rng.below(8), 16 << rng.below(7))
+  blocks = Blocks.with_room(layout, upload_cost, materials, objects, alignment)
+  var rows =
+    [1, materials, objects].map(room => List.filled(room, Place { id: none, values: zeros }))
+  for kind in Kind.all { rows[Int(kind.frequency)][0].id = blocks.first(kind) }
+  (blocks, Scene { zeros, alignment, rows })
+}
+
+fn Scene.add(edit self, edit blocks: Blocks, kind: Kind) {
+  edit row = @rows[Int(kind.frequency)]
+  if row.find_where(place => place.id is none) is some(lowest) {
+    row[lowest] = Place { id: blocks.add(kind), values: @zeros }
+  } else {
+    expect blocks.add(kind) fails Full { .. }
+  }
+}
+
+fn Scene.remove(edit self, edit rng: random.Rng, edit blocks: Blocks, kind: Kind) {
+  edit row = @rows[Int(kind.frequency)]
+  at = rng.below(row.size)
+  id = row[at].id else return
+  if at == 0 {
+    expect blocks.remove(id) fails :is_first(kind)
+  } else {
+    blocks.remove(id)
+    row[at].id = none
+    @removed.push(id)
+  }
+}
+
+fn Scene.enlarge(edit self, edit blocks: Blocks, edit device: Device, kind: Kind, more: Int) {
+  at = Int(kind.frequency)
+  room = @rows[at].size + more
+  if more < 0 {
+    expect blocks.enlarge(kind, room) fails :too_small(_, _)
+    return
+  }
+
+  blocks.enlarge(kind, room)
+  if more == 0 { return }
+  @rows[at].grow_to(room, Place { id: none, values: @zeros })
+  device.memory[at] = List.filled(blocks.buffer_size(kind.frequency), u8(0xcd))
+  device.is_known[at] = false
+}
+
+fn Scene.set(edit self, edit rng: random.Rng, edit blocks: Blocks) {
+  parameter = rng.below(@zeros.size)
+  edit row = @rows[Int(@zeros[parameter].frequency)]
+  at = rng.below(row.size)
+  if at > 0 and row[at].id is none { return }
+  id = if at == 0 and rng.below(2) == 0 { none } else { row[at].id }
+  edit_both(edit rng, edit blocks, edit row[at].values[parameter], id)
+}
+
+fn Scene.check_ids(self, blocks: Blocks) {
+  for id in @removed { expect blocks.offset(id) fails :unknown_id }
+  for kind in Kind.all {
+    row = @rows[Int(kind.frequency)]
+    expect blocks.room(kind.frequency) == row.size
+    expect blocks.in_use(kind.frequency) == row.count(place => place.id is not none)
+
+    spacing = plain_block(@zeros, kind.frequency).size.round_up(@alignment)
+    for at, place in row {
+      if place.id is some(id) { expect blocks.offset(id) == at * spacing }
+    }
+  }
+}
+
+test "after each draw the device has every material and object at its own offset" (
+  seed: u32,
+  small_cost: u8,
+) {
+  var rng = random.new(seed)
+  upload_cost: Size = if rng.below(4) == 0 { 256 + rng.below(4000) } else { Int(small_cost) }
+  var (blocks, scene) = any_scene(edit rng, upload_cost)
+  var device = lost_device(blocks)
+  for _ in 0..80 {
+    kind = Kind.all[rng.below(2)]
+    match rng.below(32) {
+      0 => {
+        if rng.below(2) == 0 { blocks = blocks.snapshot() } else { blocks.forget_device() }
+        device = lost_device(blocks)
+      }
+      1..=2 => scene.enlarge(edit blocks, edit device, kind, rng.below(5) - 1)
+      3..=4 => draw_badly(edit blocks, edit device, rng.below(4))
+      5..=8 => check_draw(edit blocks, edit device, scene.buffers(), upload_cost)
+      9..=14 => scene.add(edit blocks, kind)
+      15..=19 => scene.remove(edit rng, edit blocks, kind)
+      else => scene.set(edit rng, edit blocks)
+    }
+
+    scene.check_ids(blocks)
+  }
+
+  check_draw(edit blocks, edit device, scene.buffers(), upload_cost)
 }
