@@ -1,17 +1,27 @@
-// A small renderer. It sets every parameter before every draw, as renderers do, and prints the few
-// ranges that really have to be uploaded.
-import shaderblocks { Blocks, Field, Frequency, Layout }
+// A small renderer. Each material and object has its own place on the device. It sets every
+// parameter before every draw, as renderers do, and prints the offsets to bind and the few ranges
+// that really have to be uploaded.
+import shaderblocks { Blocks, Field, Frequency, Id, Layout }
 
 // On this device, starting an upload takes as long as sending 64 bytes.
 const upload_cost = 64
 
-data Prop { name: Text, x: F32, tint: [F32; 3] }
+// It can only bind a buffer at a multiple of this many bytes.
+const alignment = 256
 
-const props: List<Prop> = [
-  Prop { name: "red crate", x: 1, tint: [1, 0.2, 0.2] },
-  Prop { name: "red barrel", x: 4, tint: [1, 0.2, 0.2] },
-  Prop { name: "blue crate", x: 7, tint: [0.2, 0.2, 1] },
-]
+data Material { id: Id, tint: [F32; 3] }
+data Prop { name: Text, id: Id, x: F32, material: Material }
+
+// Blocks start with one material and one object, so only the others are added.
+fn add_props(edit blocks: Blocks) -> List<Prop> {
+  red = Material { id: blocks.first(:material), tint: [1, 0.2, 0.2] }
+  blue = Material { id: blocks.add(:material), tint: [0.2, 0.2, 1] }
+  [
+    Prop { name: "red crate", id: blocks.first(:object), x: 1, material: red },
+    Prop { name: "red barrel", id: blocks.add(:object), x: 4, material: red },
+    Prop { name: "blue crate", id: blocks.add(:object), x: 7, material: blue },
+  ]
+}
 
 fn translation(x: F32, y: F32, z: F32) -> [F32; 16] {
   [1, 0, 0, 0, 0, 1, 0, 0, 0, 0, 1, 0, x, y, z, 1]
@@ -33,14 +43,16 @@ fn print_layout(layout: Layout) {
   }
 }
 
-// A real renderer would pass each upload's bytes to its device.
-fn draw(edit blocks: Blocks, name: Str) {
+// A real renderer would pass each upload's bytes to its device, and then bind the two offsets.
+fn draw(edit blocks: Blocks, prop: Prop) {
   var ranges = List<Text>()
   blocks.draw_with((upload, bytes) => {
     ranges.push("{upload.frequency.name} {upload.offset}..{upload.offset + bytes.size}")
   })
 
-  Console.print("  {name}: {ranges.join(", ")}")
+  (material, object) = (blocks.offset(prop.material.id), blocks.offset(prop.id))
+  sent = if ranges.is_empty() { "no uploads" } else { ranges.join(", ") }
+  Console.print("  {prop.name} (material at {material}, object at {object}): {sent}")
 }
 
 fn main() {
@@ -54,22 +66,23 @@ fn main() {
   light_colors = layout.find("lights.color") else panic("it was declared above")
   print_layout(layout)
 
-  var blocks = Blocks.new(layout, upload_cost)
+  var blocks = Blocks.with_room(layout, upload_cost, materials: 2, objects: 3, alignment)
+  props = add_props(edit blocks)
   for index in 0..lights.count {
     blocks.set(lights.item(index), [F32(index), 3, 0, 5, 1, 1, 1])
   }
 
   for frame in 1..=2 {
     Console.print("frame {frame}")
-    blocks.set(camera, translation(0, -2, -10))
+    blocks.set(camera, translation(F32(frame), -2, -10))
 
     // Three lights flicker. The first two are close enough to share an upload.
     for index in [0, 1, 7] { blocks.set(light_colors.item(index), [1, 1 / F32(frame), 1]) }
 
     for prop in props {
-      blocks.set(tint, prop.tint)
-      blocks.set(model, translation(prop.x, 0, 0))
-      draw(edit blocks, prop.name)
+      blocks.set_for(prop.material.id, tint, prop.material.tint)
+      blocks.set_for(prop.id, model, translation(prop.x, 0, 0))
+      draw(edit blocks, prop)
     }
   }
 }

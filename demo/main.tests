@@ -6,9 +6,9 @@ test "the second frame uploads only what changed" {
   expect code == 0
   expect stdout.out.utf8_lossy().ends_with("""
     frame 2
-      red crate: frame 84..120, frame 308..312, material 0..12, object 48..52
-      red barrel: object 48..52
-      blue crate: material 0..12, object 48..52
+      red crate (material at 0, object at 0): frame 48..120, frame 308..312
+      red barrel (material at 0, object at 256): no uploads
+      blue crate (material at 256, object at 512): no uploads
 
     """)
 }
