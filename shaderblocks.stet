@@ -98,8 +98,8 @@ pub unique type Blocks { pub readonly layout: Layout, blocks: [Block; 3], rows: 
     identical(@layout, old @layout) and @upload_cost() == (old self).upload_cost()
   }
 
-  // Only a draw or a lost device changes what the device is taken to hold.
-  claim every pub method except [draw, draw_with, forget_device] {
+  // Only a draw, a lost device or a new buffer changes what the device is taken to hold.
+  claim every pub method except [draw, draw_with, forget_device, enlarge] {
     every frequency: Frequency { @on_device(frequency) == (old self).on_device(frequency) }
   }
 
@@ -431,6 +431,7 @@ inline fn Blocks.write(
   proof mul_nonnegative(parameter.first, placed.stride)
   prove parameter.count * placed.packed_size == 4 * numbers_in(placed, parameter.count)
   prove 0 <= 4 * numbers_in(placed, parameter.count) <= @bytes(placed.frequency).size
+  prove 0 <= parameter.count * placed.packed_size <= 1 << 56
   needed = parameter.count * placed.packed_size
   if packed_size != needed { fail :wrong_size(placed.name, needed, packed_size) }
   if packed_size == 0 { return }

@@ -44,9 +44,13 @@ pub type Block {
   claim every line in 0..@touched.size * lines_per_group {
     if is_touched(@touched, line) { line * line_size < @current.size }
   }
-  claim every group: Size {
-    @touched_groups.count_of(group) == Int(group < @touched.size and @touched[group] != 0)
+  claim lists_each_once(@touched_groups, @touched)
+
+spec fn lists_each_once(groups: [Size], touched: [u64]) -> Bool {
+  every group: Size {
+    groups.count_of(group) == Int(group < touched.size and touched[group] != 0)
   }
+}
 
 spec fn is_touched(touched: [u64], line: Int) -> Bool {
   0 <= line < touched.size * lines_per_group
@@ -77,6 +81,15 @@ pub spec fn Block.is_drawn_from(self, before: Block) -> Bool {
       before.upload_cost(),
     )
     and @on_device() == some(before.bytes())
+}
+
+// With no group to look at, the device is up to date already.
+proof fn untouched_is_drawn(block: Block) {
+  require block.is_device_known, block.touched_groups.is_empty()
+  claim block.is_drawn_from(block)
+
+  prove every bits in block.touched { bits == 0 }
+  prove block.sent == block.current
 }
 
 // Makes a block of zeros, which the first draw uploads whole.
@@ -137,6 +150,11 @@ inline fn Block.touch(edit self, first_line: Size, last_line: Size) {
 }
 
 inline fn Block.touch_group(edit self, group: Size, lines: u64) {
+  proved require lines != 0,
+    every k in 0..lines_per_group {
+      if has_bit(lines, k) { (group * lines_per_group + k) * line_size < @current.size }
+    }
+
   if @touched[group] == 0 { @touched_groups.push(group) }
   @touched[group] |= lines
 }
@@ -148,12 +166,21 @@ pub inline fn Block.send_changes<E>(edit self, send: fn(Size, [u8]) fails E) fai
   claim @has_values_of(old self)
   claim if succeeds { @is_drawn_from(old self) } else { @on_device() is none }
 
-  if @is_device_known and @touched_groups.is_empty() { return }
+  if @is_device_known and @touched_groups.is_empty() {
+    proof untouched_is_drawn(self)
+    return
+  }
 
   @uploads.clear()
   if @is_device_known { @plan_touched_lines() } else { @plan_whole_upload() }
 
   prove every range in @uploads.list { range.start < range.end <= @size }
+  prove are_right_uploads(
+    @uploads.list,
+    (old self).on_device(),
+    (old self).bytes(),
+    (old self).upload_cost(),
+  )
 
   // If an upload fails, this is left false, and the next draw starts over.
   @is_device_known = false
@@ -166,6 +193,8 @@ pub inline fn Block.send_changes<E>(edit self, send: fn(Size, [u8]) fails E) fai
 
   prove @history[(old @history).size..] == @uploads.list
   @is_device_known = true
+  prove @on_device() == some((old self).bytes())
+  prove @is_drawn_from(old self)
 }
 
 fn Block.bytes_in(self, range: Range) -> [u8] {
@@ -192,12 +221,12 @@ simd fn Block.plan_touched_lines(edit self) {
   claim @sent == @current
   claim change.is_planned(@uploads.list, @uploads.upload_cost, @size)
 
-  if @touched_groups.size > 1 { @touched_groups.sort() }
+  sort_groups(edit @touched_groups, proof_only(@touched))
 
   // The groups before `next` are done.
   spec var next = 0
   for done, group in @touched_groups {
-    invariant next == if done == 0 { 0 } else { @touched_groups[done - 1] + 1 }
+    invariant next == group_after(@touched_groups, done)
     invariant every at, bits in @touched {
       bits == if at < next { 0 } else { (old @touched)[at] }
     }
@@ -208,6 +237,15 @@ simd fn Block.plan_touched_lines(edit self) {
     }
 
     invariant change.is_planned(@uploads.list, @uploads.upload_cost, next * group_size)
+
+    // Nothing has changed in the groups that are skipped.
+    prove every skipped in next..group { (old @touched)[skipped] == 0 }
+    prove every at in next * group_size..min(group * group_size, @sent.size) {
+      @current[at] == (old @sent)[at]
+    }
+
+    prove every word in next * group_size / 4..group * group_size / 4 { not change.alters(word) }
+    prove change.is_planned(@uploads.list, @uploads.upload_cost, group * group_size)
 
     var lines = replace(edit @touched[group], 0)
 
@@ -245,6 +283,39 @@ simd fn Block.plan_touched_lines(edit self) {
   }
 
   @touched_groups.clear()
+}
+
+// Once they're in order, a draw that goes from each group to the next skips no touched line.
+inline fn sort_groups(edit groups: List<Size>, touched: ProofOnly<List<u64>>) {
+  proved require touched.size <= Size.max_items(), lists_each_once(groups, touched)
+  claim never panics
+  claim every group in groups { group < touched.size }
+  claim every i in 1..groups.size { groups[i - 1] < groups[i] }
+  claim every i, group in groups {
+    every skipped in group_after(groups, i)..group { touched[skipped] == 0 }
+  }
+
+  claim every skipped in group_after(groups, groups.size)..touched.size { touched[skipped] == 0 }
+
+  if groups.size > 1 { groups.sort() }
+  prove every group: Size { groups.count_of(group) == (old groups).count_of(group) } by {
+    permutation_count_of(groups, old groups, group)
+  }
+
+  prove every group: Size {
+    groups.has(group) == (group < touched.size and touched[group] != 0)
+  } by {
+    count_of_positive(groups, group)
+  }
+
+  prove every i in 1..groups.size { groups[i - 1] != groups[i] } by {
+    if groups[i - 1] == groups[i] { count_of_repeated(groups, i - 1, i) }
+  }
+}
+
+// The group just past the first `done` of these.
+spec fn group_after(groups: [Size], done: Int) -> Int {
+  if groups.get(done - 1) is some(last) { last + 1 } else { 0 }
 }
 
 // Copies a line to `sent`, and returns a bit for each of its 16 words that was different.
