@@ -13,7 +13,9 @@ import ./src/offsets {
   start_of,
 }
 import ./src/padding
-import ./src/places { Occupant, Places, first_occupant, is_allowed_room, spacing_of }
+import ./src/places {
+  Occupant, Places, first_occupant, is_allowed_room, out_of_serials, spacing_of,
+}
 import ./src/ranges { Range }
 
 pub type Alignment = device.Alignment
@@ -103,6 +105,9 @@ pub unique type Blocks { pub readonly layout: Layout, blocks: [Block; 3], rows: 
     every frequency: Frequency { @on_device(frequency) == (old self).on_device(frequency) }
   }
 
+  // Only these three change the places, or who is in them.
+  claim every pub method except [add, remove, enlarge] { @has_places_of(old self) }
+
 pub spec fn Blocks.upload_cost(self) -> Int { @blocks[0].upload_cost() }
 
 // The bytes from the start of one place in a buffer to the start of the next.
@@ -120,6 +125,39 @@ pub spec fn Blocks.has(self, id: Id) -> Bool { @rows[Int(id.kind.frequency)].has
 
 pub spec fn Blocks.offset_of(self, id: Id) -> Int {
   id.occupant.place * @spacing(id.kind.frequency)
+}
+
+// The blocks refuse this id, and can't give it to anything that's added later.
+pub spec fn Blocks.has_retired(self, id: Id) -> Bool {
+  @rows[Int(id.kind.frequency)].has_retired(id.occupant)
+}
+
+// The place with this index is in use.
+pub spec fn Blocks.is_taken(self, kind: Kind, place: Int) -> Bool {
+  @rows[Int(kind.frequency)].is_taken(place)
+}
+
+// Every room, place and id is as it is in `other`.
+pub spec fn Blocks.has_places_of(self, other: Blocks) -> Bool { identical(@rows, other.rows) }
+
+// The id is accepted just if it was in `before`, at the same offset. If it was retired, it still
+// is.
+pub spec fn Blocks.keeps_id(self, id: Id, before: Blocks) -> Bool {
+  @has(id) == before.has(id)
+    and @offset_of(id) == before.offset_of(id)
+    and (@has_retired(id) or not before.has_retired(id))
+}
+
+// No byte of any buffer differs from `before`, except in this id's block.
+pub spec fn Blocks.differs_only_for(self, id: Id, before: Blocks) -> Bool {
+  every frequency: Frequency {
+    (now, was) = (@bytes(frequency), before.bytes(frequency))
+    now.size == was.size and every at in 0..now.size {
+      now[at] == was[at]
+        or (frequency == id.kind.frequency
+          and 0 <= at - @offset_of(id) < @layout.block_size(frequency))
+    }
+  }
 }
 
 // The parameter is in this layout, has this many packed bytes, and is made of these numbers, which
@@ -278,6 +316,30 @@ pub fn Blocks.offset(self, id: Id) -> Size fails IdError {
 
 // Adds a material or an object in the lowest free place. Its parameters start as zeros.
 pub fn Blocks.add(edit self, kind: Kind) -> Id fails Full {
+  claim never panics except [out_of_serials]
+  claim fails == ((old self).in_use(kind.frequency) == (old self).room(kind.frequency))
+  claim if fails { identical(self, old self) }
+  claim if succeeds {
+    result.kind == kind
+      and @has(result)
+      and not (old self).has(result)
+      and not (old self).has_retired(result)
+      and @in_use(kind.frequency) == (old self).in_use(kind.frequency) + 1
+  }
+
+  claim if succeeds {
+    not (old self).is_taken(kind, result.occupant.place)
+      and every place in 0..result.occupant.place { (old self).is_taken(kind, place) }
+  }
+
+  claim if succeeds {
+    @differs_only_for(result, old self) and every at in 0..@layout.block_size(kind.frequency) {
+      @bytes(kind.frequency)[@offset_of(result) + at] == 0
+    }
+  }
+
+  claim every other: Id { (succeeds and other == result) or @keeps_id(other, old self) }
+
   frequency = kind.frequency
   occupant = @rows[Int(frequency)].add() else fail Full { kind, room: @room(frequency) }
   id = Id { kind, occupant }
@@ -292,6 +354,16 @@ pub fn Blocks.add(edit self, kind: Kind) -> Id fails Full {
 
 // Frees a material's or an object's place, and changes no bytes. Its id is refused from then on.
 pub fn Blocks.remove(edit self, id: Id) fails IdError {
+  claim never panics
+  claim succeeds == ((old self).has(id) and id != (old self).first(id.kind))
+  claim if fails { identical(self, old self) }
+  claim if succeeds {
+    @has_retired(id) and @in_use(id.kind.frequency) == (old self).in_use(id.kind.frequency) - 1
+  }
+
+  claim every other: Id { (succeeds and other == id) or @keeps_id(other, old self) }
+  claim every frequency: Frequency { @bytes(frequency) == (old self).bytes(frequency) }
+
   edit row = @rows[Int(id.kind.frequency)]
   if not row.has(id.occupant) { fail :unknown_id }
   if id.occupant == first_occupant { fail :is_first(id.kind) }
@@ -301,6 +373,26 @@ pub fn Blocks.remove(edit self, id: Id) fails IdError {
 // Makes room for this many materials or objects in all. Ids, offsets and values stay. If the room
 // grows, make a new buffer of `buffer_size` bytes on the device, which the next draw sends whole.
 pub fn Blocks.enlarge(edit self, kind: Kind, room: Int) fails RoomError {
+  spec grows = succeeds and room != (old self).room(kind.frequency)
+
+  claim never panics
+  claim succeeds
+    == (room == (old self).room(kind.frequency)
+      or (room > (old self).room(kind.frequency) and room * @spacing(kind.frequency) <= 1 << 48))
+  claim if succeeds { @room(kind.frequency) == room }
+  claim if not grows { identical(self, old self) }
+  claim every id: Id { @keeps_id(id, old self) }
+  claim every frequency: Frequency {
+    (now, was) = (@bytes(frequency), (old self).bytes(frequency))
+    if grows and frequency == kind.frequency {
+      @on_device(frequency) is none
+        and was.is_prefix_of(now)
+        and every at in was.size..now.size { now[at] == 0 }
+    } else {
+      now == was and @on_device(frequency) == (old self).on_device(frequency)
+    }
+  }
+
   edit row = @rows[Int(kind.frequency)]
   if room == row.room { return }
   row.enlarge(room)
@@ -558,11 +650,12 @@ pub fn Blocks.forget_device(edit self) {
   for edit block in @blocks { block.forget_device() }
 }
 
-// Returns blocks with the same values, to put back later or to draw on another device. Their first
-// draw uploads everything.
+// Returns blocks with the same room, ids and values, to put back later or to draw on another
+// device. Their first draw uploads everything.
 pub fn Blocks.snapshot(self) -> Blocks {
   claim never panics
   claim identical(result.layout, @layout) and result.upload_cost() == @upload_cost()
+  claim result.has_places_of(self)
   claim every frequency: Frequency {
     result.on_device(frequency) is none and result.bytes(frequency) == @bytes(frequency)
   }

@@ -35,7 +35,7 @@ pub type Block {
   pub readonly history: ProofOnly<List<Range>> = proof_only([]),
 } where current.size == sent.size, size <= current.size <= touched.size * group_size
   claim @size % word_size == 0 and @current.size % line_size == 0
-  claim every at in @size..@current.size { @current[at] == @sent[at] }
+  claim every at in @size..@current.size { @current[at] == 0 and @sent[at] == 0 }
 
   // No change can be missed: each is in a line that the next draw looks at.
   claim every at in 0..@current.size {
@@ -110,6 +110,10 @@ pub fn Block.new(size: Size, upload_cost: Size) -> Block {
 // Adds zeros at the end. The device needs a new buffer for them, so the next draw uploads it whole.
 pub fn Block.enlarge(edit self, size: Size) {
   require size % word_size == 0, size >= @size
+  claim never panics
+  claim @on_device() is none and @upload_cost() == (old self).upload_cost()
+  claim @bytes().size == size and (old self).bytes().is_prefix_of(@bytes())
+  claim every at in (old self).bytes().size..size { @bytes()[at] == 0 }
 
   lines = size.ceil_div(line_size)
   @touched.grow_to(lines.ceil_div(lines_per_group), 0)
