@@ -1,12 +1,13 @@
 // Rules about several calls, and about a device that takes the uploads. Each is a function that
 // makes the real calls. This file is only here for its proofs, and users can't import it.
 import ./shaderblocks {
-  Blocks, Frequency, Layout, Parameter, SetError, Upload, ranges_in, words_in,
+  Blocks, Frequency, Id, IdError, Kind, Layout, Parameter, SetError, Upload, ranges_in, words_in,
 }
 import ./src/block { Block }
 import ./src/change { are_right_uploads, is_copied, no_change_is_no_upload, uploads_suffice }
 import ./src/layout { item_for, numbers_are_apart }
-import ./src/offsets { holds_word, numbers_in, padded_offset, start_of }
+import ./src/offset_lemmas { numbers_are_in_items }
+import ./src/offsets { holds_word, numbers_in, padded_offset, reach, start_of }
 import ./src/ranges { Range }
 
 // `memory` is the device's buffer for one block. Wherever `blocks` relies on what that holds, it's
@@ -129,21 +130,32 @@ pub spec fn words_of(value: Value) -> [u32] {
   }
 }
 
-pub fn set_value(edit blocks: Blocks, parameter: Parameter, value: Value) fails SetError {
+// Where the block begins that a set writes to, whether or not it names an id.
+pub spec fn base_of(id: Id?, blocks: Blocks) -> Int {
+  if id is some(named) { blocks.offset_of(named) } else { 0 }
+}
+
+pub fn set_value(edit blocks: Blocks, id: Id?, parameter: Parameter, value: Value)
+    fails SetError | IdError {
   claim if fails { identical(blocks, old blocks) }
   claim if succeeds {
-    blocks.holds(parameter, words_of(value)) and blocks.differs_only_in(parameter, old blocks)
+    blocks.holds_at(base_of(id, blocks), parameter, words_of(value))
+      and blocks.differs_only_at(base_of(id, blocks), parameter, old blocks)
   }
 
-  claim identical(blocks.layout, old blocks.layout)
+  claim if succeeds and id is some(named) { blocks.suits(named, parameter) }
+  claim identical(blocks.layout, old blocks.layout) and blocks.has_places_of(old blocks)
   claim every frequency: Frequency {
     blocks.on_device(frequency) == (old blocks).on_device(frequency)
   }
 
-  match value {
-    :floats(floats) => blocks.set(parameter, floats)
-    :ints(ints) => blocks.set_ints(parameter, ints)
-    :bytes(bytes) => blocks.set_bytes(parameter, bytes)
+  match (id, value) {
+    (none, :floats(floats)) => blocks.set(parameter, floats)
+    (none, :ints(ints)) => blocks.set_ints(parameter, ints)
+    (none, :bytes(bytes)) => blocks.set_bytes(parameter, bytes)
+    (some(named), :floats(floats)) => blocks.set_for(named, parameter, floats)
+    (some(named), :ints(ints)) => blocks.set_ints_for(named, parameter, ints)
+    (some(named), :bytes(bytes)) => blocks.set_bytes_for(named, parameter, bytes)
   }
 }
 
@@ -155,12 +167,12 @@ pub fn set_beside(
   value: Value,
   other: Parameter,
   others_value: Value,
-) fails SetError {
+) fails SetError | IdError {
   proved require blocks.holds(other, words_of(others_value)),
     not blocks.layout.may_overlap(parameter, other)
   claim blocks.holds(other, words_of(others_value))
 
-  set_value(edit blocks, parameter, value)
+  set_value(edit blocks, none, parameter, value)
   proof other_is_kept(old blocks, blocks, parameter, other, words_of(others_value))
 }
 
@@ -197,7 +209,7 @@ proof fn other_is_kept(
 
 // Setting a parameter to the value that it has changes no byte, even after any others in between.
 pub fn set_and_restore(edit blocks: Blocks, parameter: Parameter, detours: [Value], value: Value)
-    fails SetError {
+    fails SetError | IdError {
   proved require blocks.holds(parameter, words_of(value))
   claim if succeeds {
     every frequency: Frequency { blocks.bytes(frequency) == (old blocks).bytes(frequency) }
@@ -207,9 +219,9 @@ pub fn set_and_restore(edit blocks: Blocks, parameter: Parameter, detours: [Valu
     blocks.on_device(frequency) == (old blocks).on_device(frequency)
   }
 
-  for detour in detours { set_value(edit blocks, parameter, detour) }
+  for detour in detours { set_value(edit blocks, none, parameter, detour) }
 
-  set_value(edit blocks, parameter, value)
+  set_value(edit blocks, none, parameter, value)
   proof same_value_is_same_bytes(old blocks, blocks, parameter, words_of(value))
 }
 
@@ -219,10 +231,10 @@ pub fn redraw_same_value(
   parameter: Parameter,
   detours: [Value],
   value: Value,
-) -> List<Upload> fails SetError {
+) -> List<Upload> fails SetError | IdError {
   claim if succeeds { result.is_empty() }
 
-  set_value(edit blocks, parameter, value)
+  set_value(edit blocks, none, parameter, value)
   _ = blocks.draw()
   set_and_restore(edit blocks, parameter, detours, value)
   uploads = blocks.draw()
@@ -274,6 +286,81 @@ pub proof fn handle_keeps_its_meaning(layout: Layout, other: Layout, parameter: 
   }
 }
 
+// Each call that can change a value or a place.
+pub type Call = set(Id?, Parameter, Value) | add(Kind) | remove(Id) | enlarge(Kind, Int)
+
+// The call sets or removes this material or object.
+pub spec fn is_aimed_at(call: Call, id: Id, blocks: Blocks) -> Bool {
+  match call {
+    :set(none, parameter, _) => id == blocks.first(id.kind) and blocks.suits(id, parameter)
+    :set(some(named), _, _) | :remove(named) => named == id
+    :add(_) | :enlarge(_, _) => false
+  }
+}
+
+// It's still there, at the same offset, and no byte of its block has changed.
+pub spec fn is_undisturbed(id: Id, before: Blocks, after: Blocks) -> Bool {
+  (frequency, start) = (id.kind.frequency, before.offset_of(id))
+  end = start + before.layout.block_size(frequency)
+  after.has(id)
+    and after.offset_of(id) == start
+    and end <= min(before.bytes(frequency).size, after.bytes(frequency).size)
+    and every at in start..end { after.bytes(frequency)[at] == before.bytes(frequency)[at] }
+}
+
+// Setting, adding or removing a material or object never moves another, or changes its values. Nor
+// does enlarging a room.
+pub fn call_beside(edit blocks: Blocks, call: Call, other: Id) {
+  proved require blocks.has(other), not is_aimed_at(call, other, blocks)
+  claim is_undisturbed(other, old blocks, blocks)
+
+  proof is_in_its_buffer(blocks, other)
+  match call {
+    :set(id, parameter, value) => {
+      set_value(edit blocks, id, parameter, value) catch _ { return }
+      spec target = id else blocks.first(other.kind)
+      proof set_stays_in_its_block(old blocks, blocks, target, parameter)
+      proof blocks_are_apart(blocks, target, other)
+    }
+    :add(kind) => {
+      added = blocks.add(kind) catch _ { return }
+      proof blocks_are_apart(blocks, added, other)
+    }
+    :remove(id) => blocks.remove(id) catch _ {}
+    :enlarge(kind, room) => blocks.enlarge(kind, room) catch _ {}
+  }
+}
+
+proof fn is_in_its_buffer(blocks: Blocks, id: Id) {
+  require blocks.has(id)
+  claim blocks.offset_of(id) >= 0
+  claim blocks.offset_of(id) + blocks.layout.block_size(id.kind.frequency)
+    <= blocks.bytes(id.kind.frequency).size
+
+  prove blocks.offset(id) returns _
+}
+
+// No two materials, and no two objects, share a byte.
+pub proof fn blocks_are_apart(blocks: Blocks, a: Id, b: Id) {
+  claim if blocks.has(a) and blocks.has(b) and a.kind == b.kind and a != b {
+    size = blocks.layout.block_size(a.kind.frequency)
+    blocks.offset_of(a) + size <= blocks.offset_of(b)
+      or blocks.offset_of(b) + size <= blocks.offset_of(a)
+  }
+}
+
+proof fn set_stays_in_its_block(before: Blocks, after: Blocks, id: Id, parameter: Parameter) {
+  require after.differs_only_at(after.offset_of(id), parameter, before)
+  claim if after.suits(id, parameter) { after.differs_only_for(id, before) }
+
+  if after.layout.placement(parameter) is some(placed) {
+    prove reach(placed) <= after.layout.block_size(placed.frequency)
+    numbers_are_in_items(placed, parameter.count)
+    mul_monotonic(parameter.first + parameter.count, placed.count, placed.stride)
+    mul_nonnegative(parameter.first, placed.stride)
+  }
+}
+
 pub type Step =
   | set(Parameter, Value)
   | draw_with(Fault?)
@@ -302,7 +389,7 @@ pub fn matches_after(
     invariant saved.on_device(frequency) is none and saved.bytes(frequency).size == memory.size
 
     match step {
-      :set(parameter, value) => set_value(edit blocks, parameter, value) catch _ {}
+      :set(parameter, value) => set_value(edit blocks, none, parameter, value) catch _ {}
       :draw_with(fault) => _ = draw_to(edit blocks, frequency, edit memory, fault) catch _ {
         continue
       }

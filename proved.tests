@@ -29,3 +29,21 @@ test "a value that's set again after some detours is accepted, and isn't uploade
   detours: List<Value> = [:floats([3, 4]), :bytes([1, 2, 3, 4, 5, 6, 7, 8])]
   expect redraw_same_value(edit blocks, cone, detours, :floats([1, 2])).is_empty()
 }
+
+test "a call leaves the objects that it isn't aimed at as they were" {
+  var layout = scene()
+  size = layout.add("size", :object, :float)
+  var blocks = Blocks.with_room(layout, 64, materials: 1, objects: 4, alignment: 16)
+  (kept, other) = (blocks.add(:object), blocks.add(:object))
+  blocks.set_for(kept, size, [1])
+  call = each(
+    Call.set(none, size, :floats([2])),
+    :set(other, size, :floats([2])),
+    :add(:object),
+    :remove(other),
+    :enlarge(:object, 9),
+  )
+
+  call_beside(edit blocks, call, kept)
+  expect blocks.offset(kept) == 16 and blocks.bytes(:object).le32(16) == 0x3f80_0000
+}
