@@ -289,6 +289,33 @@ pub proof fn handle_keeps_its_meaning(layout: Layout, other: Layout, parameter: 
 // Each call that can change a value or a place.
 pub type Call = set(Id?, Parameter, Value) | add(Kind) | remove(Id) | enlarge(Kind, Int)
 
+// Makes the call, and carries on if it's refused.
+pub fn make_call(edit blocks: Blocks, call: Call) {
+  claim every id: Id {
+    if (old blocks).has_retired(id) { blocks.has_retired(id) }
+  }
+
+  match call {
+    :set(id, parameter, value) => set_value(edit blocks, id, parameter, value) catch _ {}
+    :add(kind) => _ = blocks.add(kind) catch _ { return }
+    :remove(id) => blocks.remove(id) catch _ {}
+    :enlarge(kind, room) => blocks.enlarge(kind, room) catch _ {}
+  }
+}
+
+// Blocks never again accept an id that they've removed, and nor does a snapshot that's taken later.
+// Blocks itself claims that no other method, such as a draw, changes which ids they have.
+pub fn remove_for_good(edit blocks: Blocks, id: Id, calls: [Call]) fails IdError {
+  claim if succeeds { not blocks.has(id) and not blocks.snapshot().has(id) }
+
+  blocks.remove(id)
+  for call in calls {
+    invariant blocks.has_retired(id)
+
+    make_call(edit blocks, call)
+  }
+}
+
 // The call sets or removes this material or object.
 pub spec fn is_aimed_at(call: Call, id: Id, blocks: Blocks) -> Bool {
   match call {

@@ -47,3 +47,12 @@ test "a call leaves the objects that it isn't aimed at as they were" {
   call_beside(edit blocks, call, kept)
   expect blocks.offset(kept) == 16 and blocks.bytes(:object).le32(16) == 0x3f80_0000
 }
+
+test "a removed id stays unknown after its place is reused" {
+  var blocks = Blocks.with_room(scene(), 64, materials: 1, objects: 2, alignment: 16)
+  id = blocks.add(:object)
+  calls: List<Call> = [:add(:object), :remove(id), :enlarge(:object, 3), :add(:object)]
+  remove_for_good(edit blocks, id, calls)
+  expect blocks.in_use(:object) == 3
+  expect blocks.offset(id) fails :unknown_id
+}
