@@ -295,6 +295,13 @@ pub fn make_call(edit blocks: Blocks, call: Call) {
     if (old blocks).has_retired(id) { blocks.has_retired(id) }
   }
 
+  // The device is taken to hold what it did, unless it needs a new buffer.
+  claim every frequency: Frequency {
+    blocks.on_device(frequency) is none
+      or (blocks.on_device(frequency) == (old blocks).on_device(frequency)
+        and blocks.bytes(frequency).size == (old blocks).bytes(frequency).size)
+  }
+
   match call {
     :set(id, parameter, value) => set_value(edit blocks, id, parameter, value) catch _ {}
     :add(kind) => _ = blocks.add(kind) catch _ { return }
@@ -389,45 +396,47 @@ proof fn set_stays_in_its_block(before: Blocks, after: Blocks, id: Id, parameter
 }
 
 pub type Step =
-  | set(Parameter, Value)
+  | call(Call)
   | draw_with(Fault?)
   | draw
   | lose_memory(u8)  // The device's buffer is filled with this byte, and `forget_device` is called.
   | save
   | restore  // The blocks go back to the last snapshot that was saved.
 
-// Whatever a device starts with, and whatever is set, drawn, failed, lost or restored, the next
-// draw that succeeds leaves it with the current bytes.
+// Whatever a device starts with, and whatever is set, added, removed, enlarged, drawn, failed, lost
+// or restored, the next draw that succeeds leaves it with the current bytes. A buffer that it makes
+// in a new size starts with `junk`, and then zeros.
 pub fn matches_after(
-  layout: Layout,
-  upload_cost: Size,
+  edit blocks: Blocks,
   frequency: Frequency,
-  edit memory: [u8],
+  edit memory: List<u8>,
+  junk: [u8],
   steps: [Step],
 ) -> Bool {
-  require memory.size == layout.block_size(frequency)
+  proved require blocks.is_new(), memory.size == blocks.buffer_size(frequency)
   claim succeeds and result
 
-  var blocks = Blocks.new(layout, upload_cost)
   var saved = blocks.snapshot()
   for step in steps {
     // Between steps, the blocks are never wrong about what the device holds.
     invariant is_in_step(blocks, frequency, memory)
-    invariant saved.on_device(frequency) is none and saved.bytes(frequency).size == memory.size
 
     match step {
-      :set(parameter, value) => set_value(edit blocks, none, parameter, value) catch _ {}
+      :call(call) => make_call(edit blocks, call)
       :draw_with(fault) => _ = draw_to(edit blocks, frequency, edit memory, fault) catch _ {
         continue
       }
       :draw => draw_listed_to(edit blocks, frequency, edit memory)
-      :lose_memory(junk) => {
-        memory.fill(junk)
+      :lose_memory(byte) => {
+        memory.fill(byte)
         blocks.forget_device()
       }
       :save => saved = blocks.snapshot()
       :restore => blocks = saved.snapshot()
     }
+
+    size = blocks.buffer_size(frequency)
+    if memory.size != size { memory = List.filled_by(size, at => junk.get(at) else 0) }
   }
 
   _ = draw_to(edit blocks, frequency, edit memory, none)

@@ -10,16 +10,16 @@ fn scene() -> Layout {
 test "a device catches up after a failed upload and a lost memory" {
   layout = scene()
   (time, kinds) = (try layout.find("time"), try layout.find("lights.kind"))
-  var memory = List.filled(112, u8(0xcd))
+  var blocks = Blocks.new(layout, 0), memory = List.filled(112, u8(0xcd))
   steps: List<Step> = [
     :draw,
-    :set(time, :floats([1])),
-    :set(kinds, :ints([-1, 0, 7])),
+    :call(:set(none, time, :floats([1]))),
+    :call(:set(none, kinds, :ints([-1, 0, 7]))),
     :draw_with(Fault { upload: 1, junk: List.filled(112, u8(0xee)) }),
     each(Step.draw_with(none), :lose_memory(9)),
   ]
 
-  expect matches_after(layout, 0, :frame, edit memory, steps)
+  expect matches_after(edit blocks, :frame, edit memory, [], steps)
   expect memory.le32(12) == 0xffff_ffff and memory.le32(76) == 7 and memory.le32(96) == 0x3f80_0000
 }
 
@@ -55,4 +55,25 @@ test "a removed id stays unknown after its place is reused" {
   remove_for_good(edit blocks, id, calls)
   expect blocks.in_use(:object) == 3
   expect blocks.offset(id) fails :unknown_id
+}
+
+test "a device catches up after its buffer is enlarged, and after an older snapshot is restored" {
+  var layout = scene()
+  size = layout.add("size", :object, :float)
+  var blocks = Blocks.with_room(layout, 64, materials: 1, objects: 2, alignment: 16)
+  var memory = List.filled(32, u8(0xcd))
+  var steps: List<Step> = [
+    :call(:add(:object)),
+    :call(:set(blocks.first(:object), size, :floats([1]))),
+    :draw,
+    :save,
+    :call(:enlarge(:object, 3)),
+    :draw_with(none),
+  ]
+
+  is_restored = each(false, true)
+  if is_restored { steps.push(:restore) }
+  expect matches_after(edit blocks, :object, edit memory, [0xee; 48], steps)
+  expect memory.size == if is_restored { 32 } else { 48 }
+  expect memory.le32(0) == 0x3f80_0000 and memory[4..].all(byte => byte == 0)
 }
