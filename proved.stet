@@ -163,29 +163,38 @@ pub fn set_value(edit blocks: Blocks, id: Id?, parameter: Parameter, value: Valu
 // one field the next.
 pub fn set_beside(
   edit blocks: Blocks,
+  id: Id?,
   parameter: Parameter,
   value: Value,
   other: Parameter,
   others_value: Value,
 ) fails SetError | IdError {
-  proved require blocks.holds(other, words_of(others_value)),
+  proved require blocks.holds_at(base_of(id, blocks), other, words_of(others_value)),
     not blocks.layout.may_overlap(parameter, other)
-  claim blocks.holds(other, words_of(others_value))
+  claim blocks.holds_at(base_of(id, blocks), other, words_of(others_value))
 
-  set_value(edit blocks, none, parameter, value)
-  proof other_is_kept(old blocks, blocks, parameter, other, words_of(others_value))
+  set_value(edit blocks, id, parameter, value)
+  proof other_is_kept(
+    old blocks,
+    blocks,
+    base_of(id, blocks),
+    parameter,
+    other,
+    words_of(others_value),
+  )
 }
 
 proof fn other_is_kept(
   before: Blocks,
   after: Blocks,
+  base: Int,
   set: Parameter,
   other: Parameter,
   words: [u32],
 ) {
   require identical(before.layout, after.layout), not after.layout.may_overlap(set, other)
-  require before.holds(other, words), after.differs_only_in(set, before)
-  claim after.holds(other, words)
+  require before.holds_at(base, other, words), after.differs_only_at(base, set, before)
+  claim after.holds_at(base, other, words)
 
   if after.layout.placement(set) is some(x)
       and after.layout.placement(other) is some(y)
@@ -193,13 +202,13 @@ proof fn other_is_kept(
     prove every number, word in words {
       holds_word(
         after.bytes(y.frequency),
-        start_of(y, other.first) + padded_offset(y, number),
+        base + start_of(y, other.first) + padded_offset(y, number),
         word,
       )
     } by {
-      at = start_of(y, other.first) + padded_offset(y, number)
+      at = base + start_of(y, other.first) + padded_offset(y, number)
       prove every written in 0..numbers_in(x, set.count) {
-        not -4 < start_of(x, set.first) + padded_offset(x, written) - at < 4
+        not -4 < base + start_of(x, set.first) + padded_offset(x, written) - at < 4
       } by {
         numbers_are_apart(after.layout, set, written, other, number)
       }
@@ -208,9 +217,14 @@ proof fn other_is_kept(
 }
 
 // Setting a parameter to the value that it has changes no byte, even after any others in between.
-pub fn set_and_restore(edit blocks: Blocks, parameter: Parameter, detours: [Value], value: Value)
-    fails SetError | IdError {
-  proved require blocks.holds(parameter, words_of(value))
+pub fn set_and_restore(
+  edit blocks: Blocks,
+  id: Id?,
+  parameter: Parameter,
+  detours: [Value],
+  value: Value,
+) fails SetError | IdError {
+  proved require blocks.holds_at(base_of(id, blocks), parameter, words_of(value))
   claim if succeeds {
     every frequency: Frequency { blocks.bytes(frequency) == (old blocks).bytes(frequency) }
   }
@@ -219,24 +233,36 @@ pub fn set_and_restore(edit blocks: Blocks, parameter: Parameter, detours: [Valu
     blocks.on_device(frequency) == (old blocks).on_device(frequency)
   }
 
-  for detour in detours { set_value(edit blocks, none, parameter, detour) }
+  for detour in detours {
+    invariant blocks.has_places_of(old blocks)
+    invariant blocks.differs_only_at(base_of(id, old blocks), parameter, old blocks)
 
-  set_value(edit blocks, none, parameter, value)
-  proof same_value_is_same_bytes(old blocks, blocks, parameter, words_of(value))
+    set_value(edit blocks, id, parameter, detour)
+  }
+
+  set_value(edit blocks, id, parameter, value)
+  proof same_value_is_same_bytes(
+    old blocks,
+    blocks,
+    base_of(id, blocks),
+    parameter,
+    words_of(value),
+  )
 }
 
 // So a value that's set again causes no upload, and nor does one that's changed and changed back.
 pub fn redraw_same_value(
   edit blocks: Blocks,
+  id: Id?,
   parameter: Parameter,
   detours: [Value],
   value: Value,
 ) -> List<Upload> fails SetError | IdError {
   claim if succeeds { result.is_empty() }
 
-  set_value(edit blocks, none, parameter, value)
+  set_value(edit blocks, id, parameter, value)
   _ = blocks.draw()
-  set_and_restore(edit blocks, parameter, detours, value)
+  set_and_restore(edit blocks, id, parameter, detours, value)
   uploads = blocks.draw()
   prove every frequency: Frequency { ranges_in(uploads, frequency).size == 0 } by {
     no_change_is_no_upload(
@@ -253,17 +279,18 @@ pub fn redraw_same_value(
 proof fn same_value_is_same_bytes(
   before: Blocks,
   after: Blocks,
+  base: Int,
   parameter: Parameter,
   words: [u32],
 ) {
-  require identical(before.layout, after.layout), after.differs_only_in(parameter, before)
-  require before.holds(parameter, words), after.holds(parameter, words)
+  require identical(before.layout, after.layout), after.differs_only_at(base, parameter, before)
+  require before.holds_at(base, parameter, words), after.holds_at(base, parameter, words)
   claim every frequency: Frequency { after.bytes(frequency) == before.bytes(frequency) }
 
   if after.layout.placement(parameter) is some(placed) {
     (was, now) = (before.bytes(placed.frequency), after.bytes(placed.frequency))
     prove every number in 0..words.size {
-      at = start_of(placed, parameter.first) + padded_offset(placed, number)
+      at = base + start_of(placed, parameter.first) + padded_offset(placed, number)
       0 <= at <= now.size - 4 and every byte in at..at + 4 { now[byte] == was[byte] }
     }
   }

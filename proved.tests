@@ -27,7 +27,15 @@ test "a value that's set again after some detours is accepted, and isn't uploade
   var blocks = Blocks.new(scene(), 64)
   cone = (try blocks.layout.find("lights.cone")).item(1)
   detours: List<Value> = [:floats([3, 4]), :bytes([1, 2, 3, 4, 5, 6, 7, 8])]
-  expect redraw_same_value(edit blocks, cone, detours, :floats([1, 2])).is_empty()
+  expect redraw_same_value(edit blocks, none, cone, detours, :floats([1, 2])).is_empty()
+}
+
+test "nor is a value that's set again for an added object" {
+  var layout = scene()
+  size = layout.add("size", :object, :float)
+  var blocks = Blocks.with_room(layout, 64, materials: 1, objects: 2, alignment: 16)
+  id = blocks.add(:object)
+  expect redraw_same_value(edit blocks, id, size, [:floats([2])], :floats([1])).is_empty()
 }
 
 test "a call leaves the objects that it isn't aimed at as they were" {
