@@ -1,5 +1,5 @@
 # shaderblocks
-A package that places drawing parameters in padded blocks by how often they change, and lists the byte ranges to upload at each draw. You set tightly packed values as often as you like. It sends only what really changed, and joins two changes when resending the bytes between them costs less than another upload.
+A package that places drawing parameters in padded blocks by how often they change, and lists the byte ranges to upload at each draw. You set tightly packed values as often as you like. It sends only what really changed, and joins two changes when resending the bytes between them costs less than another upload. Each material and object can have its own place on the device, so drawing one that hasn't changed needs no upload.
 
 Add it with `stet add DIR gfx/shaderblocks`, where DIR is this folder.
 
@@ -17,16 +17,29 @@ fn main() {
   var layout = Layout.new()
   lights = layout.add_records("lights", :frame, [("position", :vec3), ("radius", :float)], 8)
   tint = layout.add("tint", :material, :vec3)
+  position = layout.add("position", :object, :vec3)
 
-  // On this device, starting an upload takes as long as sending 64 bytes.
-  var blocks = Blocks.new(layout, 64)
-  blocks.set(tint, [1, 0.5, 0])
-  draw(edit blocks)  // frame: 128 bytes at 0, and material: 16 bytes at 0
+  // On this device, starting an upload takes as long as sending 64 bytes, and an offset that's
+  // bound has to be a multiple of 256. Make its buffers in the sizes that `buffer_size` gives.
+  var blocks = Blocks.with_room(layout, 64, materials: 2, objects: 4, alignment: 256)
+  orange = blocks.add(:material)
+  (crate, barrel) = (blocks.add(:object), blocks.add(:object))
+  blocks.set_for(orange, tint, [1, 0.5, 0])
+  blocks.set_for(crate, position, [1, 0, 0])
+  blocks.set_for(barrel, position, [4, 0, 0])
+  draw(edit blocks)  // frame: 128 bytes at 0, material: 512 bytes at 0, and object: 1024 bytes at 0
 
-  blocks.set(tint, [1, 0.5, 0])
+  // The next frame sends only what has changed.
   blocks.set(lights.item(1), [1, 2, 3, 10])
   blocks.set(lights.item(3), [4, 5, 6, 10])
-  draw(edit blocks)  // frame: 48 bytes at 16
+  blocks.set_for(crate, position, [1, 0, 0])
+  blocks.set_for(barrel, position, [5, 0, 0])
+  draw(edit blocks)  // frame: 48 bytes at 16, and object: 4 bytes at 512
+
+  // Draw each object with its own offset and its material's.
+  for object in [crate, barrel] {
+    Console.print("bind material at {blocks.offset(orange)} and object at {blocks.offset(object)}")
+  }
 }
 ```
 
@@ -38,14 +51,29 @@ demo/main.stet is a small renderer. Build it with `stet build demo/main.stet -o 
 | `layout.add_array(name, frequency, shape, count)` | Declares an array. |
 | `layout.add_records(name, frequency, fields, count)` | Declares an array of records. |
 | `layout.find(name)` | Returns a handle. `"lights.radius"` finds that field of every light, as an array. |
-| `layout.block_size(frequency)`, `layout.placements` | Say how large the device's buffers are, and where a shader finds each parameter. |
+| `layout.block_size(frequency)`, `layout.placements` | Say how large a block is, and where a shader finds each parameter in it. |
 | `parameter.item(index)`, `parameter.items(first, count)` | Return a handle for part of an array. |
-| `Blocks.new(layout, upload_cost)` | Makes the three blocks, filled with zeros. The cost is in bytes. |
-| `blocks.set(parameter, floats)`, `set_ints`, `set_bytes` | Set a tightly packed value. One of the wrong size or kind is refused. |
-| `blocks.draw_with(send)` | Calls `send` with each upload and its bytes. If `send` fails, the next draw makes up for it. |
-| `blocks.draw()` | Returns the uploads as a list, to copy from `blocks.bytes(frequency)` before you set anything else. If one fails, call `forget_device`. |
+| `Blocks.with_room(layout, upload_cost, materials, objects, alignment)` | Makes the three buffers, filled with zeros. The cost is in bytes. Each room is at least 1, and the alignment is a power of two that's at least 16. |
+| `Blocks.new(layout, upload_cost)` | The same, with room for one material and one object, at alignment 16. |
+| `blocks.buffer_size(frequency)`, `room`, `in_use` | Say how large the device's buffer is, how many places it has, and how many are in use. |
+| `blocks.first(kind)` | Returns the id of the material or object that blocks start with. The kind is `:material` or `:object`. |
+| `blocks.add(kind)` | Returns the id of a new one, which takes the lowest free place and starts as zeros. It fails with `Full` if there's none. |
+| `blocks.offset(id)` | Returns the offset to bind. It never changes. |
+| `blocks.remove(id)` | Frees its place, and causes no upload. The first ones can't be removed. |
+| `blocks.enlarge(kind, room)` | Makes room for that many in all. If the room grew, make a new buffer on the device, which the next draw sends whole. |
+| `blocks.set(parameter, floats)`, `set_ints`, `set_bytes` | Set a tightly packed value. One of the wrong size or kind is refused. A material or object parameter is set for the first one. |
+| `blocks.set_for(id, parameter, floats)`, `set_ints_for`, `set_bytes_for` | Set it for one material or object. A parameter of another frequency is refused with `wrong_frequency`. |
+| `blocks.draw_with(send)` | Calls `send` with each upload and its bytes, for every material and object at once. If `send` fails, the next draw makes up for it. |
+| `blocks.draw()` | Returns the uploads as a list, to copy from `blocks.bytes(frequency)` before you set or add anything else. If one fails, call `forget_device`. |
 | `blocks.forget_device()` | Makes the next draw upload everything, as the first one does. |
-| `blocks.snapshot()` | Returns blocks with the same values, to put back later or to draw on another device. Their first draw uploads everything. There's no other way to copy a `Blocks`. |
+| `blocks.snapshot()` | Returns blocks with the same room, ids and values, to put back later or to draw on another device. Their first draw uploads everything. There's no other way to copy a `Blocks`. |
+
+## Which ids blocks know
+Blocks refuse an id that they've removed with `unknown_id`, in every call, even after its place is reused.
+
+Use an id only with the blocks that gave it, or with a snapshot that was taken of them afterward. An id from other blocks, or one that the original gave after the snapshot, isn't always told apart from the blocks' own. It's either refused or taken for one of theirs, which is then the one that's set or removed. It never crashes the program.
+
+A snapshot goes its own way, so it still accepts an id that the original removed later. If you put one back after an `enlarge`, it has its old room.
 
 ## Sharing handles
 Shaders can share a handle. Blocks accept one exactly when their layout's parameter at the same position has the handle's items, and has the same name, frequency and kind of item. Any other is refused with `unknown_parameter`.
@@ -56,6 +84,8 @@ Shaders can share a handle. Blocks accept one exactly when their layout's parame
 
 ## The device
 It has a buffer for each frequency, and takes uploads of whole four-byte words. Numbers are 32 bits and little-endian. Parameters stay in the order that they were declared.
+
+The frame buffer is one block. The material and object buffers are each a row of places, which are spaced by the block's size rounded up to the binding alignment. Each place is laid out as its block is. An upload's offset counts from the buffer's start, and padding and free places are gaps like any other. A buffer of more than 2^48 bytes is refused as too large to address.
 
 | Shape | Alignment | Size |
 |-|-|-|
@@ -70,30 +100,41 @@ A record's fields are aligned in the same way. Each record and each item of an a
 An array with no items, of values or of records, takes no room and causes no padding. Every other offset and each block's size is what it would be without it, so a shader can leave it out. It still holds its name and position, can be found along with its fields, and can be set to no values. Its offset is reported as 0, and its fields' as their offsets within a record, though they have no bytes.
 
 ## Speed
-A set marks the 64-byte lines from its first number to its last, and a draw compares just those with a copy of the device's bytes. So each block is held twice. These times are from bench/main.stet on one core of a Xeon server, and each includes the draw.
+A set marks the 64-byte lines from its first number to its last, and a draw compares just those with a copy of the device's bytes. So each buffer is held twice, including its free places. These times are from bench/main.stet on one core of a Xeon server, and each includes the draw.
 
 | Work | Time |
 |-|-|
-| Nothing was set | 7 ns |
-| An object's color and two matrices are set | 100 ns |
+| Nothing was set | 6 ns |
+| An object's color and two matrices are set | 80 ns |
 | 1,024 lights all move | 10 µs |
 | 1,024 matrices are set, and one has changed | 4 µs |
+
+A draw's time doesn't depend on the room, unless it sends a buffer whole. Adding, setting, drawing or removing a million objects takes under 0.3 s in each of the orders that test/million.stet tries.
 
 A handle holds its parameter's name and any field names as one run of bytes, which a set compares. That adds about 5 ns for a record of 12 fields. `find`, `item` and `items` copy those bytes, which takes up to about 15 ns, so keep the handles that a hot loop uses.
 
 ## What's proved
-These hold for every layout, value and upload cost. Rules about several calls are in proved.stet, which makes the real calls. There `draw_with` is given a `send` that copies each upload to a buffer, or else fails and leaves junk in it.
+These hold for every layout, room, alignment, value and upload cost. Rules about several calls are in proved.stet, which makes the real calls. There `draw_with` is given a `send` that copies each upload to a buffer, or else fails and leaves junk in it.
 
 **Drawing**
-- After a draw's uploads, the device's bytes exactly match the current parameters. That holds for `draw_with` and `draw`, whatever the device started with, and after any sets, failed uploads, lost devices and restored snapshots. It relies on your copying each upload before the next set. You also have to call `forget_device` if the device loses its memory, an upload from `draw`'s list fails, or anything else writes to its buffers, such as another `Blocks`.
-- A draw sends each changed word, and joins two changes exactly when they touch or the gap costs less than an upload. It sends no other words, unless the device may hold anything, and then it sends the whole block.
+- After a draw's uploads, the device's bytes exactly match the current parameters, in all of each buffer, so it has every material's and object's values at its own offset. That holds for `draw_with` and `draw`, whatever the device started with, and after any sets, adds, removals, enlargements, failed uploads, lost devices and restored snapshots. It relies on your copying each upload before the next set or add. You also have to call `forget_device` if the device loses its memory, an upload from `draw`'s list fails, or anything else writes to its buffers, such as another `Blocks`.
+- A draw sends each changed word, and joins two changes exactly when they touch or the gap costs less than an upload. It sends no other words, unless the device may hold anything, and then it sends the whole buffer.
 - Setting a parameter to its existing value, bit for bit, causes no upload, and nor does changing it and changing it back between two draws.
 
 **Setting**
-- A value is accepted exactly when the layout knows its handle, and it has the size and the kind of numbers that the layout recorded.
+- A value is accepted exactly when the layout knows its handle, and it has the size and the kind of numbers that the layout recorded. If the set names an id, the blocks also have to know it, and the parameter has to be of its frequency.
 - A layout knows a handle exactly when its parameter at that position has the handle's items, and was declared with the same name, frequency and kind of item as the handle's. That holds for any names, and for narrowed handles. So a layout always knows its own handles, whatever it declares later.
-- Each number's bits are stored at the place that the layout gives it, and no other byte of any block changes. `set_bytes` and `set_ints` keep every bit.
+- Each number's bits are stored where the layout puts it, counting from the id's offset, and no other byte of any buffer changes. `set_bytes` and `set_ints` keep every bit.
 - Setting one parameter never changes another, nor other items of its array, nor other fields of its record. A record and its own fields are the same numbers, so setting one does set the other.
+
+**Materials and objects**
+- Setting, adding or removing a material or object never moves another, or changes its values. Nor does enlarging a room. Each is inside its buffer, and no two share a byte.
+- Blocks never again accept an id that they've removed, and nor does a snapshot that's taken later.
+- Blocks are made exactly when each room and the alignment are allowed, with the spacing and sizes given above.
+- Adding succeeds exactly when fewer places are in use than there's room for. It takes the lowest free place, and its block starts as zeros.
+- Removing succeeds exactly for a known id that isn't a first one, and changes no bytes.
+- Enlarging succeeds exactly for the same room, which changes nothing, or a larger one that can be addressed. The new places are zeros, and that buffer alone is then sent whole.
+- A snapshot has the same room, places, ids and values.
 
 **Declaring**
 - Each parameter that has items is in its frequency's block, at the next offset that's aligned for it. An array's stride and a block's size are the least multiple of 16 that fits. The room that's reserved for one never overlaps another's or passes the end of the block, and a later declaration never moves it.
@@ -101,13 +142,14 @@ These hold for every layout, value and upload cost. Rules about several calls ar
 - A parameter's numbers fit its room, with a register for each column. A record's fields are inside it and apart, each at the next offset that's aligned for it.
 - `find` knows every declared name and each field's full name, and returns a handle for the whole of a parameter or field with that name. `item` and `items` succeed exactly when the items are inside the array, and stand for just those.
 
-A declaration or a value that's refused changes nothing. Declaring, setting and drawing never panic, unless memory runs out or your `send` panics. The compiler still keeps some guards, which `stet add` counts, but those calls are proved not to fail them.
+A declaration, a value, an add, a removal or an enlargement that's refused changes nothing. None of those calls panics, whichever blocks an id came from, and nor does drawing, unless memory runs out, your `send` panics, or a buffer has had 2^63 adds. The compiler still keeps some guards, which `stet add` counts, but those calls are proved not to fail them.
 
 ## What's only tested
 - That the shapes' sizes and alignments are those in the table above, since the proofs read the package's own table. Also whether a parameter is recorded as floats, ints or both.
 - Which declarations are refused, such as a name that's used twice, and which error a refusal gives.
 - Which offset is reported for an empty array.
 - That `set` stores every NaN as the same bits, which comes from `F32.bits`.
-- That the three blocks are sent in order, and that a failed upload makes only its own block be sent whole.
+- That the three buffers are sent in order, and that a failed upload makes only its own buffer be sent whole.
+- That new blocks have just their first places in use, and how long any call takes.
 
-Random shaders and edits are compared with a plain model, upload for upload, at costs from 0 to some thousands of bytes. Their handles are tried on variants of them, with awkward names. A script runs a block of a million lights.
+Random shaders and edits, with materials and objects that come and go, are compared with a plain model, upload for upload, at costs from 0 to some thousands of bytes. Their handles are tried on variants of them, with awkward names. Scripts run a block of a million lights, and a million objects.

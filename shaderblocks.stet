@@ -604,7 +604,7 @@ internal spec fn ranges_in(uploads: [Upload], frequency: Frequency) -> [Range] {
 }
 
 // Returns a draw's uploads as a list, for a device that takes them in a batch. Copy them from
-// `bytes` before the next set. They count as made, so if one of them fails, call `forget_device`.
+// `bytes` before the next set or add. They count as made, so if one fails, call `forget_device`.
 pub inline fn Blocks.draw(edit self) -> List<Upload> {
   claim terminates
   claim never panics

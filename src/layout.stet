@@ -403,7 +403,7 @@ pub inline fn Layout.placement(self, parameter: Parameter) -> read Placement? {
   placed
 }
 
-// The size of the buffer that the device needs for a block.
+// The size of one block, before any padding to the device's binding alignment.
 pub fn Layout.block_size(self, frequency: Frequency) -> Size {
   claim result % 16 == 0 and @used[Int(frequency)] <= result < @used[Int(frequency)] + 16
 
