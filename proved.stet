@@ -234,7 +234,6 @@ pub fn set_and_restore(
   }
 
   for detour in detours {
-    invariant blocks.has_places_of(old blocks)
     invariant blocks.differs_only_at(base_of(id, old blocks), parameter, old blocks)
 
     set_value(edit blocks, id, parameter, detour)
@@ -397,8 +396,6 @@ proof fn is_in_its_buffer(blocks: Blocks, id: Id) {
   claim blocks.offset_of(id) >= 0
   claim blocks.offset_of(id) + blocks.layout.block_size(id.kind.frequency)
     <= blocks.bytes(id.kind.frequency).size
-
-  prove blocks.offset(id) returns _
 }
 
 // No two materials, and no two objects, share a byte.

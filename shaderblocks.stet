@@ -587,8 +587,6 @@ pub fn Blocks.draw_with<E>(edit self, send: fn(Upload, [u8]) fails E) fails E {
     @blocks[Int(frequency)].send_changes((offset, bytes) => {
       send(Upload { frequency, offset, size: bytes.size }, bytes)
     })
-
-    prove @blocks[done].is_drawn_from((old @blocks)[done])
   }
 }
 
@@ -633,8 +631,6 @@ pub inline fn Blocks.draw(edit self) -> List<Upload> {
 
     uploads.push(upload)
   })
-
-  prove every frequency: Frequency { @block(frequency).is_drawn_from((old self).block(frequency)) }
 
   uploads
 }

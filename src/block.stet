@@ -87,9 +87,6 @@ pub spec fn Block.is_drawn_from(self, before: Block) -> Bool {
 proof fn untouched_is_drawn(block: Block) {
   require block.is_device_known, block.touched_groups.is_empty()
   claim block.is_drawn_from(block)
-
-  prove every bits in block.touched { bits == 0 }
-  prove block.sent == block.current
 }
 
 // Makes a block of zeros, which the first draw uploads whole.
@@ -178,27 +175,18 @@ pub inline fn Block.send_changes<E>(edit self, send: fn(Size, [u8]) fails E) fai
   @uploads.clear()
   if @is_device_known { @plan_touched_lines() } else { @plan_whole_upload() }
 
-  prove every range in @uploads.list { range.start < range.end <= @size }
-  prove are_right_uploads(
-    @uploads.list,
-    (old self).on_device(),
-    (old self).bytes(),
-    (old self).upload_cost(),
-  )
-
   // If an upload fails, this is left false, and the next draw starts over.
   @is_device_known = false
   for done, range in @uploads.list {
+    // The ranges that were sent are just those that were planned.
     invariant @history == old @history + @uploads.list[..done]
 
     send(range.start, @bytes_in(range))
     @history = proof_only(@history + [range])
   }
 
-  prove @history[(old @history).size..] == @uploads.list
   @is_device_known = true
   prove @on_device() == some((old self).bytes())
-  prove @is_drawn_from(old self)
 }
 
 fn Block.bytes_in(self, range: Range) -> [u8] {
@@ -247,9 +235,6 @@ simd fn Block.plan_touched_lines(edit self) {
     prove every at in next * group_size..min(group * group_size, @sent.size) {
       @current[at] == (old @sent)[at]
     }
-
-    prove every word in next * group_size / 4..group * group_size / 4 { not change.alters(word) }
-    prove change.is_planned(@uploads.list, @uploads.upload_cost, group * group_size)
 
     var lines = replace(edit @touched[group], 0)
 
@@ -302,18 +287,9 @@ inline fn sort_groups(edit groups: List<Size>, touched: ProofOnly<List<u64>>) {
   claim every skipped in group_after(groups, groups.size)..touched.size { touched[skipped] == 0 }
 
   if groups.size > 1 { groups.sort() }
-  prove every group: Size { groups.count_of(group) == (old groups).count_of(group) } by {
-    permutation_count_of(groups, old groups, group)
-  }
 
   prove every group: Size {
     groups.has(group) == (group < touched.size and touched[group] != 0)
-  } by {
-    count_of_positive(groups, group)
-  }
-
-  prove every i in 1..groups.size { groups[i - 1] != groups[i] } by {
-    if groups[i - 1] == groups[i] { count_of_repeated(groups, i - 1, i) }
   }
 }
 

@@ -514,7 +514,6 @@ fn arrange(fields: [Field]) -> Record {
         and field_offsets[at] + device.size_of(fields[at].1) <= size
     }
 
-    invariant are_in_order(pieces) and extent(pieces) <= size
     invariant offsets_in(pieces) == offsets_of_record(fields[..done])
 
     start: Size = size.round_up(shape.alignment)

@@ -65,8 +65,8 @@ pub proof fn numbers_are_in_items(placed: Placement, items: Int) {
   prove every number in 0..count {
     4 * number <= padded_offset(placed, number) <= end - 4 * (count - number)
   } by {
-    padding_only_spreads(placed, 0, number)
-    padding_only_spreads(placed, number, count - 1)
+    padding_only_spreads(placed, 0, number)          // From the first.
+    padding_only_spreads(placed, number, count - 1)  // To the last.
   }
 }
 
