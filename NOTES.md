@@ -20,12 +20,10 @@ None.
 
 ## Other rules
 - The device's alignments, which README.md lists, are those of OpenGL's std140.
-- Each material and object has a place of its own in its buffer, and the frame buffer is one block. A new one takes the lowest free place, and starts as zeros.
 - The frame buffer isn't padded to the binding alignment. It reports room for 1, with 1 in use.
-- A buffer is too large to address if it has more than 2^48 bytes, which is the most that a list can hold. So places of no bytes can have any room.
+- Only a buffer's bytes limit its room, so places of no bytes can have any room.
 - Removing changes no bytes, so a value that was set just before is still uploaded by the next draw.
 - A set that names an id is checked for its id, its handle, its frequency, its kind of numbers and its size, in that order.
-- Enlarging a room makes the next draw send that buffer whole. Asking for the same room doesn't.
 - Adding, setting, drawing and removing a million objects takes seconds at most, in any order.
 - A gap that costs exactly as much as another upload isn't sent, so the two changes stay apart.
 - Values are compared by their bits, so a change from 0 to -0 is uploaded, and setting a NaN again isn't. `set` stores every NaN as the same bits, and `set_bytes` keeps the bits that it's given.
