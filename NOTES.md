@@ -1,7 +1,7 @@
 # Notes
 
 ## Open questions about the spec
-None.
+**Should going back undo a removal?** The ticket on going back gives the blocks the snapshot's materials and objects "with their ids", but rule 11 says that a removed id is never accepted again. They clash when the snapshot has one that the blocks have removed, whether by `remove` or by going back to an earlier snapshot. The ticket doesn't lift the rule, so going back is then refused, and changes nothing. To undo a removal or redo an add, an editor still has to replace its blocks with the snapshot, and upload everything. If going back should be an exception to rule 11, an id that was kept after its removal could start working again.
 
 ## Rules that must always hold
 1. After I make a draw's uploads, the device's bytes are exactly my current parameters.
@@ -17,6 +17,9 @@ None.
 11. Blocks never again accept an id that they've removed.
 12. After a draw's uploads, the device holds every material's and object's current values at its own offset.
 13. No id crashes the program, whichever blocks gave it.
+14. Going back uploads nothing for values that the device already has, unless a gap is joined or the buffer is due whole.
+15. After going back and making a draw's uploads, the device's bytes are exactly my current parameters.
+16. No snapshot crashes the program, whichever blocks it came from.
 
 ## Other rules
 - The device's alignments, which README.md lists, are those of OpenGL's std140.
@@ -37,3 +40,9 @@ None.
 - A handle for no items, such as `items(5, 0)`, is refused by an array that ends before it starts.
 - A NaN that `set_bytes` stored with other bits is uploaded again if `set` then stores a NaN there.
 - After a failed `send`, the next draw uploads that buffer whole, and the other buffers' changes as usual.
+- Going back gives the blocks the snapshot's frame values, materials and objects, as it has them now, with their ids and offsets. It removes any others, and leaves the snapshot as it was.
+- Going back keeps the blocks' room, their upload cost and what they know of the device.
+- Going back is refused for a snapshot with other declarations, other spacing, more room, or an id that the blocks have removed.
+- A place that going back leaves free keeps its bytes, so a value that was set there just before is still uploaded by the next draw.
+- Going back compares the spacing and not the alignment, so two alignments that space the places alike are the same to it.
+- Two layouts have the same declarations if they have the same names, frequencies, kinds of item, lengths and placements, in the same order. So a `vec4` and an array of one `vec4` are the same.
