@@ -89,7 +89,15 @@ pub SetError is Shown {
 
 // The current values of one shader's parameters, and what one device has of them. It can't be
 // copied, since the copy would be wrong about the device as soon as the original drew.
-pub unique type Blocks { pub readonly layout: Layout, blocks: [Block; 3], rows: [Places; 3] }
+pub unique type Blocks {
+  pub readonly layout: Layout,
+  blocks: [Block; 3],
+  rows: [Places; 3],
+
+  // A snapshot numbers its new ids in the other direction from its original, so that the two never
+  // give the same one.
+  counts_down: Bool = false,
+}
   claim every frequency: Frequency {
     (block, row) = (@blocks[Int(frequency)], @rows[Int(frequency)])
     block.bytes().size == row.room * row.spacing
@@ -341,7 +349,7 @@ pub fn Blocks.add(edit self, kind: Kind) -> Id fails Full {
   claim every other: Id { (succeeds and other == result) or @keeps_id(other, old self) }
 
   frequency = kind.frequency
-  occupant = @rows[Int(frequency)].add() else fail Full { kind, room: @room(frequency) }
+  occupant = @rows[Int(frequency)].add(@counts_down) else fail Full { kind, room: @room(frequency) }
   id = Id { kind, occupant }
   start = @offset(id) catch _ { panic("it was just added") }
   size = @layout.block_size(frequency)
@@ -656,7 +664,13 @@ pub fn Blocks.snapshot(self) -> Blocks {
     result.on_device(frequency) is none and result.bytes(frequency) == @bytes(frequency)
   }
 
-  var snapshot = Blocks { layout: @layout, blocks: @blocks, rows: @rows }
+  var snapshot = Blocks {
+    layout: @layout,
+    blocks: @blocks,
+    rows: @rows,
+    counts_down: not @counts_down,
+  }
+
   snapshot.forget_device()
   snapshot
 }

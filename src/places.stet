@@ -30,7 +30,10 @@ pub type Places {
   // The serial number of each place's occupant, up to the highest place that has ever had one. It
   // can't cover the whole room, which has no limit if the places have no bytes.
   serials: List<Int?> = [0],
-  last_serial: Int = 0,
+
+  // Every serial number that has been given is in this range, and a new one extends it.
+  least_serial: Int = 0,
+  greatest_serial: Int = 0,
 
   // The places in `serials` that are empty.
   freed: Heap<Size> = Heap(),
@@ -38,7 +41,7 @@ pub type Places {
   claim @spacing % 16 == 0 and @room * @spacing <= 1 << 56
   claim 1 <= @serials.size <= @room and @serials[0] == some(0)
   claim every entry in @serials {
-    entry is none or (entry is some(serial) and serial <= @last_serial)
+    entry is none or (entry is some(serial) and @least_serial <= serial <= @greatest_serial)
   }
   claim is_heap(@freed.items(), is_lower)
   claim every place: Size {
@@ -54,7 +57,7 @@ pub spec fn Places.is_taken(self, place: Int) -> Bool {
 
 // It isn't here, and its serial number is too old to be given to anyone who's added later.
 pub spec fn Places.has_retired(self, occupant: Occupant) -> Bool {
-  occupant.serial <= @last_serial and not @has(occupant)
+  @least_serial <= occupant.serial <= @greatest_serial and not @has(occupant)
 }
 
 // Room for just one block.
@@ -122,7 +125,7 @@ pub fn Places.offset(self, occupant: Occupant) -> Size? {
 }
 
 // Takes the lowest free place, or returns none if they're all in use.
-pub fn Places.add(edit self) -> Occupant? {
+pub fn Places.add(edit self, counts_down: Bool) -> Occupant? {
   claim never panics except [out_of_serials]
   claim @room == old @room and @spacing == old @spacing
   claim (result is none) == ((old self).in_use() == @room)
@@ -143,8 +146,7 @@ pub fn Places.add(edit self) -> Occupant? {
 
   if @in_use() == @room { return none }
 
-  serial = @last_serial.checked_add(1) else out_of_serials()
-  @last_serial = serial
+  serial = @new_serial(counts_down)
   if @freed.pop(is_lower) is some(place) {
     @serials[place] = serial
     return Occupant { place, serial }
@@ -152,6 +154,16 @@ pub fn Places.add(edit self) -> Occupant? {
 
   @serials.push(serial)
   Occupant { place: @serials.size - 1, serial }
+}
+
+fn Places.new_serial(edit self, counts_down: Bool) -> Int {
+  if counts_down {
+    @least_serial = @least_serial.checked_sub(1) else out_of_serials()
+    @least_serial
+  } else {
+    @greatest_serial = @greatest_serial.checked_add(1) else out_of_serials()
+    @greatest_serial
+  }
 }
 
 // Adding one every nanosecond would take 292 years to get here.

@@ -310,6 +310,17 @@ test "an id that the original gave after a snapshot can't free a place twice" {
   expect snapshot.add(:object) fails Full { .. }
 }
 
+test "a snapshot and its original never give the same id" {
+  var (original, scene) = with_scene()
+  original.remove(scene.b)
+  for _ in 0..each(0..3) { original = original.snapshot() }
+  var snapshot = original.snapshot()
+  (ours, theirs) = (original.add(:object), snapshot.add(:object))
+  expect original.offset(ours) == 128 and snapshot.offset(theirs) == 128
+  expect_unknown(edit original, theirs)
+  expect_unknown(edit snapshot, ours)
+}
+
 test "an enlarged buffer keeps its ids and values, and is sent whole" {
   var (blocks, scene) = with_scene()
   blocks.set_for(scene.a, handle("model"), ones)
