@@ -6,7 +6,7 @@ pub module
 import ./src/block { Block }
 import ./src/change { are_right_uploads }
 import ./src/device { word_size }
-import ./src/layout
+import ./src/layout { are_declared_alike }
 import ./src/offset_lemmas { numbers_are_in_items }
 import ./src/offsets {
   extent, fits_its_stride, holds_word, keeps_other_bytes, numbers_in, padded_offset, reach,
@@ -87,6 +87,27 @@ pub SetError is Shown {
   }
 }
 
+pub type GoBackError =
+  | different_declarations
+  | different_spacing(Frequency, Int, Int)  // The buffer, the snapshot's spacing and the blocks'.
+  | more_room(Frequency, Int, Int)          // The buffer, the snapshot's room and the blocks'.
+  // The buffer and offset of a material or object that the snapshot has and the blocks removed.
+  | removed_id(Frequency, Int)
+
+pub GoBackError is Shown {
+  fn text(self) -> Text {
+    match self {
+      :different_declarations => "the snapshot's layout has different declarations"
+      :different_spacing(frequency, theirs, ours) =>
+        "the snapshot's {frequency.name} places are {theirs} bytes apart, not {ours}"
+      :more_room(frequency, theirs, ours) =>
+        "the snapshot has {theirs} {frequency.name} places, but the blocks have only {ours}"
+      :removed_id(frequency, offset) =>
+        "the snapshot's {frequency.name} at {offset} has an id that the blocks have removed"
+    }
+  }
+}
+
 // The current values of one shader's parameters, and what one device has of them. It can't be
 // copied, since the copy would be wrong about the device as soon as the original drew.
 pub unique type Blocks {
@@ -113,8 +134,8 @@ pub unique type Blocks {
     every frequency: Frequency { @on_device(frequency) == (old self).on_device(frequency) }
   }
 
-  // Only these three change the places, or who is in them.
-  claim every pub method except [add, remove, enlarge] { @has_places_of(old self) }
+  // Only these four change the places, or who is in them.
+  claim every pub method except [add, remove, enlarge, go_back] { @has_places_of(old self) }
 
 pub spec fn Blocks.upload_cost(self) -> Int { @blocks[0].upload_cost() }
 
@@ -673,4 +694,41 @@ pub fn Blocks.snapshot(self) -> Blocks {
 
   snapshot.forget_device()
   snapshot
+}
+
+// Takes a snapshot's frame values, materials and objects, and removes any others. The next draw
+// sends only what differs from the device. A removed id is never accepted again, so a snapshot that
+// has one is refused.
+pub fn Blocks.go_back(edit self, snapshot: Blocks) fails GoBackError {
+  if not are_declared_alike(@layout, snapshot.layout) { fail :different_declarations }
+  for frequency in Frequency.all { @check_row(frequency, snapshot) }
+
+  for at in 0..3 {
+    @rows[at].go_back(snapshot.rows[at])
+    copy_places(edit @blocks[at], snapshot.blocks[at].bytes(), snapshot.rows[at])
+  }
+}
+
+fn Blocks.check_row(self, frequency: Frequency, snapshot: Blocks) fails GoBackError {
+  (ours, theirs) = (@rows[Int(frequency)], snapshot.rows[Int(frequency)])
+  if theirs.spacing != ours.spacing {
+    fail :different_spacing(frequency, theirs.spacing, ours.spacing)
+  }
+
+  if theirs.room > ours.room { fail :more_room(frequency, theirs.room, ours.room) }
+  if ours.find_retired(theirs) is some(occupant) {
+    fail :removed_id(frequency, occupant.place * theirs.spacing)
+  }
+}
+
+// Copies the places that are in use in `row`. One that's the same already is left untouched, so
+// that the next draw needn't look at it.
+fn copy_places(edit block: Block, source: [u8], row: Places) {
+  for place in 0..row.end() {
+    start = place * row.spacing
+    end = start + row.spacing
+    if row.is_taken(place) and block.bytes()[start..end] != source[start..end] {
+      block.edit_bytes(start, end, (edit bytes) => bytes.copy_from(source[start..end]))
+    }
+  }
 }

@@ -410,6 +410,11 @@ pub fn Layout.block_size(self, frequency: Frequency) -> Size {
   @used[Int(frequency)].round_up(register_size)
 }
 
+// Whether both layouts have the same parameters in the same order.
+pub fn are_declared_alike(a: Layout, b: Layout) -> Bool {
+  a.placements == b.placements and a.signatures == b.signatures
+}
+
 fn Layout.check_name(self, name: Str) {
   if @by_name.has(name) { fail DeclarationError.duplicate_name(name) }
 }

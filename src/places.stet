@@ -27,7 +27,7 @@ pub type Places {
   pub readonly room: Int,
   pub readonly spacing: Size,
 
-  // The serial number of each place's occupant, up to the highest place that has ever had one. It
+  // The serial number of each place's occupant, up to at least the highest place that has one. It
   // can't cover the whole room, which has no limit if the places have no bytes.
   serials: List<Int?> = [0],
 
@@ -51,12 +51,12 @@ pub type Places {
 
 fn is_lower(a: Size, b: Size) -> Bool { a < b }
 
-pub spec fn Places.is_taken(self, place: Int) -> Bool {
+pub fn Places.is_taken(self, place: Int) -> Bool {
   0 <= place < @serials.size and @serials[place] is not none
 }
 
 // It isn't here, and its serial number is too old to be given to anyone who's added later.
-pub spec fn Places.has_retired(self, occupant: Occupant) -> Bool {
+pub fn Places.has_retired(self, occupant: Occupant) -> Bool {
   @least_serial <= occupant.serial <= @greatest_serial and not @has(occupant)
 }
 
@@ -108,6 +108,9 @@ pub fn Places.in_use(self) -> Size {
 
   @serials.size - @freed.size
 }
+
+// No place from this one on is in use.
+pub fn Places.end(self) -> Size { @serials.size }
 
 pub fn Places.has(self, occupant: Occupant) -> Bool {
   occupant.place < @serials.size and @serials[occupant.place] == some(occupant.serial)
@@ -182,4 +185,25 @@ pub fn Places.remove(edit self, occupant: Occupant) {
 
   @serials[occupant.place] = none
   @freed.push(occupant.place, is_lower)
+}
+
+// The first of the snapshot's occupants that has been retired here.
+pub fn Places.find_retired(self, snapshot: Places) -> Occupant? {
+  for place, entry in snapshot.serials {
+    serial = entry else continue
+    occupant = Occupant { place, serial }
+    if @has_retired(occupant) { return occupant }
+  }
+
+  none
+}
+
+// Takes the snapshot's occupants, and retires any others. The room stays.
+pub fn Places.go_back(edit self, snapshot: Places) {
+  proved require snapshot.room <= @room
+
+  @serials = snapshot.serials
+  @freed = snapshot.freed
+  @least_serial = min(@least_serial, snapshot.least_serial)
+  @greatest_serial = max(@greatest_serial, snapshot.greatest_serial)
 }

@@ -1,0 +1,172 @@
+// Going back to a snapshot, as an editor's undo does.
+import shaderblocks { Blocks, Frequency, GoBackError, Id, Kind, Layout, Parameter, Shape }
+
+fn shader(tint: Shape = :vec4) -> Layout {
+  var layout = Layout.new()
+  _ = layout.add("camera", :frame, :mat4)
+  _ = layout.add("tint", :material, tint)
+  _ = layout.add("model", :object, :mat4)
+  layout
+}
+
+fn handle(name: Str) -> Parameter { shader().find(name) else panic("it was declared") }
+
+const zeros: [F32; 16] = [0; 16]
+const ones: [F32; 16] = [1; 16]
+const twos: [F32; 16] = [2; 16]
+
+// Draws, and returns each upload's buffer, offset and numbers.
+fn drawn(edit blocks: Blocks) -> List<(Frequency, Int, List<F32>)> {
+  var uploads = List<(Frequency, Int, List<F32>)>()
+  blocks.draw_with((upload, bytes) => {
+    uploads.push((upload.frequency, upload.offset, bytes.load_le32s(word => F32.from_bits(word))))
+  })
+
+  uploads
+}
+
+// Blocks that have been drawn with an object A at 64, whose model is ones, and a snapshot of them.
+fn start() -> (Blocks, Id, Blocks) {
+  var blocks = Blocks.with_room(shader(), 64, materials: 2, objects: 4, alignment: 16)
+  a = blocks.add(:object)
+  blocks.set_for(a, handle("model"), ones)
+  _ = blocks.draw()
+  snapshot = blocks.snapshot()
+  (blocks, a, snapshot)
+}
+
+// An object buffer that's zeros, but for A's ones.
+fn only_a(room: Int) -> List<F32> {
+  List.filled_by(16 * room, at => if at / 16 == 1 { 1 } else { 0 })
+}
+
+test "going back uploads nothing if nothing was drawn since the snapshot" {
+  var (blocks, a, snapshot) = start()
+  if each(false, true) { blocks.set_for(a, handle("model"), twos) }
+  blocks.go_back(snapshot)
+  expect drawn(edit blocks) == []
+}
+
+test "going back uploads just the numbers that differ, each time" {
+  var (blocks, a, snapshot) = start()
+  var camera = zeros, model = ones
+  camera[0] = 1
+  model[12] = 2
+  for _ in 0..2 {
+    blocks.set(handle("camera"), camera)
+    blocks.set_for(a, handle("model"), model)
+    _ = blocks.draw()
+    blocks.go_back(snapshot)
+    expect drawn(edit blocks) == [(:frame, 0, [0]), (:object, 112, [1])]
+    expect blocks.offset(a) == 64
+  }
+}
+
+test "an object that was added since is removed for good, and its place keeps its bytes" {
+  var (blocks, _, snapshot) = start()
+  b = blocks.add(:object)
+  blocks.set_for(b, handle("model"), twos)
+  expect drawn(edit blocks) == [(:object, 128, twos.list())]
+  blocks.go_back(snapshot)
+  expect blocks.in_use(:object) == 2
+  expect blocks.offset(b) fails :unknown_id
+  expect drawn(edit blocks) == []
+
+  expect blocks.offset(blocks.add(:object)) == 128
+  expect blocks.offset(b) fails :unknown_id
+  expect drawn(edit blocks) == [(:object, 128, zeros.list())]
+}
+
+test "a value that was set just before its place is left free is still uploaded" {
+  var (blocks, _, snapshot) = start()
+  b = blocks.add(:object)
+  blocks.set_for(b, handle("model"), twos)
+  blocks.go_back(snapshot)
+  expect drawn(edit blocks) == [(:object, 128, twos.list())]
+}
+
+test "the blocks keep a larger room, and its buffer is still sent whole if that was due" {
+  var (blocks, a, snapshot) = start()
+  blocks.enlarge(:object, 8)
+  blocks.set_for(a, handle("model"), twos)
+  is_drawn = each(true, false)
+  if is_drawn { _ = blocks.draw() }
+  blocks.go_back(snapshot)
+  expect blocks.room(:object) == 8
+  expect drawn(edit blocks)
+    == if is_drawn { [(:object, 64, ones.list())] } else { [(:object, 0, only_a(8))] }
+}
+
+test "a device that lost its memory is still sent everything" {
+  var (blocks, a, snapshot) = start()
+  blocks.set_for(a, handle("model"), twos)
+  _ = blocks.draw()
+  blocks.forget_device()
+  blocks.go_back(snapshot)
+  expect drawn(edit blocks)
+    == [(:frame, 0, zeros.list()), (:material, 0, copy zeros[..8]), (:object, 0, only_a(4))]
+}
+
+test "a snapshot that was changed is taken as it is now, and is left as it was" {
+  var (blocks, _, snapshot) = start()
+  snapshot.set(handle("tint"), ones[..4])
+  blocks.go_back(snapshot)
+  expect drawn(edit blocks) == [(:material, 0, [1, 1, 1, 1])]
+  expect drawn(edit snapshot) == [
+    (:frame, 0, zeros.list()),
+    (:material, 0, [1, 1, 1, 1, 0, 0, 0, 0]),
+    (:object, 0, only_a(4)),
+  ]
+}
+
+test "a snapshot with other declarations, other spacing or more room is refused" {
+  var (blocks, a, snapshot) = start()
+  blocks.set_for(a, handle("model"), twos)
+  of_ints = Blocks.with_room(shader(tint: :ivec4), 64, 2, 4, 16).snapshot()
+  expect blocks.go_back(of_ints) fails :different_declarations
+  wider = Blocks.with_room(shader(), 64, 2, 4, 256).snapshot()
+  expect blocks.go_back(wider) fails :different_spacing(:material, 256, 16)
+  snapshot.enlarge(:object, 8)
+  expect blocks.go_back(snapshot) fails :more_room(:object, 8, 4)
+  snapshot.enlarge(:material, 3)
+  expect blocks.go_back(snapshot) fails :more_room(:material, 3, 2)
+  expect drawn(edit blocks) == [(:object, 64, twos.list())]
+}
+
+test "a snapshot with an object that the blocks have removed is refused" {
+  var (blocks, a, snapshot) = start()
+  blocks.remove(a)
+  is_place_reused = each(false, true)
+  if is_place_reused { _ = blocks.add(:object) }
+  _ = blocks.draw()
+  blocks.set(handle("tint"), ones[..4])
+  expect blocks.go_back(snapshot) fails :removed_id(:object, 64)
+  expect blocks.offset(a) fails :unknown_id
+  expect blocks.in_use(:object) == if is_place_reused { 2 } else { 1 }
+  expect drawn(edit blocks) == [(:material, 0, [1, 1, 1, 1])]
+
+  // Without that object, the snapshot will do.
+  snapshot.remove(a)
+  blocks.go_back(snapshot)
+  expect drawn(edit blocks) == [(:material, 0, [0, 0, 0, 0])]
+}
+
+test "so is one with a material that was removed by going back" {
+  var (blocks, _, earlier) = start()
+  added = blocks.add(:material)
+  later = blocks.snapshot()
+  blocks.go_back(earlier)
+  expect blocks.go_back(later) fails :removed_id(:material, 16)
+  expect blocks.offset(added) fails :unknown_id
+}
+
+test "each refusal to go back says why" {
+  expect "{GoBackError.different_declarations}"
+    == "the snapshot's layout has different declarations"
+  expect "{GoBackError.different_spacing(:material, 256, 16)}"
+    == "the snapshot's material places are 256 bytes apart, not 16"
+  expect "{GoBackError.more_room(:object, 8, 4)}"
+    == "the snapshot has 8 object places, but the blocks have only 4"
+  expect "{GoBackError.removed_id(:object, 64)}"
+    == "the snapshot's object at 64 has an id that the blocks have removed"
+}
