@@ -1,5 +1,5 @@
-// Adds, sets, draws and removes a million objects, in orders that would each take minutes if a call
-// searched the whole buffer.
+// Adds, sets, draws, removes and goes back with a million objects, in orders that would each take
+// minutes if a call searched the whole buffer.
 import random
 import shaderblocks { Blocks, Id, Layout, Parameter }
 
@@ -72,6 +72,13 @@ fn Scene.set_and_remove_at_random(edit self) {
   }
 }
 
+// Goes back, and checks how many uploads that causes.
+fn Scene.go_back(edit self, snapshot: Blocks, uploads: Int) {
+  @blocks.go_back(snapshot)
+  if @draw() != uploads { panic("only the objects that differ should be uploaded") }
+  if @blocks.in_use(:object) != snapshot.in_use(:object) { panic("the objects don't match") }
+}
+
 fn Scene.time<E>(edit self, label: Str, work: fn(edit Scene) fails E) fails E {
   start = Clock.monotonic()
   work(edit self)
@@ -97,5 +104,15 @@ fn main() {
   scene.time("set the first and last, and draw", (edit it) => it.set_both_ends())
   scene.time("replace the second and last, and draw", (edit it) => it.replace_both_ends())
   scene.time("set and remove at random", (edit it) => it.set_and_remove_at_random())
+  empty = scene.blocks.snapshot()
   scene.time("add again", (edit it) => it.add_all())
+
+  full = scene.blocks.snapshot()
+  scene.set(scene.objects[object_count / 2], 1)
+  _ = scene.draw()
+  scene.time("go back after setting one", (edit it) => it.go_back(full, 1))
+  for id in copy scene.objects { scene.set(id, 1) }
+  _ = scene.draw()
+  scene.time("go back after setting all", (edit it) => it.go_back(full, object_count))
+  scene.time("go back to before they were added", (edit it) => it.go_back(empty, 0))
 }

@@ -160,6 +160,83 @@ test "so is one with a material that was removed by going back" {
   expect blocks.offset(added) fails :unknown_id
 }
 
+test "what's added to a snapshot takes the place of what the blocks added" {
+  var (blocks, _, snapshot) = start()
+  ours = blocks.add(:object)
+  if each(false, true) { blocks.remove(ours) }
+  theirs = snapshot.add(:object)
+  snapshot.set_for(theirs, handle("model"), twos)
+  blocks.go_back(snapshot)
+  expect blocks.offset(theirs) == 128
+  expect blocks.offset(ours) fails :unknown_id
+  expect drawn(edit blocks) == [(:object, 128, twos.list())]
+
+  blocks.remove(theirs)
+  expect blocks.go_back(snapshot) fails :removed_id(:object, 128)
+}
+
+test "a removed id isn't brought back by another snapshot that gave the same one" {
+  var (blocks, _, one) = start()
+  var other = blocks.snapshot()
+  id = one.add(:object)
+  expect other.add(:object) == id
+  blocks.go_back(one)
+  blocks.remove(id)
+  expect blocks.go_back(other) fails :removed_id(:object, 128)
+}
+
+// Each change alters one thing about the declarations, and most leave every block's size alone.
+type Change = nothing | name | frequency | shape | length | field_name | order | empty_array
+
+fn declared(change: Change) -> Layout {
+  var layout = Layout.new()
+  for name in if change == :order { ["y", "x"] } else { ["x", "y"] } {
+    _ = layout.add(name, :frame, :float)
+  }
+
+  _ = layout.add(if change == :name { "w" } else { "z" }, :frame, :float)
+  _ = layout.add("uv", :object, if change == :shape { :vec3 } else { :vec2 })
+  _ = layout.add_array("bones", if change == :frequency { :frame } else { :object }, :mat4, 0)
+  field = if change == :field_name { "size" } else { "radius" }
+  _ = layout.add_records("lights", :material, [(field, :float)], 2 + Int(change == :length))
+  if change == :empty_array { _ = layout.add_array("decals", :object, :vec4, 0) }
+  layout
+}
+
+test "any difference in the declarations is refused, even if the buffers are alike" {
+  change = each(Change.all)
+  var ours = Blocks.with_room(declared(:nothing), 64, materials: 2, objects: 2, alignment: 256)
+  var theirs = Blocks.with_room(declared(change), 64, materials: 2, objects: 2, alignment: 256)
+  if each(false, true) { swap(edit ours, edit theirs) }
+  if change == :nothing {
+    ours.go_back(theirs.snapshot())
+  } else {
+    expect ours.go_back(theirs.snapshot()) fails :different_declarations
+  }
+}
+
+test "a snapshot of other blocks gives its values, but not its room or upload cost" {
+  var (blocks, _, _) = start()
+  var other = Blocks.with_room(shader(), 0, materials: 1, objects: 3, alignment: 16)
+  for _ in 0..2 { _ = other.add(:object) }
+  other.set(handle("tint"), [1, 0, 0, 1])
+  blocks.go_back(other.snapshot())
+  expect blocks.room(:material) == 2 and blocks.room(:object) == 4 and blocks.in_use(:object) == 3
+  expect drawn(edit blocks) == [(:material, 0, [1, 0, 0, 1]), (:object, 64, zeros.list())]
+  expect blocks.offset(blocks.add(:object)) == 192
+}
+
+test "places of no bytes go back at once, whatever their room and alignment" {
+  room = Int.max_value()
+  var blocks = Blocks.with_room(Layout.new(), 64, room, room, alignment: 16)
+  var snapshot = Blocks.with_room(Layout.new(), 64, room, room, alignment: 256).snapshot()
+  kind = each(Kind.all)
+  (ours, theirs) = (blocks.add(kind), snapshot.add(kind))
+  blocks.go_back(snapshot)
+  expect blocks.offset(theirs) == 0 and drawn(edit blocks) == []
+  expect blocks.offset(ours) fails :unknown_id
+}
+
 test "each refusal to go back says why" {
   expect "{GoBackError.different_declarations}"
     == "the snapshot's layout has different declarations"

@@ -394,3 +394,80 @@ test "after each draw the device has every material and object at its own offset
 
   check_draw(edit blocks, edit device, scene.buffers(), upload_cost)
 }
+
+// A snapshot, and the model of it.
+type Saved { blocks: Blocks, scene: Scene }
+
+fn Scene.ids(self) -> List<Id> { @rows.flat_map(row => row.filter_map(place => place.id)) }
+
+fn Scene.go_back(edit self, edit blocks: Blocks, saved: Saved) {
+  wanted = saved.scene.ids()
+  has_more_room = [0, 1, 2].any(at => saved.scene.rows[at].size > @rows[at].size)
+  has_removed_id = wanted.any(id => @removed.has(id))
+  if has_more_room or has_removed_id {
+    blocks.go_back(saved.blocks) catch error {
+      expect if error is :more_room(_, _, _) { has_more_room } else { has_removed_id }
+      expect error is :more_room(_, _, _) | :removed_id(_, _)
+      return
+    }
+
+    panic("going back should have been refused")
+  }
+
+  blocks.go_back(saved.blocks)
+  @removed += @ids().filter(id => not wanted.has(id))
+  for frequency, row in saved.scene.rows {
+    for at in 0..@rows[frequency].size {
+      if at == 0 or (at < row.size and row[at].id is not none) {
+        @rows[frequency][at] = row[at]
+      } else {
+        @rows[frequency][at].id = none
+      }
+    }
+  }
+}
+
+test "after going back, a draw sends just what differs from the device" (
+  seed: u32,
+  small_cost: u8,
+) {
+  var rng = random.new(seed)
+  upload_cost: Size = if rng.below(4) == 0 { 256 + rng.below(4000) } else { Int(small_cost) }
+  var (blocks, scene) = any_scene(edit rng, upload_cost)
+  var device = lost_device(blocks), unused_device = lost_device(blocks)
+  var history = List.filled_by(3, _ => Saved { blocks: blocks.snapshot(), scene })
+  for _ in 0..80 {
+    kind = Kind.all[rng.below(2)]
+    edit saved = history[rng.below(history.size)]
+    match rng.below(48) {
+      0 => {
+        blocks.forget_device()
+        device = lost_device(blocks)
+      }
+      1 => scene.enlarge(edit blocks, edit device, kind, rng.below(4))
+      2 => draw_badly(edit blocks, edit device, rng.below(4))
+      3..=9 => check_draw(edit blocks, edit device, scene.buffers(), upload_cost)
+      10..=14 => scene.add(edit blocks, kind)
+      15..=17 => scene.remove(edit rng, edit blocks, kind)
+      18..=22 => saved = Saved { blocks: blocks.snapshot(), scene }
+      23..=30 => {
+        scene.go_back(edit blocks, saved)
+        saved.scene.check_ids(saved.blocks)
+      }
+
+      // Two snapshots may give the same id, as README.md says, so only one is added to.
+      31..=32 => {
+        edit first = history[0]
+        first.scene.add(edit first.blocks, kind)
+      }
+      33..=34 => saved.scene.remove(edit rng, edit saved.blocks, kind)
+      35 => saved.scene.enlarge(edit saved.blocks, edit unused_device, kind, rng.below(2))
+      36..=38 => saved.scene.set(edit rng, edit saved.blocks)
+      else => scene.set(edit rng, edit blocks)
+    }
+
+    scene.check_ids(blocks)
+  }
+
+  check_draw(edit blocks, edit device, scene.buffers(), upload_cost)
+}
