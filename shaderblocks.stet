@@ -700,6 +700,32 @@ pub fn Blocks.snapshot(self) -> Blocks {
 // sends only what differs from the device. A removed id is never accepted again, so a snapshot that
 // has one is refused.
 pub fn Blocks.go_back(edit self, snapshot: Blocks) fails GoBackError {
+  claim never panics
+  claim succeeds == (old self).can_go_back_to(snapshot)
+  claim if fails { identical(self, old self) }
+  claim if succeeds {
+    every frequency: Frequency {
+      @room(frequency) == (old self).room(frequency)
+        and @spacing(frequency) == (old self).spacing(frequency)
+        and @in_use(frequency) == snapshot.in_use(frequency)
+    }
+  }
+
+  // The blocks have just the snapshot's ids, and any other that they had is removed for good.
+  claim if succeeds {
+    every id: Id {
+      @has(id) == snapshot.has(id) and @offset_of(id) == snapshot.offset_of(id)
+    }
+  }
+
+  claim every id: Id {
+    if (old self).has_retired(id) or ((old self).has(id) and not @has(id)) { @has_retired(id) }
+  }
+
+  claim if succeeds {
+    every frequency: Frequency { @has_gone_back(frequency, snapshot, old self) }
+  }
+
   if not are_declared_alike(@layout, snapshot.layout) { fail :different_declarations }
   for frequency in Frequency.all { @check_row(frequency, snapshot) }
 
@@ -709,7 +735,39 @@ pub fn Blocks.go_back(edit self, snapshot: Blocks) fails GoBackError {
   }
 }
 
+// The snapshot has the same declarations and spacing, no more room, and no id that's retired here.
+pub spec fn Blocks.can_go_back_to(self, snapshot: Blocks) -> Bool {
+  are_declared_alike(@layout, snapshot.layout)
+    and every frequency: Frequency { @has_row_for(frequency, snapshot) }
+}
+
+spec fn Blocks.has_row_for(self, frequency: Frequency, snapshot: Blocks) -> Bool {
+  snapshot.spacing(frequency) == @spacing(frequency)
+    and snapshot.room(frequency) <= @room(frequency)
+    and @rows[Int(frequency)].has_retired_none_of(snapshot.rows[Int(frequency)])
+}
+
+// The places that are in use in the snapshot have its bytes, and the rest are as in `before`.
+pub spec fn Blocks.has_gone_back(
+  self,
+  frequency: Frequency,
+  snapshot: Blocks,
+  before: Blocks,
+) -> Bool {
+  row = snapshot.rows[Int(frequency)]
+  has_places_from(@bytes(frequency), snapshot.bytes(frequency), row, before.bytes(frequency))
+}
+
+spec fn has_places_from(bytes: [u8], source: [u8], row: Places, before: [u8]) -> Bool {
+  bytes.size == before.size and every at in 0..bytes.size {
+    bytes[at] == if at < source.size and row.is_in_use_at(at) { source[at] } else { before[at] }
+  }
+}
+
 fn Blocks.check_row(self, frequency: Frequency, snapshot: Blocks) fails GoBackError {
+  claim never panics
+  claim succeeds == @has_row_for(frequency, snapshot)
+
   (ours, theirs) = (@rows[Int(frequency)], snapshot.rows[Int(frequency)])
   if theirs.spacing != ours.spacing {
     fail :different_spacing(frequency, theirs.spacing, ours.spacing)
@@ -724,7 +782,25 @@ fn Blocks.check_row(self, frequency: Frequency, snapshot: Blocks) fails GoBackEr
 // Copies the places that are in use in `row`. One that's the same already is left untouched, so
 // that the next draw needn't look at it.
 fn copy_places(edit block: Block, source: [u8], row: Places) {
+  proved require source.size == row.room * row.spacing, source.size <= block.bytes().size
+  claim never panics
+  claim has_places_from(block.bytes(), source, row, (old block).bytes())
+  claim block.on_device() == (old block).on_device()
+  claim block.upload_cost() == (old block).upload_cost()
+
   for place in 0..row.end() {
+    invariant block.bytes().size == (old block).bytes().size
+    invariant every at in 0..block.bytes().size {
+      block.bytes()[at]
+        == if at < place * row.spacing and row.is_in_use_at(at) {
+          source[at]
+        } else {
+          (old block).bytes()[at]
+        }
+    }
+
+    proof mul_monotonic(place + 1, row.room, row.spacing)
+    prove every at in place * row.spacing..(place + 1) * row.spacing { at / row.spacing == place }
     start = place * row.spacing
     end = start + row.spacing
     if row.is_taken(place) and block.bytes()[start..end] != source[start..end] {

@@ -412,6 +412,10 @@ pub fn Layout.block_size(self, frequency: Frequency) -> Size {
 
 // Whether both layouts have the same parameters in the same order.
 pub fn are_declared_alike(a: Layout, b: Layout) -> Bool {
+  claim result
+    == (a.placements == b.placements
+      and every at in 0..a.placements.size { a.item_at(at) == b.item_at(at) })
+
   a.placements == b.placements and a.signatures == b.signatures
 }
 

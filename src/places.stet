@@ -55,9 +55,18 @@ pub fn Places.is_taken(self, place: Int) -> Bool {
   0 <= place < @serials.size and @serials[place] is not none
 }
 
+// This byte of the buffer is in a place that's in use.
+pub spec fn Places.is_in_use_at(self, byte: Int) -> Bool {
+  @spacing > 0 and @is_taken(byte / @spacing)
+}
+
 // It isn't here, and its serial number is too old to be given to anyone who's added later.
 pub fn Places.has_retired(self, occupant: Occupant) -> Bool {
   @least_serial <= occupant.serial <= @greatest_serial and not @has(occupant)
+}
+
+pub spec fn Places.has_retired_none_of(self, other: Places) -> Bool {
+  every occupant: Occupant { not (other.has(occupant) and @has_retired(occupant)) }
 }
 
 // Room for just one block.
@@ -189,7 +198,18 @@ pub fn Places.remove(edit self, occupant: Occupant) {
 
 // The first of the snapshot's occupants that has been retired here.
 pub fn Places.find_retired(self, snapshot: Places) -> Occupant? {
+  claim never panics
+  claim if result is some(found) {
+    snapshot.has(found) and @has_retired(found)
+  } else {
+    @has_retired_none_of(snapshot)
+  }
+
   for place, entry in snapshot.serials {
+    invariant every earlier: Occupant {
+      not (earlier.place < place and snapshot.has(earlier) and @has_retired(earlier))
+    }
+
     serial = entry else continue
     occupant = Occupant { place, serial }
     if @has_retired(occupant) { return occupant }
@@ -201,6 +221,15 @@ pub fn Places.find_retired(self, snapshot: Places) -> Occupant? {
 // Takes the snapshot's occupants, and retires any others. The room stays.
 pub fn Places.go_back(edit self, snapshot: Places) {
   proved require snapshot.room <= @room
+  claim never panics
+  claim @room == old @room and @spacing == old @spacing and @in_use() == snapshot.in_use()
+  claim every occupant: Occupant { @has(occupant) == snapshot.has(occupant) }
+
+  claim every occupant: Occupant {
+    if (old self).has(occupant) or (old self).has_retired(occupant) {
+      @has(occupant) or @has_retired(occupant)
+    }
+  }
 
   @serials = snapshot.serials
   @freed = snapshot.freed
