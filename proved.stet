@@ -1,13 +1,15 @@
 // Rules about several calls, and about a device that takes the uploads. Each is a function that
 // makes the real calls. This file is only here for its proofs, and users can't import it.
 import ./shaderblocks {
-  Blocks, Frequency, Id, IdError, Kind, Layout, Parameter, SetError, Upload, ranges_in, words_in,
+  Blocks, Frequency, GoBackError, Id, IdError, Kind, Layout, Parameter, SetError, Upload, ranges_in,
+  words_in,
 }
 import ./src/block { Block }
 import ./src/change { are_right_uploads, is_copied, no_change_is_no_upload, uploads_suffice }
 import ./src/layout { item_for, numbers_are_apart }
 import ./src/offset_lemmas { numbers_are_in_items }
 import ./src/offsets { holds_word, numbers_in, padded_offset, reach, start_of }
+import ./src/places { Occupant, Places }
 import ./src/ranges { Range }
 
 // `memory` is the device's buffer for one block. Wherever `blocks` relies on what that holds, it's
@@ -313,7 +315,12 @@ pub proof fn handle_keeps_its_meaning(layout: Layout, other: Layout, parameter: 
 }
 
 // Each call that can change a value or a place.
-pub type Call = set(Id?, Parameter, Value) | add(Kind) | remove(Id) | enlarge(Kind, Int)
+pub type Call =
+  | set(Id?, Parameter, Value)
+  | add(Kind)
+  | remove(Id)
+  | enlarge(Kind, Int)
+  | go_back(Blocks)  // The snapshot may have come from any blocks.
 
 // Makes the call, and carries on if it's refused.
 pub fn make_call(edit blocks: Blocks, call: Call) {
@@ -333,6 +340,7 @@ pub fn make_call(edit blocks: Blocks, call: Call) {
     :add(kind) => _ = blocks.add(kind) catch _ { return }
     :remove(id) => blocks.remove(id) catch _ {}
     :enlarge(kind, room) => blocks.enlarge(kind, room) catch _ {}
+    :go_back(snapshot) => blocks.go_back(snapshot) catch _ {}
   }
 }
 
@@ -349,12 +357,13 @@ pub fn remove_for_good(edit blocks: Blocks, id: Id, calls: [Call]) fails IdError
   }
 }
 
-// The call sets or removes this material or object.
+// The call may set or remove this material or object.
 pub spec fn is_aimed_at(call: Call, id: Id, blocks: Blocks) -> Bool {
   match call {
     :set(none, parameter, _) => id == blocks.first(id.kind) and blocks.suits(id, parameter)
     :set(some(named), _, _) | :remove(named) => named == id
     :add(_) | :enlarge(_, _) => false
+    :go_back(_) => true
   }
 }
 
@@ -388,6 +397,7 @@ pub fn call_beside(edit blocks: Blocks, call: Call, other: Id) {
     }
     :remove(id) => blocks.remove(id) catch _ {}
     :enlarge(kind, room) => blocks.enlarge(kind, room) catch _ {}
+    :go_back(_) => panic("it's aimed at every id")
   }
 }
 
@@ -419,17 +429,107 @@ proof fn set_stays_in_its_block(before: Blocks, after: Blocks, id: Id, parameter
   }
 }
 
+// After going back and drawing, the device has the snapshot's values. It gets them by the right
+// uploads for what it held before, so no word that it had is sent, except in a gap that's joined.
+pub fn go_back_on(
+  edit blocks: Blocks,
+  snapshot: Blocks,
+  frequency: Frequency,
+  edit memory: [u8],
+) -> List<Range> fails GoBackError {
+  proved require is_in_step(blocks, frequency, memory)
+  claim succeeds == (old blocks).can_go_back_to(snapshot)
+  claim if succeeds {
+    memory == blocks.bytes(frequency)
+      and are_right_uploads(
+        result,
+        (old blocks).on_device(frequency),
+        memory,
+        (old blocks).upload_cost(),
+      )
+  }
+
+  // The frame's block, or the first material's or object's.
+  claim if succeeds { has_block_of(memory, snapshot, frequency, 0) }
+  claim if succeeds {
+    every id: Id {
+      if id.kind.frequency == frequency and snapshot.has(id) {
+        has_block_of(memory, snapshot, frequency, snapshot.offset_of(id))
+      }
+    }
+  }
+
+  blocks.go_back(snapshot)
+  prove every id: Id {
+    if snapshot.has(id) {
+      has_block_of(
+        blocks.bytes(id.kind.frequency),
+        snapshot,
+        id.kind.frequency,
+        snapshot.offset_of(id),
+      )
+    }
+  } by {
+    if snapshot.has(id) { block_is_in_its_place(snapshot, id) }
+  }
+
+  draw_to(edit blocks, frequency, edit memory, none) catch _ { panic("there's no fault") }
+}
+
+proof fn block_is_in_its_place(blocks: Blocks, id: Id) {
+  require blocks.has(id)
+  claim blocks.offset_of(id) >= 0
+  claim every at in blocks.offset_of(id)
+      ..blocks.offset_of(id) + blocks.layout.block_size(id.kind.frequency) {
+    at < blocks.bytes(id.kind.frequency).size and blocks.row(id.kind.frequency).is_in_use_at(at)
+  }
+
+  is_in_its_buffer(blocks, id)
+}
+
+// The block that begins at `start` is the same in `memory` as in the snapshot.
+pub spec fn has_block_of(memory: [u8], snapshot: Blocks, frequency: Frequency, start: Int) -> Bool {
+  (wanted, end) = (snapshot.bytes(frequency), start + snapshot.layout.block_size(frequency))
+  0 <= start
+    and end <= min(memory.size, wanted.size)
+    and every at in start..end { memory[at] == wanted[at] }
+}
+
+// Blocks can always go back to their own snapshot, if they've only been set, added to or enlarged.
+pub fn undo(edit blocks: Blocks, calls: [Call]) fails GoBackError {
+  proved require every call in calls { call is :set(_, _, _) | :add(_) | :enlarge(_, _) }
+  claim succeeds
+  claim every id: Id { blocks.has(id) == (old blocks).has(id) }
+
+  snapshot = blocks.snapshot()
+  for call in calls {
+    invariant every frequency: Frequency {
+      has_grown_from(blocks.row(frequency), snapshot.row(frequency))
+    }
+
+    make_call(edit blocks, call)
+  }
+
+  blocks.go_back(snapshot)
+}
+
+spec fn has_grown_from(row: Places, earlier: Places) -> Bool {
+  row.spacing == earlier.spacing
+    and row.room >= earlier.room
+    and every occupant: Occupant { row.has(occupant) or not earlier.has(occupant) }
+}
+
 pub type Step =
   | call(Call)
   | draw_with(Fault?)
   | draw
   | lose_memory(u8)  // The device's buffer is filled with this byte, and `forget_device` is called.
   | save
-  | restore  // The blocks go back to the last snapshot that was saved.
+  | restore  // The blocks are replaced with the last snapshot that was saved.
 
-// Whatever a device starts with, and whatever is set, added, removed, enlarged, drawn, failed, lost
-// or restored, the next draw that succeeds leaves it with the current bytes. A buffer that it makes
-// in a new size starts with `junk`, and then zeros.
+// Whatever a device starts with, and whatever is set, added, removed, enlarged, drawn, failed,
+// lost, restored or gone back to, the next draw that succeeds leaves it with the current bytes. A
+// buffer that it makes in a new size starts with `junk`, and then zeros.
 pub fn matches_after(
   edit blocks: Blocks,
   frequency: Frequency,

@@ -85,3 +85,26 @@ test "a device catches up after its buffer is enlarged, and after an older snaps
   expect memory.size == if is_restored { 32 } else { 48 }
   expect memory.le32(0) == 0x3f80_0000 and memory[4..].all(byte => byte == 0)
 }
+
+test "an undo is accepted, and sends the device just the number that differs" {
+  var layout = scene()
+  size = layout.add("size", :object, :float)
+  var blocks = Blocks.with_room(layout, 64, materials: 1, objects: 2, alignment: 16)
+  var memory = List.filled(32, u8(0xcd))
+  undo(edit blocks, [:add(:object), :set(none, size, :floats([1]))])
+  expect blocks.in_use(:object) == 1
+
+  snapshot = blocks.snapshot()
+  blocks.set(size, [2])
+  draw_listed_to(edit blocks, :object, edit memory)
+  expect go_back_on(edit blocks, snapshot, :object, edit memory) == [Range { start: 0, end: 4 }]
+  expect memory.all(byte => byte == 0)
+}
+
+test "a removed id stays unknown after trying to go back to a snapshot that has it" {
+  var blocks = Blocks.with_room(scene(), 64, materials: 1, objects: 2, alignment: 16)
+  id = blocks.add(:object)
+  calls: List<Call> = [:go_back(blocks.snapshot())]
+  remove_for_good(edit blocks, id, calls)
+  expect blocks.offset(id) fails :unknown_id
+}

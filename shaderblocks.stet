@@ -149,6 +149,8 @@ pub spec fn Blocks.on_device(self, frequency: Frequency) -> [u8]? {
 
 internal spec fn Blocks.block(self, frequency: Frequency) -> Block { @blocks[Int(frequency)] }
 
+internal spec fn Blocks.row(self, frequency: Frequency) -> Places { @rows[Int(frequency)] }
+
 // The blocks accept this id.
 pub spec fn Blocks.has(self, id: Id) -> Bool { @rows[Int(id.kind.frequency)].has(id.occupant) }
 
