@@ -40,9 +40,7 @@
 - A handle for no items, such as `items(5, 0)`, is refused by an array that ends before it starts.
 - A NaN that `set_bytes` stored with other bits is uploaded again if `set` then stores a NaN there.
 - After a failed `send`, the next draw uploads that buffer whole, and the other buffers' changes as usual.
-- Going back gives the blocks the snapshot's frame values, materials and objects, as it has them now, with their ids and offsets. It removes any others, and leaves the snapshot as it was.
-- Going back keeps the blocks' room, their upload cost and what they know of the device.
-- Going back is refused for a snapshot with other declarations, other spacing, more room, or an id that the blocks have removed.
 - A place that going back leaves free keeps its bytes, so a value that was set there just before is still uploaded by the next draw.
 - Going back compares the spacing and not the alignment, so two alignments that space the places alike are the same to it.
 - Two layouts have the same declarations if they have the same names, frequencies, kinds of item, lengths and placements, in the same order. So a `vec4` and an array of one `vec4` are the same.
+- Going back checks the declarations, and then the materials' and the objects' spacing, room and ids, in that order.

@@ -66,14 +66,42 @@ demo/main.stet is a small renderer. Build it with `stet build demo/main.stet -o 
 | `blocks.draw_with(send)` | Calls `send` with each upload and its bytes, for every material and object at once. If `send` fails, the next draw makes up for it. |
 | `blocks.draw()` | Returns the uploads as a list, to copy from `blocks.bytes(frequency)` before you set or add anything else. If one fails, call `forget_device`. |
 | `blocks.forget_device()` | Makes the next draw upload everything, as the first one does. |
-| `blocks.snapshot()` | Returns blocks with the same room, ids and values, to put back later or to draw on another device. Their first draw uploads everything. There's no other way to copy a `Blocks`. |
+| `blocks.snapshot()` | Returns blocks with the same room, ids and values, to go back to later or to draw on another device. Their first draw uploads everything. There's no other way to copy a `Blocks`. |
+| `blocks.go_back(snapshot)` | Takes the snapshot's frame values, materials and objects. The next draw sends only what differs from the device. |
+
+## Undo
+Take a snapshot before an edit, and go back to it to undo. This carries on from the example above.
+
+```stet
+  before = blocks.snapshot()
+  blocks.set_for(barrel, position, [9, 0, 0])
+  draw(edit blocks)  // object: 4 bytes at 512
+
+  blocks.go_back(before)
+  draw(edit blocks)  // object: 4 bytes at 512
+```
+
+The blocks get the snapshot's materials and objects as it has them now, with their ids, offsets and values, and any others are removed. A place that ends up free keeps its bytes. The blocks keep their own room and upload cost, and a buffer that was due to be sent whole still is. The snapshot is left as it was, so you can go back to it again.
+
+A refusal is a `GoBackError`, and changes nothing.
+
+| Error | The snapshot has |
+|-|-|
+| `different_declarations` | A layout with different declarations |
+| `different_spacing` | Places that are spaced differently |
+| `more_room` | More room for materials or objects than the blocks have |
+| `removed_id` | A material or object that the blocks have removed, whether by `remove` or by going back |
+
+So **going back can't undo a removal, or redo an add,** since a removed id is never accepted again. For those, replace the blocks, as in `blocks = before.snapshot()`, and the next draw sends every buffer whole.
 
 ## Which ids blocks know
 Blocks refuse an id that they've removed with `unknown_id`, in every call, even after its place is reused.
 
-Use an id only with the blocks that gave it, or with a snapshot that was taken of them afterward. An id from other blocks, or one that the original gave after the snapshot, isn't always told apart from the blocks' own. It's either refused or taken for one of theirs, which is then the one that's set or removed. It never crashes the program.
+Use an id only with the blocks that gave it, with a snapshot that was taken of them afterward, or with blocks that have gone back to either. An id from other blocks, or one that the original gave after the snapshot, isn't always told apart from the blocks' own. It's either refused or taken for one of theirs, which is then the one that's set or removed. It never crashes the program.
 
-A snapshot goes its own way, so it still accepts an id that the original removed later. If you put one back after an `enlarge`, it has its old room.
+A snapshot goes its own way, so it still accepts an id that the original removed later. If you replace the blocks with one after an `enlarge`, it has its old room.
+
+A snapshot never gives the same id as the blocks that it was taken of, so you can add to both and then go back. But two snapshots number their new ids alike, and so may a snapshot and other blocks. If you add to both, and go back to one and then the other, an id from the first may be taken for one from the second, or the second may be refused with `removed_id`. A snapshot of other blocks isn't told apart either, and never crashes the program.
 
 ## Sharing handles
 Shaders can share a handle. Blocks accept one exactly when their layout's parameter at the same position has the handle's items, and has the same name, frequency and kind of item. Any other is refused with `unknown_parameter`.
@@ -109,7 +137,7 @@ A set marks the 64-byte lines from its first number to its last, and a draw comp
 | 1,024 lights all move | 10 µs |
 | 1,024 matrices are set, and one has changed | 4 µs |
 
-A draw's time doesn't depend on the room, unless it sends a buffer whole. Adding, setting, drawing or removing a million objects takes under 0.3 s in each of the orders that test/million.stet tries.
+A draw's time doesn't depend on the room, unless it sends a buffer whole. Adding, setting, drawing or removing a million objects takes under 0.3 s in each of the orders that test/million.stet tries. Going back compares every place that the snapshot uses, and with a million objects takes about 0.1 s, including the draw.
 
 A handle holds its parameter's name and any field names as one run of bytes, which a set compares. That adds about 5 ns for a record of 12 fields. `find`, `item` and `items` copy those bytes, which takes up to about 15 ns, so keep the handles that a hot loop uses.
 
@@ -117,7 +145,7 @@ A handle holds its parameter's name and any field names as one run of bytes, whi
 These hold for every layout, room, alignment, value and upload cost. Rules about several calls are in proved.stet, which makes the real calls. There `draw_with` is given a `send` that copies each upload to a buffer, or else fails and leaves junk in it.
 
 **Drawing**
-- After a draw's uploads, the device's bytes exactly match the current parameters, in all of each buffer, so it has every material's and object's values at its own offset. That holds for `draw_with` and `draw`, whatever the device started with, and after any sets, adds, removals, enlargements, failed uploads, lost devices and restored snapshots. It relies on your copying each upload before the next set or add. You also have to call `forget_device` if the device loses its memory, an upload from `draw`'s list fails, or anything else writes to its buffers, such as another `Blocks`.
+- After a draw's uploads, the device's bytes exactly match the current parameters, in all of each buffer, so it has every material's and object's values at its own offset. That holds for `draw_with` and `draw`, whatever the device started with, and after any sets, adds, removals, enlargements, failed uploads, lost devices, and snapshots that you go back to or replace the blocks with. It relies on your copying each upload before the next set or add. You also have to call `forget_device` if the device loses its memory, an upload from `draw`'s list fails, or anything else writes to its buffers, such as another `Blocks`.
 - A draw sends each changed word, and joins two changes exactly when they touch or the gap costs less than an upload. It sends no other words, unless the device may hold anything, and then it sends the whole buffer.
 - Setting a parameter to its existing value, bit for bit, causes no upload, and nor does changing it and changing it back between two draws.
 
@@ -129,12 +157,18 @@ These hold for every layout, room, alignment, value and upload cost. Rules about
 
 **Materials and objects**
 - Setting, adding or removing a material or object never moves another, or changes its values. Nor does enlarging a room. Each is inside its buffer, and no two share a byte.
-- Blocks never again accept an id that they've removed, and nor does a snapshot that's taken later.
+- Blocks never again accept an id that they've removed, whichever snapshots they go back to, and nor does a snapshot that's taken later.
 - Blocks are made exactly when each room and the alignment are allowed, with the spacing and sizes given above.
 - Adding succeeds exactly when fewer places are in use than there's room for. It takes the lowest free place, and its block starts as zeros.
 - Removing succeeds exactly for a known id that isn't a first one, and changes no bytes.
 - Enlarging succeeds exactly for the same room, which changes nothing, or a larger one that can be addressed. The new places are zeros, and that buffer alone is then sent whole.
 - A snapshot has the same room, places, ids and values.
+
+**Going back**
+- The blocks then have just the snapshot's ids, at its offsets. Each place that the snapshot uses has its bytes, and so does the frame's block. No other byte changes, and nor does the room, the upload cost or what the device is taken to hold.
+- After the next draw, the device has the snapshot's frame values and each of its materials' and objects'. No word that the device already had is sent, unless a gap is joined or the buffer is due whole.
+- It succeeds exactly when the snapshot has the same placements and kinds of item, the same spacing, no more room, and no id that the blocks count as removed. An id counts as removed if they don't have it, and their own numbering or that of a snapshot that they went back to has reached it.
+- Going back to the blocks' own unchanged snapshot always succeeds after any sets, adds and enlargements.
 
 **Declaring**
 - Each parameter that has items is in its frequency's block, at the next offset that's aligned for it. An array's stride and a block's size are the least multiple of 16 that fits. The room that's reserved for one never overlaps another's or passes the end of the block, and a later declaration never moves it.
@@ -142,7 +176,7 @@ These hold for every layout, room, alignment, value and upload cost. Rules about
 - A parameter's numbers fit its room, with a register for each column. A record's fields are inside it and apart, each at the next offset that's aligned for it.
 - `find` knows every declared name and each field's full name, and returns a handle for the whole of a parameter or field with that name. `item` and `items` succeed exactly when the items are inside the array, and stand for just those.
 
-A declaration, a value, an add, a removal or an enlargement that's refused changes nothing. None of those calls panics, whichever blocks an id came from, and nor does drawing, unless memory runs out, your `send` panics, or a buffer has had 2^63 adds. The compiler still keeps some guards, which `stet add` counts, but those calls are proved not to fail them.
+A declaration, a value, an add, a removal, an enlargement or a going back that's refused changes nothing. None of those calls panics, whichever blocks an id or a snapshot came from, and nor does drawing, unless memory runs out, your `send` panics, or a buffer has had 2^63 adds. The compiler still keeps some guards, which `stet add` counts, but those calls are proved not to fail them.
 
 ## What's only tested
 - That the shapes' sizes and alignments are those in the table above, since the proofs read the package's own table. Also whether a parameter is recorded as floats, ints or both.
@@ -150,6 +184,7 @@ A declaration, a value, an add, a removal or an enlargement that's refused chang
 - Which offset is reported for an empty array.
 - That `set` stores every NaN as the same bits, which comes from `F32.bits`.
 - That the three buffers are sent in order, and that a failed upload makes only its own buffer be sent whole.
+- That a snapshot and its original never give the same id.
 - That new blocks have just their first places in use, and how long any call takes.
 
-Random shaders and edits, with materials and objects that come and go, are compared with a plain model, upload for upload, at costs from 0 to some thousands of bytes. Their handles are tried on variants of them, with awkward names. Scripts run a block of a million lights, and a million objects.
+Random shaders and edits, with materials and objects that come and go and snapshots to go back to, are compared with a plain model, upload for upload, at costs from 0 to some thousands of bytes. Their handles are tried on variants of them, with awkward names. Scripts run a block of a million lights, and a million objects.

@@ -40,8 +40,8 @@ pub table Kind | frequency: Frequency {
   object       | :object
 }
 
-// Stands for one material or object. It's only meaningful to the blocks that gave it, and to
-// snapshots that were taken afterward.
+// Stands for one material or object. It's only meaningful to the blocks that gave it, to
+// snapshots that were taken afterward, and to blocks that have gone back to either.
 pub type Id { pub readonly kind: Kind, occupant: Occupant }
 
 pub Id is Equal
@@ -677,7 +677,7 @@ pub fn Blocks.forget_device(edit self) {
   for edit block in @blocks { block.forget_device() }
 }
 
-// Returns blocks with the same room, ids and values, to put back later or to draw on another
+// Returns blocks with the same room, ids and values, to go back to later or to draw on another
 // device. Their first draw uploads everything.
 pub fn Blocks.snapshot(self) -> Blocks {
   claim never panics
