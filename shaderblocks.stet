@@ -791,18 +791,13 @@ fn copy_places(edit block: Block, source: [u8], row: Places) {
   claim block.upload_cost() == (old block).upload_cost()
 
   for place in 0..row.end() {
-    invariant block.bytes().size == (old block).bytes().size
-    invariant every at in 0..block.bytes().size {
-      block.bytes()[at]
-        == if at < place * row.spacing and row.is_in_use_at(at) {
-          source[at]
-        } else {
-          (old block).bytes()[at]
-        }
+    // The earlier places that are in use have been copied, and no other byte has changed.
+    invariant block.bytes().size == (old block).bytes().size and every at in 0..block.bytes().size {
+      is_copied = at < place * row.spacing and row.is_in_use_at(at)
+      block.bytes()[at] == if is_copied { source[at] } else { (old block).bytes()[at] }
     }
 
     proof mul_monotonic(place + 1, row.room, row.spacing)
-    prove every at in place * row.spacing..(place + 1) * row.spacing { at / row.spacing == place }
     start = place * row.spacing
     end = start + row.spacing
     if row.is_taken(place) and block.bytes()[start..end] != source[start..end] {

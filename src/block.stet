@@ -232,9 +232,6 @@ simd fn Block.plan_touched_lines(edit self) {
 
     // Nothing has changed in the groups that are skipped.
     prove every skipped in next..group { (old @touched)[skipped] == 0 }
-    prove every at in next * group_size..min(group * group_size, @sent.size) {
-      @current[at] == (old @sent)[at]
-    }
 
     var lines = replace(edit @touched[group], 0)
 
@@ -287,10 +284,6 @@ inline fn sort_groups(edit groups: List<Size>, touched: ProofOnly<List<u64>>) {
   claim every skipped in group_after(groups, groups.size)..touched.size { touched[skipped] == 0 }
 
   if groups.size > 1 { groups.sort() }
-
-  prove every group: Size {
-    groups.has(group) == (group < touched.size and touched[group] != 0)
-  }
 }
 
 // The group just past the first `done` of these.

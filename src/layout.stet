@@ -365,7 +365,6 @@ pub fn Layout.add_records(
 
     placed =
       place(field_name(name, field), frequency, shape, offset + field_offsets[at], stride, count)
-    prove end_of_fields(fields[..at + 1]) == field_offsets[at] + device.size_of(shape)
     prove end_of_fields(fields[..at]) <= field_offsets[at]
     signature = Signature.of_shape(placed.name, frequency, shape)
     _ = @register(Placement { ..placed, is_field: true }, signature)

@@ -206,10 +206,6 @@ pub fn Places.find_retired(self, snapshot: Places) -> Occupant? {
   }
 
   for place, entry in snapshot.serials {
-    invariant every earlier: Occupant {
-      not (earlier.place < place and snapshot.has(earlier) and @has_retired(earlier))
-    }
-
     serial = entry else continue
     occupant = Occupant { place, serial }
     if @has_retired(occupant) { return occupant }
