@@ -167,7 +167,7 @@ These hold for every layout, room, alignment, value and upload cost. Rules about
 **Going back**
 - The blocks then have just the snapshot's ids, at its offsets. Each place that the snapshot uses has its bytes, and so does the frame's block. No other byte changes, and nor does the room, the upload cost or what the device is taken to hold.
 - After the next draw, the device has the snapshot's frame values and each of its materials' and objects'. No word that the device already had is sent, unless a gap is joined or the buffer is due whole.
-- It succeeds exactly when the snapshot has the same placements and kinds of item, the same spacing, no more room, and no id that the blocks count as removed. An id counts as removed if they don't have it, and their own numbering or that of a snapshot that they went back to has reached it.
+- It succeeds exactly when the snapshot has the same placements and kinds of item, the same spacing, no more room, and no id that the blocks count as removed. Every id that they've removed counts, and none that they have.
 - Going back to the blocks' own unchanged snapshot always succeeds after any sets, adds and enlargements.
 
 **Declaring**
@@ -184,7 +184,7 @@ A declaration, a value, an add, a removal, an enlargement or a going back that's
 - Which offset is reported for an empty array.
 - That `set` stores every NaN as the same bits, which comes from `F32.bits`.
 - That the three buffers are sent in order, and that a failed upload makes only its own buffer be sent whole.
-- That a snapshot and its original never give the same id.
+- That a snapshot and its original never give the same id, and that an id which was added to the snapshot itself isn't mistaken for a removed one.
 - That new blocks have just their first places in use, and how long any call takes.
 
 Random shaders and edits, with materials and objects that come and go and snapshots to go back to, are compared with a plain model, upload for upload, at costs from 0 to some thousands of bytes. Their handles are tried on variants of them, with awkward names. Scripts run a block of a million lights, and a million objects.
