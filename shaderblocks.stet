@@ -800,7 +800,7 @@ fn copy_places(edit block: Block, source: [u8], row: Places) {
     proof mul_monotonic(place + 1, row.room, row.spacing)
     start = place * row.spacing
     end = start + row.spacing
-    if row.is_taken(place) and block.bytes()[start..end] != source[start..end] {
+    if not row.is_free(place) and block.bytes()[start..end] != source[start..end] {
       block.edit_bytes(start, end, (edit bytes) => bytes.copy_from(source[start..end]))
     }
   }

@@ -51,7 +51,7 @@ pub type Places {
 
 fn is_lower(a: Size, b: Size) -> Bool { a < b }
 
-pub fn Places.is_taken(self, place: Int) -> Bool {
+pub spec fn Places.is_taken(self, place: Int) -> Bool {
   0 <= place < @serials.size and @serials[place] is not none
 }
 
@@ -61,7 +61,7 @@ pub spec fn Places.is_in_use_at(self, byte: Int) -> Bool {
 }
 
 // It isn't here, and its serial number is too old to be given to anyone who's added later.
-pub fn Places.has_retired(self, occupant: Occupant) -> Bool {
+pub spec fn Places.has_retired(self, occupant: Occupant) -> Bool {
   @least_serial <= occupant.serial <= @greatest_serial and not @has(occupant)
 }
 
@@ -120,6 +120,8 @@ pub fn Places.in_use(self) -> Size {
 
 // No place from this one on is in use.
 pub fn Places.end(self) -> Size { @serials.size }
+
+pub fn Places.is_free(self, place: Size) -> Bool { place >= @end() or @serials[place] is none }
 
 pub fn Places.has(self, occupant: Occupant) -> Bool {
   occupant.place < @serials.size and @serials[occupant.place] == some(occupant.serial)
@@ -208,7 +210,7 @@ pub fn Places.find_retired(self, snapshot: Places) -> Occupant? {
   for place, entry in snapshot.serials {
     serial = entry else continue
     occupant = Occupant { place, serial }
-    if @has_retired(occupant) { return occupant }
+    if @least_serial <= serial <= @greatest_serial and not @has(occupant) { return occupant }
   }
 
   none
