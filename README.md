@@ -64,7 +64,7 @@ demo/main.stet is a small renderer. Build it with `stet build demo/main.stet -o 
 | `blocks.set(parameter, floats)`, `set_ints`, `set_bytes` | Set a tightly packed value. One of the wrong size or kind is refused. A material or object parameter is set for the first one. |
 | `blocks.set_for(id, parameter, floats)`, `set_ints_for`, `set_bytes_for` | Set it for one material or object. A parameter of another frequency is refused with `wrong_frequency`. |
 | `blocks.draw_with(send)` | Calls `send` with each upload and its bytes, for every material and object at once. If `send` fails, the next draw makes up for it. |
-| `blocks.draw()` | Returns the uploads as a list, to copy from `blocks.bytes(frequency)` before you set or add anything else. If one fails, call `forget_device`. |
+| `blocks.draw()` | Returns the uploads as a list, to copy from `blocks.bytes(frequency)` before you set, add or go back. If one fails, call `forget_device`. |
 | `blocks.forget_device()` | Makes the next draw upload everything, as the first one does. |
 | `blocks.snapshot()` | Returns blocks with the same room, ids and values, to go back to later or to draw on another device. Their first draw uploads everything. There's no other way to copy a `Blocks`. |
 | `blocks.go_back(snapshot)` | Takes the snapshot's frame values, materials and objects. The next draw sends only what differs from the device. |
@@ -145,9 +145,12 @@ A handle holds its parameter's name and any field names as one run of bytes, whi
 These hold for every layout, room, alignment, value and upload cost. Rules about several calls are in proved.stet, which makes the real calls. There `draw_with` is given a `send` that copies each upload to a buffer, or else fails and leaves junk in it.
 
 **Drawing**
-- After a draw's uploads, the device's bytes exactly match the current parameters, in all of each buffer, so it has every material's and object's values at its own offset. That holds for `draw_with` and `draw`, whatever the device started with, and after any sets, adds, removals, enlargements, failed uploads, lost devices, and snapshots that you go back to or replace the blocks with. It relies on your copying each upload before the next set or add. You also have to call `forget_device` if the device loses its memory, an upload from `draw`'s list fails, or anything else writes to its buffers, such as another `Blocks`.
+- After a draw's uploads, the device's bytes exactly match the current parameters, in all of each buffer, so it has every material's and object's values at its own offset. That holds for `draw_with` and `draw`, whatever the device started with, and after any sets, adds, removals, enlargements, going back, failed uploads and lost devices. It relies on you to:
+  - Copy each upload before you next set, add or go back.
+  - Call `forget_device` if the device loses its memory, an upload from `draw`'s list fails, or anything else writes to its buffers, such as another `Blocks`.
+  - Replace the blocks only with a snapshot that hasn't been drawn, as in `blocks = before.snapshot()`, or else call `forget_device`.
 - A draw sends each changed word, and joins two changes exactly when they touch or the gap costs less than an upload. It sends no other words, unless the device may hold anything, and then it sends the whole buffer.
-- Setting a parameter to its existing value, bit for bit, causes no upload, and nor does changing it and changing it back between two draws.
+- Setting a parameter to its existing value, bit for bit, causes no upload, and nor does changing it and changing it back between two draws. The exception is a NaN that `set_bytes` stored, which `set` may store again with other bits.
 
 **Setting**
 - A value is accepted exactly when the layout knows its handle, and it has the size and the kind of numbers that the layout recorded. If the set names an id, the blocks also have to know it, and the parameter has to be of its frequency.
@@ -156,9 +159,11 @@ These hold for every layout, room, alignment, value and upload cost. Rules about
 - Setting one parameter never changes another, nor other items of its array, nor other fields of its record. A record and its own fields are the same numbers, so setting one does set the other.
 
 **Materials and objects**
+
+Here and under "Going back", two equal ids count as the same material or object. Two snapshots can give equal ids to different ones, as "Which ids blocks know" explains, and no proof rules that out.
 - Setting, adding or removing a material or object never moves another, or changes its values. Nor does enlarging a room. Each is inside its buffer, and no two share a byte.
-- Blocks never again accept an id that they've removed, whichever snapshots they go back to, and nor does a snapshot that's taken later.
-- Blocks are made exactly when each room and the alignment are allowed, with the spacing and sizes given above.
+- Blocks never again accept an id that they've removed, whichever snapshots they go back to, and nor does a snapshot that's taken later. If you replace the blocks with an earlier snapshot, it may accept that id, or give it to something new.
+- `with_room` succeeds exactly when each room and the alignment are allowed, and gives the spacing and sizes above. The limit of 2^48 bytes is proved only for its material and object buffers, and for `enlarge`. A larger frame buffer, or any larger buffer from `Blocks.new`, runs out of memory and ends the program.
 - Adding succeeds exactly when fewer places are in use than there's room for. It takes the lowest free place, and its block starts as zeros.
 - Removing succeeds exactly for a known id that isn't a first one, and changes no bytes.
 - Enlarging succeeds exactly for the same room, which changes nothing, or a larger one that can be addressed. The new places are zeros, and that buffer alone is then sent whole.
@@ -167,8 +172,8 @@ These hold for every layout, room, alignment, value and upload cost. Rules about
 **Going back**
 - The blocks then have just the snapshot's ids, at its offsets. Each place that the snapshot uses has its bytes, and so does the frame's block. No other byte changes, and nor does the room, the upload cost or what the device is taken to hold.
 - After the next draw, the device has the snapshot's frame values and each of its materials' and objects'. No word that the device already had is sent, unless a gap is joined or the buffer is due whole.
-- It succeeds exactly when the snapshot has the same placements and kinds of item, the same spacing, no more room, and no id that the blocks count as removed. Every id that they've removed counts, and none that they have.
-- Going back to the blocks' own unchanged snapshot always succeeds after any sets, adds and enlargements.
+- It's refused if the snapshot has different declarations, different spacing, more room, or an id that the blocks have removed. Otherwise it succeeds, so long as the blocks still have all of the snapshot's ids. An id that they never had may be mistaken for a removed one.
+- So going back to the blocks' own unchanged snapshot always succeeds if they've only been set, added to, enlarged or drawn since.
 
 **Declaring**
 - Each parameter that has items is in its frequency's block, at the next offset that's aligned for it. An array's stride and a block's size are the least multiple of 16 that fits. The room that's reserved for one never overlaps another's or passes the end of the block, and a later declaration never moves it.
@@ -176,7 +181,7 @@ These hold for every layout, room, alignment, value and upload cost. Rules about
 - A parameter's numbers fit its room, with a register for each column. A record's fields are inside it and apart, each at the next offset that's aligned for it.
 - `find` knows every declared name and each field's full name, and returns a handle for the whole of a parameter or field with that name. `item` and `items` succeed exactly when the items are inside the array, and stand for just those.
 
-A declaration, a value, an add, a removal, an enlargement or a going back that's refused changes nothing. None of those calls panics, whichever blocks an id or a snapshot came from, and nor does drawing, unless memory runs out, your `send` panics, or a buffer has had 2^63 adds. The compiler still keeps some guards, which `stet add` counts, but those calls are proved not to fail them.
+A declaration, a value, an add, a removal, an enlargement or a going back that's refused changes nothing. None of those calls panics, whichever blocks an id or a snapshot came from, and nor does drawing, unless memory runs out, your `send` panics, or a buffer has had 2^63 adds. An array's count and the upload cost are each a `Size`, so passing one that's negative or over 2^56 panics in your own code. The compiler still keeps some guards, which `stet add` counts, but those calls are proved not to fail them.
 
 ## What's only tested
 - That the shapes' sizes and alignments are those in the table above, since the proofs read the package's own table. Also whether a parameter is recorded as floats, ints or both.
@@ -184,7 +189,7 @@ A declaration, a value, an add, a removal, an enlargement or a going back that's
 - Which offset is reported for an empty array.
 - That `set` stores every NaN as the same bits, which comes from `F32.bits`.
 - That the three buffers are sent in order, and that a failed upload makes only its own buffer be sent whole.
-- That a snapshot and its original never give the same id, and that an id which was added to the snapshot itself isn't mistaken for a removed one.
+- That a snapshot and its original never give the same id, and that you can go back to a snapshot that you've added to, if it's the only one that you've added to.
 - That new blocks have just their first places in use, and how long any call takes.
 
 Random shaders and edits, with materials and objects that come and go and snapshots to go back to, are compared with a plain model, upload for upload, at costs from 0 to some thousands of bytes. Their handles are tried on variants of them, with awkward names. Scripts run a block of a million lights, and a million objects.
