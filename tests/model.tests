@@ -416,6 +416,7 @@ fn Scene.go_back(edit self, edit blocks: Blocks, saved: Saved) {
 
   blocks.go_back(saved.blocks)
   @removed += @ids().filter(id => not wanted.has(id))
+  for id in saved.scene.removed { @removed.push_unique(id) }
   for frequency, row in saved.scene.rows {
     for at in 0..@rows[frequency].size {
       if at == 0 or (at < row.size and row[at].id is not none) {
@@ -454,12 +455,7 @@ test "after going back, a draw sends just what differs from the device" (
         scene.go_back(edit blocks, saved)
         saved.scene.check_ids(saved.blocks)
       }
-
-      // Two snapshots may give the same id, as README.md says, so only one is added to.
-      31..=32 => {
-        edit first = history[0]
-        first.scene.add(edit first.blocks, kind)
-      }
+      31..=32 => saved.scene.add(edit saved.blocks, kind)
       33..=34 => saved.scene.remove(edit rng, edit saved.blocks, kind)
       35 => saved.scene.enlarge(edit saved.blocks, edit unused_device, kind, rng.below(2))
       36..=38 => saved.scene.set(edit rng, edit saved.blocks)
