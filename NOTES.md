@@ -1,7 +1,7 @@
 # Notes
 
 ## Open questions about the spec
-**Should going back undo a removal?** The ticket on going back gives the blocks the snapshot's materials and objects "with their ids", but rule 11 says that a removed id is never accepted again. They clash when the snapshot has one that the blocks have removed, whether by `remove` or by going back to an earlier snapshot. The ticket doesn't lift the rule, so going back is then refused, and changes nothing. To undo a removal or redo an add, an editor still has to replace its blocks with the snapshot, and upload everything. If going back should be an exception to rule 11, an id that was kept after its removal could start working again.
+None.
 
 ## Rules that must always hold
 1. After I make a draw's uploads, the device's bytes are exactly my current parameters.
@@ -14,12 +14,14 @@
 8. A layout never refuses its own handle as unknown.
 9. Declaring an empty array never moves another parameter or changes a block's size.
 10. Setting, adding or removing a material or object never moves another, or changes its values.
-11. Blocks never again accept an id that they've removed.
+11. Blocks never again accept an id that they've removed, so going back never undoes a removal.
 12. After a draw's uploads, the device holds every material's and object's current values at its own offset.
 13. No id crashes the program, whichever blocks gave it.
 14. Going back uploads nothing for values that the device already has, unless a gap is joined or the buffer is due whole.
 15. After going back and making a draw's uploads, the device's bytes are exactly my current parameters.
 16. No snapshot crashes the program, whichever blocks it came from.
+17. Among related blocks, an id never stands for anything but the material or object that it was given for.
+18. Going back never mistakes a related snapshot's material or object for a removed one.
 
 ## Other rules
 - The device's alignments, which README.md lists, are those of OpenGL's std140.

@@ -70,6 +70,13 @@ demo/main.stet is a small renderer. Build it with `stet build demo/main.stet -o 
 | `blocks.go_back(snapshot)` | Takes the snapshot's frame values, materials and objects. The next draw sends only what differs from the device. |
 
 ## Undo
+A program that takes snapshots has to grant the package randomness, which keeps their ids apart. Add the second line below the package's entry in your package.stet. A function of yours that has a `uses` list, and takes a snapshot, also has to list `Random.bytes`.
+
+```text
+package gfx/shaderblocks sha384:…
+  may use Random
+```
+
 Take a snapshot before an edit, and go back to it to undo. This carries on from the example above.
 
 ```stet
@@ -90,18 +97,20 @@ A refusal is a `GoBackError`, and changes nothing.
 | `different_declarations` | A layout with different declarations |
 | `different_spacing` | Places that are spaced differently |
 | `more_room` | More room for materials or objects than the blocks have |
-| `removed_id` | A material or object that the blocks have removed, whether by `remove` or by going back |
+| `removed_id` | A material or object that the blocks count as removed |
+
+Blocks count as removed whatever they've removed, by `remove` or by going back. They also count what their original counted when they were taken, and what a snapshot counted when they went back to it.
 
 So **going back can't undo a removal, or redo an add,** since a removed id is never accepted again. For those, replace the blocks, as in `blocks = before.snapshot()`, and the next draw sends every buffer whole.
 
 ## Which ids blocks know
-Blocks refuse an id that they've removed with `unknown_id`, in every call, even after its place is reused.
+An original and all that descend from it by snapshots are *related*. Two adds among related blocks never give equal ids, however they're branched, replaced or gone back to. Blocks refuse a related id with `unknown_id`, in every call, unless they have the material or object that it was given for. So a removed id is refused even after its place is reused.
 
-Use an id only with the blocks that gave it, with a snapshot that was taken of them afterward, or with blocks that have gone back to either. An id from other blocks, or one that the original gave after the snapshot, isn't always told apart from the blocks' own. It's either refused or taken for one of theirs, which is then the one that's set or removed. It never crashes the program.
+**That rests on chance.** Each snapshot draws 128 random bits, which are in every id that it gives. The chance that two ids are mixed up is at most 1 in 2^128. Even among ten billion snapshots, the chance of any mix-up is less than 1 in 2^60. A test's fake `Random` mustn't repeat itself.
 
 A snapshot goes its own way, so it still accepts an id that the original removed later. If you replace the blocks with one after an `enlarge`, it has its old room.
 
-A snapshot never gives the same id as the blocks that it was taken of, so you can add to both and then go back. But two snapshots number their new ids alike, and so may a snapshot and other blocks. If you add to both, and go back to one and then the other, an id from the first may be taken for one from the second, or the second may be refused with `removed_id`. A snapshot of other blocks isn't told apart either, and never crashes the program.
+Ids and snapshots of unrelated blocks, such as another shader's, aren't always told apart from the blocks' own. Such an id is either refused or taken for one of theirs, which is then the one that's set or removed. Going back to such a snapshot brings in its ids and removals, which may then be taken for related ones. Neither crashes the program.
 
 ## Sharing handles
 Shaders can share a handle. Blocks accept one exactly when their layout's parameter at the same position has the handle's items, and has the same name, frequency and kind of item. Any other is refused with `unknown_parameter`.
@@ -160,9 +169,9 @@ These hold for every layout, room, alignment, value and upload cost. Rules about
 
 **Materials and objects**
 
-Here and under "Going back", two equal ids count as the same material or object. Two snapshots can give equal ids to different ones, as "Which ids blocks know" explains, and no proof rules that out.
+Here and under "Going back", two equal ids count as the same material or object.
 - Setting, adding or removing a material or object never moves another, or changes its values. Nor does enlarging a room. Each is inside its buffer, and no two share a byte.
-- Blocks never again accept an id that they've removed, whichever snapshots they go back to, and nor does a snapshot that's taken later. If you replace the blocks with an earlier snapshot, it may accept that id, or give it to something new.
+- Blocks never again accept an id that they've removed, whichever snapshots they go back to, and nor does a snapshot that's taken later. If you replace the blocks with an earlier snapshot, it may still have that material or object.
 - `with_room` succeeds exactly when each room and the alignment are allowed, and gives the spacing and sizes above. The limit of 2^48 bytes is proved only for its material and object buffers, and for `enlarge`. A larger frame buffer, or any larger buffer from `Blocks.new`, runs out of memory and ends the program.
 - Adding succeeds exactly when fewer places are in use than there's room for. It takes the lowest free place, and its block starts as zeros.
 - Removing succeeds exactly for a known id that isn't a first one, and changes no bytes.
@@ -172,7 +181,7 @@ Here and under "Going back", two equal ids count as the same material or object.
 **Going back**
 - The blocks then have just the snapshot's ids, at its offsets. Each place that the snapshot uses has its bytes, and so does the frame's block. No other byte changes, and nor does the room, the upload cost or what the device is taken to hold.
 - After the next draw, the device has the snapshot's frame values and each of its materials' and objects'. No word that the device already had is sent, unless a gap is joined or the buffer is due whole.
-- It's refused if the snapshot has different declarations, different spacing, more room, or an id that the blocks have removed. Otherwise it succeeds, so long as the blocks still have all of the snapshot's ids. An id that they never had may be mistaken for a removed one.
+- It's refused if the snapshot has different declarations, different spacing, more room, or an id that the blocks have removed. Otherwise it succeeds, so long as the blocks still have all of the snapshot's ids.
 - So going back to the blocks' own unchanged snapshot always succeeds if they've only been set, added to, enlarged or drawn since.
 
 **Declaring**
@@ -189,7 +198,7 @@ A declaration, a value, an add, a removal, an enlargement or a going back that's
 - Which offset is reported for an empty array.
 - That `set` stores every NaN as the same bits, which comes from `F32.bits`.
 - That the three buffers are sent in order, and that a failed upload makes only its own buffer be sent whole.
-- That a snapshot and its original never give the same id, and that you can go back to a snapshot that you've added to, if it's the only one that you've added to.
+- That related blocks never give the same id, and that going back is refused only for what the blocks count as removed.
 - That new blocks have just their first places in use, and how long any call takes.
 
-Random shaders and edits, with materials and objects that come and go and snapshots to go back to, are compared with a plain model, upload for upload, at costs from 0 to some thousands of bytes. Their handles are tried on variants of them, with awkward names. Scripts run a block of a million lights, and a million objects.
+Random shaders and edits, with materials and objects that come and go and snapshots to go back to, are compared with a plain model, upload for upload, at costs from 0 to some thousands of bytes. Their handles are tried on variants of them, with awkward names. Random families of related blocks are compared with a model that keeps a set of what each has removed. Scripts run a block of a million lights, and a million objects.

@@ -346,8 +346,8 @@ pub fn make_call(edit blocks: Blocks, call: Call) {
 
 // Blocks never again accept an id that they've removed, and nor does a snapshot that's taken later.
 // Blocks itself claims that no other method, such as a draw, changes which ids they have.
-pub fn remove_for_good(edit blocks: Blocks, id: Id, calls: [Call]) fails IdError {
-  claim if succeeds { not blocks.has(id) and not blocks.snapshot().has(id) }
+pub fn remove_for_good(edit blocks: Blocks, id: Id, calls: [Call]) -> Blocks fails IdError {
+  claim if succeeds { not blocks.has(id) and not result.has(id) }
 
   blocks.remove(id)
   for call in calls {
@@ -355,6 +355,8 @@ pub fn remove_for_good(edit blocks: Blocks, id: Id, calls: [Call]) fails IdError
 
     make_call(edit blocks, call)
   }
+
+  blocks.snapshot()
 }
 
 // The call may set or remove this material or object.

@@ -60,7 +60,7 @@ test "a removed id stays unknown after its place is reused" {
   var blocks = Blocks.with_room(scene(), 64, materials: 1, objects: 2, alignment: 16)
   id = blocks.add(:object)
   calls: List<Call> = [:add(:object), :remove(id), :enlarge(:object, 3), :add(:object)]
-  remove_for_good(edit blocks, id, calls)
+  _ = remove_for_good(edit blocks, id, calls)
   expect blocks.in_use(:object) == 3
   expect blocks.offset(id) fails :unknown_id
 }
@@ -105,6 +105,6 @@ test "a removed id stays unknown after trying to go back to a snapshot that has 
   var blocks = Blocks.with_room(scene(), 64, materials: 1, objects: 2, alignment: 16)
   id = blocks.add(:object)
   calls: List<Call> = [:go_back(blocks.snapshot())]
-  remove_for_good(edit blocks, id, calls)
+  _ = remove_for_good(edit blocks, id, calls)
   expect blocks.offset(id) fails :unknown_id
 }

@@ -13,10 +13,9 @@ import ./src/offsets {
   start_of,
 }
 import ./src/padding
-import ./src/places {
-  Occupant, Places, first_occupant, is_allowed_room, out_of_serials, spacing_of,
-}
+import ./src/places { Occupant, Places, first_occupant, is_allowed_room, spacing_of }
 import ./src/ranges { Range }
+import ./src/stamps { Author, original_author, out_of_serials }
 
 pub type Alignment = device.Alignment
 pub type Extent = device.Extent
@@ -40,8 +39,8 @@ pub table Kind | frequency: Frequency {
   object       | :object
 }
 
-// Stands for one material or object. It's only meaningful to the blocks that gave it, to
-// snapshots that were taken afterward, and to blocks that have gone back to either.
+// Stands for one material or object. It's only meaningful among related blocks, which are an
+// original and all that descend from it by snapshots. Those that don't have it refuse it.
 pub type Id { pub readonly kind: Kind, occupant: Occupant }
 
 pub Id is Equal
@@ -115,9 +114,8 @@ pub unique type Blocks {
   blocks: [Block; 3],
   rows: [Places; 3],
 
-  // A snapshot numbers its new ids in the other direction from its original, so that the two never
-  // give the same one.
-  counts_down: Bool = false,
+  // It's in each id that they give, and no related blocks share it.
+  author: Author = original_author,
 }
   claim every frequency: Frequency {
     (block, row) = (@blocks[Int(frequency)], @rows[Int(frequency)])
@@ -372,7 +370,7 @@ pub fn Blocks.add(edit self, kind: Kind) -> Id fails Full {
   claim every other: Id { (succeeds and other == result) or @keeps_id(other, old self) }
 
   frequency = kind.frequency
-  occupant = @rows[Int(frequency)].add(@counts_down) else fail Full { kind, room: @room(frequency) }
+  occupant = @rows[Int(frequency)].add(@author) else fail Full { kind, room: @room(frequency) }
   id = Id { kind, occupant }
   start = @offset(id) catch _ { panic("it was just added") }
   size = @layout.block_size(frequency)
@@ -678,8 +676,9 @@ pub fn Blocks.forget_device(edit self) {
 }
 
 // Returns blocks with the same room, ids and values, to go back to later or to draw on another
-// device. Their first draw uploads everything.
-pub fn Blocks.snapshot(self) -> Blocks {
+// device. Their first draw uploads everything. Random bytes keep the ids that they give apart from
+// those of any related blocks.
+pub fn Blocks.snapshot(self) -> Blocks uses Random.bytes {
   claim never panics
   claim identical(result.layout, @layout) and result.upload_cost() == @upload_cost()
   claim result.has_places_of(self)
@@ -687,20 +686,14 @@ pub fn Blocks.snapshot(self) -> Blocks {
     result.on_device(frequency) is none and result.bytes(frequency) == @bytes(frequency)
   }
 
-  var snapshot = Blocks {
-    layout: @layout,
-    blocks: @blocks,
-    rows: @rows,
-    counts_down: not @counts_down,
-  }
-
+  var snapshot = Blocks { layout: @layout, blocks: @blocks, rows: @rows, author: Author.draw() }
   snapshot.forget_device()
   snapshot
 }
 
 // Takes a snapshot's frame values, materials and objects, and removes any others. The next draw
 // sends only what differs from the device. A removed id is never accepted again, so a snapshot that
-// has one is refused.
+// has one is refused. What the snapshot counts as removed is then counted here too.
 pub fn Blocks.go_back(edit self, snapshot: Blocks) fails GoBackError {
   claim never panics
   claim succeeds == (old self).can_go_back_to(snapshot)

@@ -1,4 +1,5 @@
 // The row of places in one buffer, each of which can hold a block, and who is in them.
+import ./stamps { Author, Seen, Stamp, original_author, out_of_serials }
 
 pub type RoomError =
   | bad_alignment(Int)
@@ -15,44 +16,46 @@ pub RoomError is Shown {
   }
 }
 
-// A material or an object, as its buffer knows it. No serial number is given twice, so it differs
-// from all that have its place before or after it.
-pub data Occupant { place: Size, serial: Int }
+// A material or an object, as its buffer knows it. No stamp is given twice among related blocks, so
+// it differs from all that have its place before it, after it or in another snapshot.
+pub data Occupant { place: Size, stamp: Stamp }
 
 // The first place is always in use.
-pub const first_occupant = Occupant { place: 0, serial: 0 }
+pub const first_occupant = Occupant {
+  place: 0,
+  stamp: Stamp { author: original_author, serial: 0 },
+}
 
 // Place i begins at byte `i * spacing`.
 pub type Places {
   pub readonly room: Int,
   pub readonly spacing: Size,
 
-  // The serial number of each place's occupant, up to at least the highest place that has one. It
-  // can't cover the whole room, which has no limit if the places have no bytes.
-  serials: List<Int?> = [0],
+  // The stamp of each place's occupant, up to at least the highest place that has one. It can't
+  // cover the whole room, which has no limit if the places have no bytes.
+  stamps: List<Stamp?> = [first_occupant.stamp],
 
-  // Every serial number that has been given is in this range, and a new one extends it.
-  least_serial: Int = 0,
-  greatest_serial: Int = 0,
+  // The stamps of all that are here, and of all that count as removed.
+  seen: Seen = Seen.new(),
 
-  // The places in `serials` that are empty.
+  // The places in `stamps` that are empty.
   freed: Heap<Size> = Heap(),
 }
   claim @spacing % 16 == 0 and @room * @spacing <= 1 << 56
-  claim 1 <= @serials.size <= @room and @serials[0] == some(0)
-  claim every entry in @serials {
-    entry is none or (entry is some(serial) and @least_serial <= serial <= @greatest_serial)
+  claim 1 <= @stamps.size <= @room and @stamps[0] == some(first_occupant.stamp)
+  claim every entry in @stamps {
+    entry is none or (entry is some(stamp) and @seen.includes(stamp))
   }
   claim is_heap(@freed.items(), is_lower)
   claim every place: Size {
-    @freed.items().count_of(place) == Int(place < @serials.size and @serials[place] is none)
+    @freed.items().count_of(place) == Int(place < @stamps.size and @stamps[place] is none)
   }
-  claim @freed.size == @serials.count(serial => serial is none)
+  claim @freed.size == @stamps.count(entry => entry is none)
 
 fn is_lower(a: Size, b: Size) -> Bool { a < b }
 
 pub spec fn Places.is_taken(self, place: Int) -> Bool {
-  0 <= place < @serials.size and @serials[place] is not none
+  0 <= place < @stamps.size and @stamps[place] is not none
 }
 
 // This byte of the buffer is in a place that's in use.
@@ -60,9 +63,9 @@ pub spec fn Places.is_in_use_at(self, byte: Int) -> Bool {
   @spacing > 0 and @is_taken(byte / @spacing)
 }
 
-// It isn't here, and its serial number is too old to be given to anyone who's added later.
+// It counts as removed, since it has been seen and isn't here.
 pub spec fn Places.has_retired(self, occupant: Occupant) -> Bool {
-  @least_serial <= occupant.serial <= @greatest_serial and not @has(occupant)
+  @seen.includes(occupant.stamp) and not @has(occupant)
 }
 
 pub spec fn Places.has_retired_none_of(self, other: Places) -> Bool {
@@ -115,16 +118,16 @@ pub fn Places.in_use(self) -> Size {
   claim never panics
   claim 1 <= result <= @room
 
-  @serials.size - @freed.size
+  @stamps.size - @freed.size
 }
 
 // No place from this one on is in use.
-pub fn Places.end(self) -> Size { @serials.size }
+pub fn Places.end(self) -> Size { @stamps.size }
 
-pub fn Places.is_free(self, place: Size) -> Bool { place >= @end() or @serials[place] is none }
+pub fn Places.is_free(self, place: Size) -> Bool { place >= @end() or @stamps[place] is none }
 
 pub fn Places.has(self, occupant: Occupant) -> Bool {
-  occupant.place < @serials.size and @serials[occupant.place] == some(occupant.serial)
+  occupant.place < @stamps.size and @stamps[occupant.place] == some(occupant.stamp)
 }
 
 pub fn Places.offset(self, occupant: Occupant) -> Size? {
@@ -139,7 +142,7 @@ pub fn Places.offset(self, occupant: Occupant) -> Size? {
 }
 
 // Takes the lowest free place, or returns none if they're all in use.
-pub fn Places.add(edit self, counts_down: Bool) -> Occupant? {
+pub fn Places.add(edit self, author: Author) -> Occupant? {
   claim never panics except [out_of_serials]
   claim @room == old @room and @spacing == old @spacing
   claim (result is none) == ((old self).in_use() == @room)
@@ -160,28 +163,15 @@ pub fn Places.add(edit self, counts_down: Bool) -> Occupant? {
 
   if @in_use() == @room { return none }
 
-  serial = @new_serial(counts_down)
+  stamp = @seen.next(author)
   if @freed.pop(is_lower) is some(place) {
-    @serials[place] = serial
-    return Occupant { place, serial }
+    @stamps[place] = stamp
+    return Occupant { place, stamp }
   }
 
-  @serials.push(serial)
-  Occupant { place: @serials.size - 1, serial }
+  @stamps.push(stamp)
+  Occupant { place: @stamps.size - 1, stamp }
 }
-
-fn Places.new_serial(edit self, counts_down: Bool) -> Int {
-  if counts_down {
-    @least_serial = @least_serial.checked_sub(1) else out_of_serials()
-    @least_serial
-  } else {
-    @greatest_serial = @greatest_serial.checked_add(1) else out_of_serials()
-    @greatest_serial
-  }
-}
-
-// Adding one every nanosecond would take 292 years to get here.
-pub fn out_of_serials() -> never { panic("every serial number has been used") }
 
 pub fn Places.remove(edit self, occupant: Occupant) {
   proved require @has(occupant), occupant != first_occupant
@@ -194,7 +184,7 @@ pub fn Places.remove(edit self, occupant: Occupant) {
         and @has_retired(other) == (old self).has_retired(other))
   }
 
-  @serials[occupant.place] = none
+  @stamps[occupant.place] = none
   @freed.push(occupant.place, is_lower)
 }
 
@@ -207,10 +197,10 @@ pub fn Places.find_retired(self, snapshot: Places) -> Occupant? {
     @has_retired_none_of(snapshot)
   }
 
-  for place, entry in snapshot.serials {
-    serial = entry else continue
-    occupant = Occupant { place, serial }
-    if @least_serial <= serial <= @greatest_serial and not @has(occupant) { return occupant }
+  for place, entry in snapshot.stamps {
+    stamp = entry else continue
+    occupant = Occupant { place, stamp }
+    if not @has(occupant) and @seen.has(stamp) { return occupant }
   }
 
   none
@@ -229,8 +219,7 @@ pub fn Places.go_back(edit self, snapshot: Places) {
     }
   }
 
-  @serials = snapshot.serials
+  @stamps = snapshot.stamps
   @freed = snapshot.freed
-  @least_serial = min(@least_serial, snapshot.least_serial)
-  @greatest_serial = max(@greatest_serial, snapshot.greatest_serial)
+  @seen.add_all(snapshot.seen)
 }

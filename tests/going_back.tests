@@ -175,14 +175,15 @@ test "what's added to a snapshot takes the place of what the blocks added" {
   expect blocks.go_back(snapshot) fails :removed_id(:object, 128)
 }
 
-test "a removed id isn't brought back by another snapshot that gave the same one" {
+test "a removed id isn't brought back by another snapshot that added in the same place" {
   var (blocks, _, one) = start()
   var other = blocks.snapshot()
   id = one.add(:object)
-  expect other.add(:object) == id
+  expect other.add(:object) != id
   blocks.go_back(one)
   blocks.remove(id)
-  expect blocks.go_back(other) fails :removed_id(:object, 128)
+  blocks.go_back(other)
+  expect blocks.offset(id) fails :unknown_id
 }
 
 // Each change alters one thing about the declarations, and most leave every block's size alone.
