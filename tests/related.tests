@@ -145,3 +145,23 @@ test "blocks count as removed what a snapshot counted when they went back to it"
   blocks.go_back(d)
   expect blocks.go_back(t) fails :removed_id(:object, 16)
 }
+
+test "a redo that swaps the blocks back and forgets the device uploads everything" {
+  var blocks = start(), s = blocks.snapshot()
+  blocks.set(handle("time"), [1])
+  _ = blocks.draw()
+  swap(edit blocks, edit s)
+  expect drawn(edit blocks) == whole_at(0)
+  swap(edit blocks, edit s)
+  blocks.forget_device()
+  expect drawn(edit blocks) == whole_at(1)
+}
+
+// All three buffers, which are zeros but for the time.
+fn whole_at(time: F32) -> List<(Frequency, Int, List<F32>)> {
+  [
+    (:frame, 0, [time, 0, 0, 0]),
+    (:material, 0, List.filled(8, F32(0))),
+    (:object, 0, List.filled(16, F32(0))),
+  ]
+}
