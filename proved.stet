@@ -528,10 +528,11 @@ pub type Step =
   | lose_memory(u8)  // The device's buffer is filled with this byte, and `forget_device` is called.
   | save
   | restore  // The blocks are replaced with the last snapshot that was saved.
+  | swap  // They're swapped with the saved ones, which forget the device if they've drawn before.
 
 // Whatever a device starts with, and whatever is set, added, removed, enlarged, drawn, failed,
-// lost, restored or gone back to, the next draw that succeeds leaves it with the current bytes. A
-// buffer that it makes in a new size starts with `junk`, and then zeros.
+// lost, restored, swapped or gone back to, the next draw that succeeds leaves it with the current
+// bytes. A buffer that it makes in a new size starts with `junk`, and then zeros.
 pub fn matches_after(
   edit blocks: Blocks,
   frequency: Frequency,
@@ -542,11 +543,14 @@ pub fn matches_after(
   proved require blocks.is_new(), memory.size == blocks.buffer_size(frequency)
   claim succeeds and result
 
-  var saved = blocks.snapshot()
+  var saved = blocks.snapshot(), has_drawn = false, has_saved_drawn = false
   for step in steps {
     // Between steps, the blocks are never wrong about what the device holds.
     invariant is_in_step(blocks, frequency, memory)
+    invariant has_drawn or blocks.on_device(frequency) is none
+    invariant has_saved_drawn or saved.on_device(frequency) is none
 
+    if step is :draw | :draw_with(_) { has_drawn = true }
     match step {
       :call(call) => make_call(edit blocks, call)
       :draw_with(fault) => _ = draw_to(edit blocks, frequency, edit memory, fault) catch _ {
@@ -557,8 +561,19 @@ pub fn matches_after(
         memory.fill(byte)
         blocks.forget_device()
       }
-      :save => saved = blocks.snapshot()
-      :restore => blocks = saved.snapshot()
+      :save => {
+        saved = blocks.snapshot()
+        has_saved_drawn = false
+      }
+      :restore => {
+        blocks = saved.snapshot()
+        has_drawn = false
+      }
+      :swap => {
+        swap(edit blocks, edit saved)
+        swap(edit has_drawn, edit has_saved_drawn)
+        if has_drawn { blocks.forget_device() }
+      }
     }
 
     size = blocks.buffer_size(frequency)

@@ -23,6 +23,15 @@ test "a device catches up after a failed upload and a lost memory" {
   expect memory.le32(12) == 0xffff_ffff and memory.le32(76) == 7 and memory.le32(96) == 0x3f80_0000
 }
 
+test "a device catches up after an undo and a redo that swap the blocks" {
+  layout = scene()
+  var blocks = Blocks.new(layout, 0), memory = List.filled(112, u8(0xcd))
+  set_time = Step.call(:set(none, try layout.find("time"), :floats([1])))
+  steps: List<Step> = [:draw, :save, set_time, :draw, :swap, :draw, :swap]
+  expect matches_after(edit blocks, :frame, edit memory, [], steps)
+  expect memory.le32(96) == 0x3f80_0000
+}
+
 test "a value that's set again after some detours is accepted, and isn't uploaded" {
   var blocks = Blocks.new(scene(), 64)
   cone = (try blocks.layout.find("lights.cone")).item(1)
