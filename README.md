@@ -101,7 +101,25 @@ A refusal is a `GoBackError`, and changes nothing.
 
 Blocks count as removed whatever they've removed, by `remove` or by going back. They also count what their original counted when they were taken, and what a snapshot counted when they went back to it.
 
-So **going back can't undo a removal, or redo an add,** since a removed id is never accepted again. For those, replace the blocks, as in `blocks = before.snapshot()`, and the next draw sends every buffer whole.
+So **going back can't undo a removal, or redo an add,** since a removed id is never accepted again. For those, switch to other blocks, by `blocks = before.snapshot()` or by a swap, and the next draw sends every buffer whole.
+
+**Whenever you switch to blocks that have drawn before, call `forget_device`.** They can't know that others wrote to their device, and would leave it wrong.
+
+```stet
+  var other = blocks.snapshot()
+  blocks.remove(crate)
+  blocks.set_for(barrel, position, [9, 0, 0])
+  draw(edit blocks)  // object: 4 bytes at 512
+
+  // Undo, by switching to blocks that have never drawn.
+  swap(edit blocks, edit other)
+  draw(edit blocks)  // frame: 128 bytes at 0, material: 512 bytes at 0, and object: 1024 bytes at 0
+
+  // Redo, by switching back to those that have.
+  swap(edit blocks, edit other)
+  blocks.forget_device()
+  draw(edit blocks)  // frame: 128 bytes at 0, material: 512 bytes at 0, and object: 1024 bytes at 0
+```
 
 ## Which ids blocks know
 An original and all that descend from it by snapshots are *related*. Two adds among related blocks never give equal ids, however they're branched, replaced or gone back to. Blocks refuse a related id with `unknown_id`, in every call, unless they have the material or object that it was given for. So a removed id is refused even after its place is reused.
@@ -154,10 +172,10 @@ A handle holds its parameter's name and any field names as one run of bytes, whi
 These hold for every layout, room, alignment, value and upload cost. Rules about several calls are in proved.stet, which makes the real calls. There `draw_with` is given a `send` that copies each upload to a buffer, or else fails and leaves junk in it.
 
 **Drawing**
-- After a draw's uploads, the device's bytes exactly match the current parameters, in all of each buffer, so it has every material's and object's values at its own offset. That holds for `draw_with` and `draw`, whatever the device started with, and after any sets, adds, removals, enlargements, going back, failed uploads and lost devices. It relies on you to:
+- After a draw's uploads, the device's bytes exactly match the current parameters, in all of each buffer, so it has every material's and object's values at its own offset. That holds for `draw_with` and `draw`, whatever the device started with, and after any sets, adds, removals, enlargements, going back, switching blocks, failed uploads and lost devices. It relies on you to:
   - Copy each upload before you next set, add or go back.
   - Call `forget_device` if the device loses its memory, an upload from `draw`'s list fails, or anything else writes to its buffers, such as another `Blocks`.
-  - Replace the blocks only with a snapshot that hasn't been drawn, as in `blocks = before.snapshot()`, or else call `forget_device`.
+  - Call `forget_device` whenever you switch to blocks that have drawn before.
 - A draw sends each changed word, and joins two changes exactly when they touch or the gap costs less than an upload. It sends no other words, unless the device may hold anything, and then it sends the whole buffer.
 - Setting a parameter to its existing value, bit for bit, causes no upload, and nor does changing it and changing it back between two draws. The exception is a NaN that `set_bytes` stored, which `set` may store again with other bits.
 
@@ -201,4 +219,4 @@ A declaration, a value, an add, a removal, an enlargement or a going back that's
 - That related blocks never give the same id, and that going back is refused only for what the blocks count as removed.
 - That new blocks have just their first places in use, and how long any call takes.
 
-Random shaders and edits, with materials and objects that come and go and snapshots to go back to, are compared with a plain model, upload for upload, at costs from 0 to some thousands of bytes. Their handles are tried on variants of them, with awkward names. Random families of related blocks are compared with a model that keeps a set of what each has removed. Scripts run a block of a million lights, and a million objects.
+Random shaders and edits, with materials and objects that come and go and snapshots to go back to, are compared with a plain model, upload for upload, at costs from 0 to some thousands of bytes. Their handles are tried on variants of them, with awkward names. Random families of related blocks are compared with a model that keeps a set of what each has removed. Scripts run this page's examples, a block of a million lights, and a million objects.

@@ -631,7 +631,8 @@ internal spec fn ranges_in(uploads: [Upload], frequency: Frequency) -> [Range] {
 }
 
 // Returns a draw's uploads as a list, for a device that takes them in a batch. Copy them from
-// `bytes` before the next set or add. They count as made, so if one fails, call `forget_device`.
+// `bytes` before you next set, add or go back. They count as made, so if one fails, call
+// `forget_device`.
 pub inline fn Blocks.draw(edit self) -> List<Upload> {
   claim terminates
   claim never panics
@@ -665,7 +666,7 @@ pub inline fn Blocks.draw(edit self) -> List<Upload> {
 }
 
 // Makes the next draw upload everything, as is needed when the device has lost its memory, or
-// something else has written to its buffers.
+// something else has written to its buffers. So call it on switching to blocks that have drawn.
 pub fn Blocks.forget_device(edit self) {
   claim never panics
   claim every frequency: Frequency {
