@@ -73,6 +73,20 @@ test "an array that no memory could hold is refused" {
   expect layout.add_array("bones", :object, :mat4, 1 << 56) fails :too_large("bones")
 }
 
+test "a declaration that would make its block larger than 2^48 bytes is refused" {
+  var layout = Layout.new()
+  for frequency in Frequency.all {
+    expect layout.add_array("big", frequency, :vec4, 1 << 45) fails :too_large("big")
+    expect layout.add_records("big", frequency, [("x", :float)], 1 << 45) fails :too_large("big")
+  }
+
+  _ = layout.add_array("big", :frame, :vec4, 1 << 44)
+  expect layout.block_size(:frame) == 1 << 48
+  expect layout.add("time", :frame, :float) fails :too_large("time")
+  expect layout.add_array("empty", :frame, :vec4, 0) succeeds
+  expect layout.add("gloss", :material, :float) succeeds
+}
+
 test "a record's fields are aligned like values, and the record is padded to whole registers" {
   var layout = Layout.new()
   _ = layout.add("time", :frame, :float)
