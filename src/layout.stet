@@ -91,6 +91,9 @@ pub type Layout {
   by_name: Map<Text, Parameter> = Map(),
   used: [Size; 3] = [0; 3],  // The bytes taken so far in each frequency's block.
 }
+  // No block is too large to address.
+  claim every used in @used { used <= 1 << 48 }
+
   // Every declared parameter is inside its block, and no two share a byte.
   claim every placement in @placements { is_inside(placement, @used) }
   claim every i, later in @placements {
@@ -405,6 +408,7 @@ pub inline fn Layout.placement(self, parameter: Parameter) -> read Placement? {
 // The size of one block, before any padding to the device's binding alignment.
 pub fn Layout.block_size(self, frequency: Frequency) -> Size {
   claim result % 16 == 0 and @used[Int(frequency)] <= result < @used[Int(frequency)] + 16
+  claim result <= 1 << 48
 
   @used[Int(frequency)].round_up(register_size)
 }

@@ -87,6 +87,48 @@ test "a declaration that would make its block larger than 2^48 bytes is refused"
   expect layout.add("gloss", :material, :float) succeeds
 }
 
+test "a declaration is refused just when it would pass 2^48 bytes, and then changes nothing" (
+  frequency: Frequency,
+  shape: Shape,
+  bytes_left: u8,
+  count: u8,
+) {
+  // The same declarations, without the array that nearly fills the block, show what's needed.
+  var full = Layout.new(), sparse = Layout.new()
+  filled = (1 << 48) - bytes_left.ceil_div(16) * Int(16)
+  _ = full.add_array("most", frequency, :vec4, filled / 16)
+  form = each(0..3)
+  for name in ["a", "b", "c"] {
+    var grown = copy sparse
+    grown.declare(name, frequency, shape, form, count % 4)
+    if filled + grown.block_size(frequency) <= 1 << 48 {
+      full.declare(name, frequency, shape, form, count % 4)
+      sparse = grown
+    } else {
+      expect full.declare(name, frequency, shape, form, count % 4) fails :too_large(name)
+      expect full.find(name) is none
+    }
+
+    expect full.block_size(frequency) == filled + sparse.block_size(frequency)
+  }
+}
+
+// Declares a value, an array or an array of records, for a `form` of 0, 1 or 2.
+fn Layout.declare(
+  edit self,
+  name: Str,
+  frequency: Frequency,
+  shape: Shape,
+  form: Int,
+  count: Size,
+) {
+  _ = match form {
+    0 => @add(name, frequency, shape)
+    1 => @add_array(name, frequency, shape, count)
+    else => @add_records(name, frequency, [("x", :float), ("y", shape)], count)
+  }
+}
+
 test "a record's fields are aligned like values, and the record is padded to whole registers" {
   var layout = Layout.new()
   _ = layout.add("time", :frame, :float)

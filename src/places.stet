@@ -41,7 +41,7 @@ pub type Places {
   // The places in `stamps` that are empty.
   freed: Heap<Size> = Heap(),
 }
-  claim @spacing % 16 == 0 and @room * @spacing <= 1 << 56
+  claim @spacing % 16 == 0 and @room * @spacing <= 1 << 48
   claim 1 <= @stamps.size <= @room and @stamps[0] == some(first_occupant.stamp)
   claim every entry in @stamps {
     entry is none or (entry is some(stamp) and @seen.includes(stamp))
@@ -74,7 +74,7 @@ pub spec fn Places.has_retired_none_of(self, other: Places) -> Bool {
 
 // Room for just one block.
 pub fn Places.single(block_size: Size) -> Places {
-  proved require block_size % 16 == 0
+  proved require block_size % 16 == 0, block_size <= 1 << 48
 
   Places { room: 1, spacing: block_size }
 }
