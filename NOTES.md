@@ -22,6 +22,7 @@ None.
 16. No snapshot crashes the program, whichever blocks it came from.
 17. Among related blocks, an id never stands for anything but the material or object that it was given for.
 18. Going back never mistakes a related snapshot's material or object for a removed one.
+19. No layout has a block of more than 2^48 bytes.
 
 ## Other rules
 - The device's alignments, which README.md lists, are those of OpenGL's std140.

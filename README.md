@@ -140,7 +140,9 @@ Shaders can share a handle. Blocks accept one exactly when their layout's parame
 ## The device
 It has a buffer for each frequency, and takes uploads of whole four-byte words. Numbers are 32 bits and little-endian. Parameters stay in the order that they were declared.
 
-The frame buffer is one block. The material and object buffers are each a row of places, which are spaced by the block's size rounded up to the binding alignment. Each place is laid out as its block is. An upload's offset counts from the buffer's start, and padding and free places are gaps like any other. A buffer of more than 2^48 bytes is refused as too large to address.
+The frame buffer is one block. The material and object buffers are each a row of places, which are spaced by the block's size rounded up to the binding alignment. Each place is laid out as its block is. An upload's offset counts from the buffer's start, and padding and free places are gaps like any other.
+
+A declaration that would make its block larger than 2^48 bytes is refused as `too_large`, and so is a room that would make its buffer larger than that. **A buffer within that limit that doesn't fit in memory may still end the program,** so limit any count or room that comes from a file.
 
 | Shape | Alignment | Size |
 |-|-|-|
@@ -190,7 +192,7 @@ These hold for every layout, room, alignment, value and upload cost. Rules about
 Here and under "Going back", two equal ids count as the same material or object.
 - Setting, adding or removing a material or object never moves another, or changes its values. Nor does enlarging a room. Each is inside its buffer, and no two share a byte.
 - Blocks never again accept an id that they've removed, whichever snapshots they go back to, and nor does a snapshot that's taken later. If you replace the blocks with an earlier snapshot, it may still have that material or object.
-- `with_room` succeeds exactly when each room and the alignment are allowed, and gives the spacing and sizes above. The limit of 2^48 bytes is proved only for its material and object buffers, and for `enlarge`. A larger frame buffer, or any larger buffer from `Blocks.new`, runs out of memory and ends the program.
+- `with_room` succeeds exactly when each room and the alignment are allowed, and gives the spacing and sizes above. No buffer has more than 2^48 bytes.
 - Adding succeeds exactly when fewer places are in use than there's room for. It takes the lowest free place, and its block starts as zeros.
 - Removing succeeds exactly for a known id that isn't a first one, and changes no bytes.
 - Enlarging succeeds exactly for the same room, which changes nothing, or a larger one that can be addressed. The new places are zeros, and that buffer alone is then sent whole.
@@ -203,6 +205,7 @@ Here and under "Going back", two equal ids count as the same material or object.
 - So going back to the blocks' own unchanged snapshot always succeeds if they've only been set, added to, enlarged or drawn since.
 
 **Declaring**
+- No layout has a block of more than 2^48 bytes.
 - Each parameter that has items is in its frequency's block, at the next offset that's aligned for it. An array's stride and a block's size are the least multiple of 16 that fits. The room that's reserved for one never overlaps another's or passes the end of the block, and a later declaration never moves it.
 - An empty array takes no room and causes no padding, so it moves no other parameter and changes no block's size.
 - A parameter's numbers fit its room, with a register for each column. A record's fields are inside it and apart, each at the next offset that's aligned for it.
@@ -212,7 +215,7 @@ A declaration, a value, an add, a removal, an enlargement or a going back that's
 
 ## What's only tested
 - That the shapes' sizes and alignments are those in the table above, since the proofs read the package's own table. Also whether a parameter is recorded as floats, ints or both.
-- Which declarations are refused, such as a name that's used twice, and which error a refusal gives.
+- Which declarations are refused, such as a name that's used twice, that a block can be filled right up to its limit, and which error a refusal gives.
 - Which offset is reported for an empty array.
 - That `set` stores every NaN as the same bits, which comes from `F32.bits`.
 - That the three buffers are sent in order, and that a failed upload makes only its own buffer be sent whole.

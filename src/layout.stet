@@ -454,7 +454,7 @@ fn Layout.reserve(
 
   offset = @used[Int(frequency)].round_up(alignment)
   end = i128(offset) + i128(stride) * count
-  if Size.of(end) is none { fail DeclarationError.too_large(name) }
+  if end > Size.max_items() { fail DeclarationError.too_large(name) }
   @used[Int(frequency)] = offset + stride * count
   offset
 }

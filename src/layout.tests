@@ -60,7 +60,7 @@ test "a field's short name is free for other records and parameters" {
 
 test "a block can be filled to the last byte that can be addressed, and no further" {
   var layout = Layout.new()
-  _ = layout.add_array("most", :frame, :vec4, (1 << 52) - 1)
+  _ = layout.add_array("most", :frame, :vec4, (1 << 44) - 1)
   _ = layout.add("nearly", :frame, :vec3)
   expect layout.add("pair", :frame, :vec2) fails :too_large("pair")
   expect layout.add("last", :frame, :float) succeeds
@@ -176,9 +176,9 @@ test "an empty array is accepted, for a shader that's built with no lights" {
 
 test "an empty array fits even in a block that's full" {
   var layout = Layout.new()
-  _ = layout.add_array("all", :frame, :vec4, 1 << 52)
+  _ = layout.add_array("all", :frame, :vec4, 1 << 44)
   _ = layout.add_records("lights", :frame, [("a", :vec3), ("b", :vec3)], 0)
   _ = layout.add_array("bones", :frame, :mat4, 0)
-  expect layout.offsets() == [0, 0, 0, 16, 0] and layout.block_size(:frame) == 1 << 56
+  expect layout.offsets() == [0, 0, 0, 16, 0] and layout.block_size(:frame) == 1 << 48
   expect layout.add_array("one", :frame, :float, 1) fails :too_large("one")
 }
