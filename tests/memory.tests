@@ -1,5 +1,5 @@
 // What snapshots and ids cost in memory.
-import shaderblocks { Blocks, Layout, Upload }
+import shaderblocks { Blocks, Id, Layout, Upload }
 import sim
 
 test "ten snapshots take little more than their buffers, and can still be drawn" {
@@ -20,4 +20,42 @@ test "ten snapshots take little more than their buffers, and can still be drawn"
   expect snapshot.draw() == [Upload { frequency: :object, offset: 0, size: 25_600_000 }]
   snapshot.set(model, List.filled_by(16, at => if at == 12 { 1 } else { 0 }))
   expect snapshot.draw() == [Upload { frequency: :object, offset: 48, size: 4 }]
+}
+
+const room = 20_000
+
+// Blocks of the smallest places that have any bytes, beside which all else weighs the most.
+fn crowd(count: Int) -> (Blocks, List<Id>) {
+  var layout = Layout.new()
+  x = layout.add("x", :object, :float)
+  var blocks = Blocks.with_room(layout, 0, materials: 1, objects: room, alignment: 16)
+  _ = blocks.draw()
+  ids = List.filled_by(count, _ => blocks.add(:object))
+  for id in ids { blocks.set_for(id, x, [1]) }
+  (blocks, ids)
+}
+
+test "a snapshot takes little more than its buffers, whatever its blocks did and do next" {
+  var (blocks, ids) = crowd(each(1, room / 2, room - 1))
+  if each(false, true) { _ = blocks.draw() }
+  for at in 1..ids.size by each(1, 2, room) { blocks.remove(ids[at]) }
+
+  // The cost of what the snapshot shares falls on the edit that follows it.
+  var history = List<Blocks>()
+  taken = sim.bytes_allocated(() => {
+    history.push(blocks.snapshot())
+    blocks.remove(ids[0])
+    _ = blocks.add(:object)
+  })
+
+  expect taken <= blocks.buffer_size(:object) * 11 / 10
+}
+
+test "adding and removing again and again takes no more memory" {
+  var (blocks, _) = crowd(100)
+  if each(false, true) { blocks = blocks.snapshot() }
+  blocks.remove(blocks.add(:object))
+  expect sim.bytes_allocated(() => {
+    for _ in 0..10_000 { blocks.remove(blocks.add(:object)) }
+  }) == 0
 }
