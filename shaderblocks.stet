@@ -687,9 +687,8 @@ pub fn Blocks.snapshot(self) -> Blocks uses Random.bytes {
     result.on_device(frequency) is none and result.bytes(frequency) == @bytes(frequency)
   }
 
-  var snapshot = Blocks { layout: @layout, blocks: @blocks, rows: @rows, author: Author.draw() }
-  snapshot.forget_device()
-  snapshot
+  blocks = [@blocks[0].snapshot(), @blocks[1].snapshot(), @blocks[2].snapshot()]
+  Blocks { layout: @layout, blocks, rows: @rows, author: Author.draw() }
 }
 
 // Takes a snapshot's frame values, materials and objects, and removes any others. The next draw

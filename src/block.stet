@@ -17,9 +17,10 @@ pub type Block {
 
   // Both of these are padded with zeros to whole lines, so that a comparison has no ragged end.
   current: List<u8>,
-  sent: List<u8>,
+  sent: List<u8> = [],
 
-  // While this is false, the device may hold anything, and `sent` means nothing.
+  // While this is false, the device may hold anything, and `sent` means nothing. It's empty until
+  // the first draw, so that a snapshot holds its bytes only once.
   is_device_known: Bool = false,
 
   // A bit for each line that was written since the last draw, in groups of 64.
@@ -33,13 +34,17 @@ pub type Block {
 
   // Each range that a `send` has accepted. proved.stet shows that these are the real calls.
   pub readonly history: ProofOnly<List<Range>> = proof_only([]),
-} where current.size == sent.size, size <= current.size <= touched.size * group_size
+}
+  where not is_device_known or current.size == sent.size,
+    size <= current.size <= touched.size * group_size
   claim @size % word_size == 0 and @current.size % line_size == 0
-  claim every at in @size..@current.size { @current[at] == 0 and @sent[at] == 0 }
+  claim every at in @size..@current.size {
+    @current[at] == 0 and (not @is_device_known or @sent[at] == 0)
+  }
 
   // No change can be missed: each is in a line that the next draw looks at.
   claim every at in 0..@current.size {
-    @current[at] == @sent[at] or is_touched(@touched, at / line_size)
+    not @is_device_known or @current[at] == @sent[at] or is_touched(@touched, at / line_size)
   }
   claim every line in 0..@touched.size * lines_per_group {
     if is_touched(@touched, line) { line * line_size < @current.size }
@@ -98,9 +103,21 @@ pub fn Block.new(size: Size, upload_cost: Size) -> Block {
   Block {
     size,
     current: List.filled(lines * line_size, u8(0)),
-    sent: List.filled(lines * line_size, u8(0)),
     touched: List.filled(groups, u64(0)),
     uploads: Ranges.new(upload_cost),
+  }
+}
+
+// Returns a block with the same bytes, which knows nothing of any device.
+pub fn Block.snapshot(self) -> Block {
+  claim never panics
+  claim result.has_values_of(self) and result.on_device() is none
+
+  Block {
+    size: @size,
+    current: @current,
+    touched: List.filled(@touched.size, u64(0)),
+    uploads: Ranges.new(@uploads.upload_cost),
   }
 }
 
@@ -112,12 +129,11 @@ pub fn Block.enlarge(edit self, size: Size) {
   claim @bytes().size == size and (old self).bytes().is_prefix_of(@bytes())
   claim every at in (old self).bytes().size..size { @bytes()[at] == 0 }
 
+  @is_device_known = false
   lines = size.ceil_div(line_size)
   @touched.grow_to(lines.ceil_div(lines_per_group), 0)
   @current.grow_to(lines * line_size, 0)
-  @sent.grow_to(lines * line_size, 0)
   @size = size
-  @is_device_known = false
 }
 
 pub fn Block.bytes(self) -> [u8] { @current[..@size] }
@@ -199,7 +215,8 @@ fn Block.bytes_in(self, range: Range) -> [u8] {
 fn Block.plan_whole_upload(edit self) {
   proved require @uploads.list.is_empty()
 
-  @sent.copy_from(@current)
+  @sent.clear()
+  @sent.extend(@current)
   @touched.fill(0)
   @touched_groups.clear()
   if @size > 0 { @uploads.add(0, @size) }
@@ -208,6 +225,7 @@ fn Block.plan_whole_upload(edit self) {
 simd fn Block.plan_touched_lines(edit self) {
   spec change = Change { before: (old @sent)[..old @size], after: (old self).bytes() }
 
+  require @is_device_known
   proved require @uploads.list.is_empty()
   claim never panics
   claim @sent == @current
