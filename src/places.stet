@@ -1,4 +1,5 @@
 // The row of places in one buffer, each of which can hold a block, and who is in them.
+import ./paged { PagedList }
 import ./stamps { Author, Seen, Stamp, original_author, out_of_serials }
 
 pub type RoomError =
@@ -33,7 +34,7 @@ pub type Places {
 
   // The stamp of each place's occupant, up to at least the highest place that has one. It can't
   // cover the whole room, which has no limit if the places have no bytes.
-  stamps: List<Stamp?> = [first_occupant.stamp],
+  stamps: PagedList<Stamp?> = PagedList.of(some(first_occupant.stamp)),
 
   // The stamps of all that are here, and of all that count as removed.
   seen: Seen = Seen.new(),
@@ -42,20 +43,20 @@ pub type Places {
   freed: Heap<Size> = Heap(),
 }
   claim @spacing % 16 == 0 and @room * @spacing <= 1 << 48
-  claim 1 <= @stamps.size <= @room and @stamps[0] == some(first_occupant.stamp)
-  claim every entry in @stamps {
+  claim 1 <= @stamps.size <= @room and @stamps.items[0] == some(first_occupant.stamp)
+  claim every entry in @stamps.items {
     entry is none or (entry is some(stamp) and @seen.includes(stamp))
   }
   claim is_heap(@freed.items(), is_lower)
   claim every place: Size {
-    @freed.items().count_of(place) == Int(place < @stamps.size and @stamps[place] is none)
+    @freed.items().count_of(place) == Int(place < @stamps.size and @stamps.items[place] is none)
   }
-  claim @freed.size == @stamps.count(entry => entry is none)
+  claim @freed.size == @stamps.items.count(entry => entry is none)
 
 fn is_lower(a: Size, b: Size) -> Bool { a < b }
 
 pub spec fn Places.is_taken(self, place: Int) -> Bool {
-  0 <= place < @stamps.size and @stamps[place] is not none
+  0 <= place < @stamps.size and @stamps.items[place] is not none
 }
 
 // This byte of the buffer is in a place that's in use.
@@ -124,10 +125,10 @@ pub fn Places.in_use(self) -> Size {
 // No place from this one on is in use.
 pub fn Places.end(self) -> Size { @stamps.size }
 
-pub fn Places.is_free(self, place: Size) -> Bool { place >= @end() or @stamps[place] is none }
+pub fn Places.is_free(self, place: Size) -> Bool { place >= @end() or @stamps.get(place) is none }
 
 pub fn Places.has(self, occupant: Occupant) -> Bool {
-  occupant.place < @stamps.size and @stamps[occupant.place] == some(occupant.stamp)
+  occupant.place < @stamps.size and @stamps.get(occupant.place) == some(occupant.stamp)
 }
 
 pub fn Places.offset(self, occupant: Occupant) -> Size? {
@@ -165,7 +166,7 @@ pub fn Places.add(edit self, author: Author) -> Occupant? {
 
   stamp = @seen.next(author)
   if @freed.pop(is_lower) is some(place) {
-    @stamps[place] = stamp
+    @stamps.set(place, stamp)
     return Occupant { place, stamp }
   }
 
@@ -184,7 +185,7 @@ pub fn Places.remove(edit self, occupant: Occupant) {
         and @has_retired(other) == (old self).has_retired(other))
   }
 
-  @stamps[occupant.place] = none
+  @stamps.set(occupant.place, none)
   @freed.push(occupant.place, is_lower)
 }
 
@@ -197,8 +198,8 @@ pub fn Places.find_retired(self, snapshot: Places) -> Occupant? {
     @has_retired_none_of(snapshot)
   }
 
-  for place, entry in snapshot.stamps {
-    stamp = entry else continue
+  for place in 0..snapshot.end() {
+    stamp = snapshot.stamps.get(place) else continue
     occupant = Occupant { place, stamp }
     if not @has(occupant) and @seen.has(stamp) { return occupant }
   }

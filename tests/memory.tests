@@ -55,7 +55,10 @@ test "adding and removing again and again takes no more memory" {
   var (blocks, _) = crowd(100)
   if each(false, true) { blocks = blocks.snapshot() }
   blocks.remove(blocks.add(:object))
-  expect sim.bytes_allocated(() => {
-    for _ in 0..10_000 { blocks.remove(blocks.add(:object)) }
-  }) == 0
+
+  // In a test, each change to a page of ids replaces it with a copy. Anything that grew would make
+  // some round allocate more than that.
+  rounds =
+    List.filled_by(10_000, _ => sim.bytes_allocated(() => blocks.remove(blocks.add(:object))))
+  expect rounds.min() == rounds.max()
 }
