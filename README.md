@@ -157,7 +157,7 @@ A record's fields are aligned in the same way. Each record and each item of an a
 An array with no items, of values or of records, takes no room and causes no padding. Every other offset and each block's size is what it would be without it, so a shader can leave it out. It still holds its name and position, can be found along with its fields, and can be set to no values. Its offset is reported as 0, and its fields' as their offsets within a record, though they have no bytes.
 
 ## Speed
-A set marks the 64-byte lines from its first number to its last, and a draw compares just those with a copy of the device's bytes. So each buffer is held twice, including its free places. These times are from bench/main.stet on one core of a Xeon server, and each includes the draw.
+A set marks the 64-byte lines from its first number to its last, and a draw compares just those with a copy of the device's bytes. So once blocks have drawn, each buffer is held twice, including its free places. These times are from bench/main.stet on one core of a Xeon server, and each includes the draw.
 
 | Work | Time |
 |-|-|
@@ -169,6 +169,14 @@ A set marks the 64-byte lines from its first number to its last, and a draw comp
 A draw's time doesn't depend on the room, unless it sends a buffer whole. Adding, setting, drawing or removing a million objects takes under 0.3 s in each of the orders that test/million.stet tries. Going back compares every place that the snapshot uses, and with a million objects takes about 0.1 s, including the draw.
 
 A handle holds its parameter's name and any field names as one run of bytes, which a set compares. That adds about 5 ns for a record of 12 fields. `find`, `item` and `items` copy those bytes, which takes up to about 15 ns, so keep the handles that a hot loop uses.
+
+## Memory
+Until it's drawn, **a snapshot takes little more than its buffers' size,** including their free places. With room for 100,000 `mat4` objects at alignment 256, the buffer is 25.6 MB, and a snapshot takes 25.7 MB and about 6 ms. Its first draw doubles that. Beside its buffers, it has:
+- A copy of the layout, which is about 1 KB, and 320 bytes for each parameter.
+- Half a byte for each place up to the highest that has been used. The ids take 32 bytes a place, but it shares them with its original, in pages of 16. An add or a removal in either gives that one its own copy of one page.
+- About 60 bytes for each of the related blocks whose adds it has inherited, and twice that if they added both materials and objects.
+
+Adding and removing doesn't grow memory, however often you do it. But that last cost grows each time that you add to a new snapshot, and then carry on from it or go back to it. It's how blocks know what they count as removed.
 
 ## What's proved
 These hold for every layout, room, alignment, value and upload cost. Rules about several calls are in proved.stet, which makes the real calls. There `draw_with` is given a `send` that copies each upload to a buffer, or else fails and leaves junk in it.
@@ -220,6 +228,6 @@ A declaration, a value, an add, a removal, an enlargement or a going back that's
 - That `set` stores every NaN as the same bits, which comes from `F32.bits`.
 - That the three buffers are sent in order, and that a failed upload makes only its own buffer be sent whole.
 - That related blocks never give the same id, and that going back is refused only for what the blocks count as removed.
-- That new blocks have just their first places in use, and how long any call takes.
+- That new blocks have just their first places in use, how long any call takes, and how much memory a snapshot takes.
 
 Random shaders and edits, with materials and objects that come and go and snapshots to go back to, are compared with a plain model, upload for upload, at costs from 0 to some thousands of bytes. Their handles are tried on variants of them, with awkward names. Random families of related blocks are compared with a model that keeps a set of what each has removed. Scripts run this page's examples, a block of a million lights, and a million objects.

@@ -167,7 +167,9 @@ pub spec fn Blocks.is_taken(self, kind: Kind, place: Int) -> Bool {
 }
 
 // Every room, place and id is as it is in `other`.
-pub spec fn Blocks.has_places_of(self, other: Blocks) -> Bool { identical(@rows, other.rows) }
+pub spec fn Blocks.has_places_of(self, other: Blocks) -> Bool {
+  every frequency: Frequency { @rows[Int(frequency)].is_like(other.rows[Int(frequency)]) }
+}
 
 // The id is accepted just if it was in `before`, at the same offset. If it was retired, it still
 // is.
@@ -688,7 +690,8 @@ pub fn Blocks.snapshot(self) -> Blocks uses Random.bytes {
   }
 
   blocks = [@blocks[0].snapshot(), @blocks[1].snapshot(), @blocks[2].snapshot()]
-  Blocks { layout: @layout, blocks, rows: @rows, author: Author.draw() }
+  rows = [@rows[0].snapshot(), @rows[1].snapshot(), @rows[2].snapshot()]
+  Blocks { layout: @layout, blocks, rows, author: Author.draw() }
 }
 
 // Takes a snapshot's frame values, materials and objects, and removes any others. The next draw

@@ -39,19 +39,22 @@ pub type Places {
   // The stamps of all that are here, and of all that count as removed.
   seen: Seen = Seen.new(),
 
-  // The places in `stamps` that are empty.
+  // How many places in `stamps` are empty, and those of them that are below `searched`. The rest
+  // are found as they're needed, so that a snapshot needn't list any.
+  empty_count: Size = 0,
   freed: Heap<Size> = Heap(),
+  searched: Size = 0,
 }
   claim @spacing % 16 == 0 and @room * @spacing <= 1 << 48
   claim 1 <= @stamps.size <= @room and @stamps.items[0] == some(first_occupant.stamp)
   claim every entry in @stamps.items {
     entry is none or (entry is some(stamp) and @seen.includes(stamp))
   }
-  claim is_heap(@freed.items(), is_lower)
+  claim is_heap(@freed.items(), is_lower) and @searched <= @stamps.size
   claim every place: Size {
-    @freed.items().count_of(place) == Int(place < @stamps.size and @stamps.items[place] is none)
+    @freed.items().count_of(place) == Int(place < @searched and @stamps.items[place] is none)
   }
-  claim @freed.size == @stamps.items.count(entry => entry is none)
+  claim @empty_count == @stamps.items.count(entry => entry is none)
 
 fn is_lower(a: Size, b: Size) -> Bool { a < b }
 
@@ -71,6 +74,14 @@ pub spec fn Places.has_retired(self, occupant: Occupant) -> Bool {
 
 pub spec fn Places.has_retired_none_of(self, other: Places) -> Bool {
   every occupant: Occupant { not (other.has(occupant) and @has_retired(occupant)) }
+}
+
+// They differ only in how far they've searched for empty places.
+pub spec fn Places.is_like(self, other: Places) -> Bool {
+  @room == other.room
+    and @spacing == other.spacing
+    and identical(@stamps, other.stamps)
+    and identical(@seen, other.seen)
 }
 
 // Room for just one block.
@@ -119,7 +130,7 @@ pub fn Places.in_use(self) -> Size {
   claim never panics
   claim 1 <= result <= @room
 
-  @stamps.size - @freed.size
+  @stamps.size - @empty_count
 }
 
 // No place from this one on is in use.
@@ -164,9 +175,15 @@ pub fn Places.add(edit self, author: Author) -> Occupant? {
 
   if @in_use() == @room { return none }
 
+  while @freed.is_empty() and @searched < @stamps.size {
+    if @stamps.get(@searched) is none { @freed.push(@searched, is_lower) }
+    @searched += 1
+  }
+
   stamp = @seen.next(author)
   if @freed.pop(is_lower) is some(place) {
     @stamps.set(place, stamp)
+    @empty_count -= 1
     return Occupant { place, stamp }
   }
 
@@ -186,7 +203,15 @@ pub fn Places.remove(edit self, occupant: Occupant) {
   }
 
   @stamps.set(occupant.place, none)
-  @freed.push(occupant.place, is_lower)
+  @empty_count += 1
+  if occupant.place < @searched { @freed.push(occupant.place, is_lower) }
+}
+
+pub fn Places.snapshot(self) -> Places {
+  claim never panics
+  claim result.is_like(self)
+
+  Places { ..self, freed: Heap(), searched: 0 }
 }
 
 // The first of the snapshot's occupants that has been retired here.
@@ -221,6 +246,8 @@ pub fn Places.go_back(edit self, snapshot: Places) {
   }
 
   @stamps = snapshot.stamps
-  @freed = snapshot.freed
+  @empty_count = snapshot.empty_count
+  @freed.clear()
+  @searched = 0
   @seen.add_all(snapshot.seen)
 }

@@ -54,7 +54,7 @@ test "a snapshot takes little more than its buffers, whatever its blocks did and
 test "adding and removing again and again takes no more memory" {
   var (blocks, _) = crowd(100)
   if each(false, true) { blocks = blocks.snapshot() }
-  blocks.remove(blocks.add(:object))
+  for _ in 0..2 { blocks.remove(blocks.add(:object)) }
 
   // In a test, each change to a page of ids replaces it with a copy. Anything that grew would make
   // some round allocate more than that.
