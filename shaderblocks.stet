@@ -167,7 +167,10 @@ pub spec fn Blocks.is_taken(self, kind: Kind, place: Int) -> Bool {
 }
 
 // Every room, place and id is as it is in `other`.
-pub spec fn Blocks.has_places_of(self, other: Blocks) -> Bool {
+pub spec fn Blocks.has_places_of(self, other: Blocks) -> Bool { identical(@rows, other.rows) }
+
+// The same, except that they may differ in how far they've searched for free places.
+pub spec fn Blocks.has_places_like(self, other: Blocks) -> Bool {
   every frequency: Frequency { @rows[Int(frequency)].is_like(other.rows[Int(frequency)]) }
 }
 
@@ -684,7 +687,7 @@ pub fn Blocks.forget_device(edit self) {
 pub fn Blocks.snapshot(self) -> Blocks uses Random.bytes {
   claim never panics
   claim identical(result.layout, @layout) and result.upload_cost() == @upload_cost()
-  claim result.has_places_of(self)
+  claim result.has_places_like(self)
   claim every frequency: Frequency {
     result.on_device(frequency) is none and result.bytes(frequency) == @bytes(frequency)
   }

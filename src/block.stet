@@ -35,16 +35,15 @@ pub type Block {
   // Each range that a `send` has accepted. proved.stet shows that these are the real calls.
   pub readonly history: ProofOnly<List<Range>> = proof_only([]),
 }
-  where not is_device_known or current.size == sent.size,
+  where sent.size == current.size or (sent.is_empty() and not is_device_known),
     size <= current.size <= touched.size * group_size
   claim @size % word_size == 0 and @current.size % line_size == 0
-  claim every at in @size..@current.size {
-    @current[at] == 0 and (not @is_device_known or @sent[at] == 0)
-  }
+  claim every at in @size..@current.size { @current[at] == 0 }
+  claim every at in @size..@sent.size { @sent[at] == 0 }
 
   // No change can be missed: each is in a line that the next draw looks at.
-  claim every at in 0..@current.size {
-    not @is_device_known or @current[at] == @sent[at] or is_touched(@touched, at / line_size)
+  claim every at in 0..@sent.size {
+    @current[at] == @sent[at] or is_touched(@touched, at / line_size)
   }
   claim every line in 0..@touched.size * lines_per_group {
     if is_touched(@touched, line) { line * line_size < @current.size }
@@ -129,11 +128,12 @@ pub fn Block.enlarge(edit self, size: Size) {
   claim @bytes().size == size and (old self).bytes().is_prefix_of(@bytes())
   claim every at in (old self).bytes().size..size { @bytes()[at] == 0 }
 
-  @is_device_known = false
   lines = size.ceil_div(line_size)
   @touched.grow_to(lines.ceil_div(lines_per_group), 0)
   @current.grow_to(lines * line_size, 0)
+  @sent.clear()
   @size = size
+  @is_device_known = false
 }
 
 pub fn Block.bytes(self) -> [u8] { @current[..@size] }

@@ -59,6 +59,12 @@ pub fn Seen.add_all(edit self, other: Seen) {
   }
 
   for author, serial in other.latest {
+    // The authors that are done have their stamps from both sets.
+    invariant every stamp: Stamp {
+      @includes(stamp)
+        == ((old self).includes(stamp) or (other.includes(stamp) and not _rest.has(stamp.author)))
+    }
+
     if serial > @latest_of(author) { @latest[author] = serial }
   }
 }
