@@ -196,20 +196,24 @@ These hold for every layout, room, alignment, value and upload cost. Rules about
 - Setting one parameter never changes another, nor other items of its array, nor other fields of its record. A record and its own fields are the same numbers, so setting one does set the other.
 
 **Materials and objects**
-
-Here and under "Going back", two equal ids count as the same material or object.
 - Setting, adding or removing a material or object never moves another, or changes its values. Nor does enlarging a room. Each is inside its buffer, and no two share a byte.
 - Blocks never again accept an id that they've removed, whichever snapshots they go back to, and nor does a snapshot that's taken later. If you replace the blocks with an earlier snapshot, it may still have that material or object.
 - `with_room` succeeds exactly when each room and the alignment are allowed, and gives the spacing and sizes above. No buffer has more than 2^48 bytes.
 - Adding succeeds exactly when fewer places are in use than there's room for. It takes the lowest free place, and its block starts as zeros.
 - Removing succeeds exactly for a known id that isn't a first one, and changes no bytes.
 - Enlarging succeeds exactly for the same room, which changes nothing, or a larger one that can be addressed. The new places are zeros, and that buffer alone is then sent whole.
-- A snapshot has the same room, places, ids and values.
+- A snapshot has the same room, places, ids and values, and counts the same ids as removed.
+
+**Related blocks**
+
+These hold for blocks from `with_room` and all that descend from them, so long as they go back only to each other, and no two have the same 128 random bits.
+- Two adds never give equal ids, and blocks accept no id but the first ones and those that adds gave. So an id never stands for anything but the material or object that it was given for.
+- No blocks count a new id as removed. They come to count it only by removing it, by going back to a snapshot that drops it or counts it, or by being taken of blocks that count it. So going back never mistakes a material or object for a removed one.
 
 **Going back**
 - The blocks then have just the snapshot's ids, at its offsets. Each place that the snapshot uses has its bytes, and so does the frame's block. No other byte changes, and nor does the room, the upload cost or what the device is taken to hold.
 - After the next draw, the device has the snapshot's frame values and each of its materials' and objects'. No word that the device already had is sent, unless a gap is joined or the buffer is due whole.
-- It's refused if the snapshot has different declarations, different spacing, more room, or an id that the blocks have removed. Otherwise it succeeds, so long as the blocks still have all of the snapshot's ids.
+- It's refused exactly when the snapshot has different declarations, different spacing, more room, or an id that the blocks count as removed.
 - So going back to the blocks' own unchanged snapshot always succeeds if they've only been set, added to, enlarged or drawn since.
 
 **Declaring**
@@ -227,7 +231,7 @@ A declaration, a value, an add, a removal, an enlargement or a going back that's
 - Which offset is reported for an empty array.
 - That `set` stores every NaN as the same bits, which comes from `F32.bits`.
 - That the three buffers are sent in order, and that a failed upload makes only its own buffer be sent whole.
-- That related blocks never give the same id, and that going back is refused only for what the blocks count as removed.
+- That each snapshot draws different random bits, which comes from `Random.bytes`.
 - That new blocks have just their first places in use, how long any call takes, and how much memory a snapshot takes.
 
 Random shaders and edits, with materials and objects that come and go and snapshots to go back to, are compared with a plain model, upload for upload, at costs from 0 to some thousands of bytes. Their handles are tried on variants of them, with awkward names. Random families of related blocks are compared with a model that keeps a set of what each has removed. Scripts run this page's examples, a block of a million lights, and a million objects.

@@ -1,8 +1,8 @@
 // Rules about several calls, and about a device that takes the uploads. Each is a function that
 // makes the real calls. This file is only here for its proofs, and users can't import it.
 import ./shaderblocks {
-  Blocks, Frequency, GoBackError, Id, IdError, Kind, Layout, Parameter, SetError, Upload, ranges_in,
-  words_in,
+  Blocks, Frequency, Full, GoBackError, Id, IdError, Kind, Layout, Parameter, RoomError, SetError,
+  Upload, ranges_in, words_in,
 }
 import ./src/block { Block }
 import ./src/change { are_right_uploads, is_copied, no_change_is_no_upload, uploads_suffice }
@@ -11,6 +11,7 @@ import ./src/offset_lemmas { numbers_are_in_items }
 import ./src/offsets { holds_word, numbers_in, padded_offset, reach, start_of }
 import ./src/places { Occupant, Places }
 import ./src/ranges { Range }
+import ./src/stamps { Author }
 
 // `memory` is the device's buffer for one block. Wherever `blocks` relies on what that holds, it's
 // right.
@@ -582,4 +583,103 @@ pub fn matches_after(
 
   _ = draw_to(edit blocks, frequency, edit memory, none)
   memory == blocks.bytes(frequency)
+}
+
+// The blocks have this id, or count it as removed.
+pub spec fn has_seen(blocks: Blocks, id: Id) -> Bool { blocks.has(id) or blocks.has_retired(id) }
+
+// An original and all that descend from it by snapshots. To replace blocks is to carry on with
+// another member. A draw isn't among its methods, since Blocks claims that one changes no ids.
+pub type Family {
+  pub readonly members: List<Blocks>,
+  pub readonly given: List<Id> = [],  // The id from each add so far.
+  authors: Set<Author>,
+}
+  // Two adds never give equal ids.
+  claim every i, later in @given {
+    every earlier in @given[..i] { earlier != later }
+  }
+
+  // A member has only the first ids and those that adds gave.
+  claim every member in @members {
+    every id: Id {
+      not member.has(id) or id == member.first(id.kind) or @given.has(id)
+    }
+  }
+
+  // The rest is why. Each member has an author of its own, and has seen all that it has given.
+  claim every i, later in @members {
+    @authors.has(later.author) and every earlier in @members[..i] { earlier.author != later.author }
+  }
+  claim every id in @given {
+    @authors.has(id.stamp().author)
+      and every member in @members { member.author != id.stamp().author or has_seen(member, id) }
+  }
+
+  // No member has seen an id that's still to be given.
+  claim every member in @members {
+    every id: Id {
+      not has_seen(member, id) or id.stamp().serial <= 0 or @authors.has(id.stamp().author)
+    }
+  }
+  claim every member in @members {
+    every giver in @members {
+      every id: Id {
+        not has_seen(member, id) or giver.author != id.stamp().author or has_seen(giver, id)
+      }
+    }
+  }
+
+pub fn Family.new(
+  take layout: Layout,
+  upload_cost: Size,
+  materials: Int,
+  objects: Int,
+  alignment: Int,
+) -> Family fails RoomError {
+  original = Blocks.with_room(layout, upload_cost, materials, objects, alignment)
+  authors = Set.of([original.author])
+  Family { members: [original], authors }
+}
+
+// A snapshot drew the same 128 bits as another member, which is all that's left to chance.
+pub data SameAuthor {}
+
+pub fn Family.snapshot(edit self, at: Size) fails SameAuthor {
+  proved require at < @members.size
+
+  snapshot = @members[at].snapshot()
+  if @authors.has(snapshot.author) { fail SameAuthor {} }
+  @authors.add(snapshot.author)
+  @members.push(snapshot)
+}
+
+// No member had seen the new id, so none takes it for another or counts it as removed. Nor does the
+// add change whether an earlier id counts as removed.
+pub fn Family.add(edit self, at: Size, kind: Kind) -> Id fails Full {
+  proved require at < @members.size
+  claim if succeeds { @given == old @given + [result] }
+  claim if succeeds {
+    every member in old @members { not has_seen(member, result) }
+  }
+
+  claim every id in old @given {
+    @members[at].has_retired(id) == (old @members)[at].has_retired(id)
+  }
+
+  id = @members[at].add(kind)
+  @given.push(id)
+  id
+}
+
+pub fn Family.go_back(edit self, at: Size, to: Size) fails GoBackError {
+  proved require at < @members.size, to < @members.size, at != to
+
+  @members.edit_two(at, to, (edit blocks, edit snapshot) => blocks.go_back(snapshot))
+}
+
+pub fn Family.change(edit self, at: Size, call: Call) {
+  proved require at < @members.size, call is :set(_, _, _) | :remove(_) | :enlarge(_, _)
+
+  make_call(edit @members[at], call)
 }

@@ -117,3 +117,14 @@ test "a removed id stays unknown after trying to go back to a snapshot that has 
   _ = remove_for_good(edit blocks, id, calls)
   expect blocks.offset(id) fails :unknown_id
 }
+
+test "a family's members add, remove and go back without mixing up their ids" {
+  var family = Family.new(scene(), 64, materials: 1, objects: 2, alignment: 16)
+  for _ in 0..2 { family.snapshot(0) }
+  (p, q) = (family.add(1, :object), family.add(2, :object))
+  family.go_back(0, 1)
+  family.change(0, :remove(p))
+  family.go_back(0, 2)
+  expect family.given == [p, q] and family.members[0].offset(q) succeeds
+  expect family.go_back(0, 1) fails :removed_id(:object, _)
+}

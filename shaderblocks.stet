@@ -15,7 +15,7 @@ import ./src/offsets {
 import ./src/padding
 import ./src/places { Occupant, Places, first_occupant, is_allowed_room, spacing_of }
 import ./src/ranges { Range }
-import ./src/stamps { Author, original_author, out_of_serials }
+import ./src/stamps { Author, Stamp, original_author, out_of_serials }
 
 pub type Alignment = device.Alignment
 pub type Extent = device.Extent
@@ -44,6 +44,8 @@ pub table Kind | frequency: Frequency {
 pub type Id { pub readonly kind: Kind, occupant: Occupant }
 
 pub Id is Equal
+
+internal spec fn Id.stamp(self) -> Stamp { @occupant.stamp }
 
 pub data Full { kind: Kind, room: Int }
 
@@ -115,7 +117,7 @@ pub unique type Blocks {
   rows: [Places; 3],
 
   // It's in each id that they give, and no related blocks share it.
-  author: Author = original_author,
+  internal readonly author: Author = original_author,
 }
   claim every frequency: Frequency {
     (block, row) = (@blocks[Int(frequency)], @rows[Int(frequency)])
@@ -126,6 +128,7 @@ pub unique type Blocks {
   claim every pub method {
     identical(@layout, old @layout) and @upload_cost() == (old self).upload_cost()
   }
+  claim every pub method { @author == old @author }
 
   // Only a draw, a lost device or a new buffer changes what the device is taken to hold.
   claim every pub method except [draw, draw_with, forget_device, enlarge] {
@@ -156,7 +159,7 @@ pub spec fn Blocks.offset_of(self, id: Id) -> Int {
   id.occupant.place * @spacing(id.kind.frequency)
 }
 
-// The blocks refuse this id, and can't give it to anything that's added later.
+// The blocks count this id as removed. They refuse it, and can't give it to anything else.
 pub spec fn Blocks.has_retired(self, id: Id) -> Bool {
   @rows[Int(id.kind.frequency)].has_retired(id.occupant)
 }
@@ -374,6 +377,14 @@ pub fn Blocks.add(edit self, kind: Kind) -> Id fails Full {
 
   claim every other: Id { (succeeds and other == result) or @keeps_id(other, old self) }
 
+  // proved.stet's `Family` says what this means for related blocks.
+  claim if succeeds {
+    result.stamp().author == @author and every other: Id {
+      (other.kind == kind and other.stamp() == result.stamp())
+        or @has_retired(other) == (old self).has_retired(other)
+    }
+  }
+
   frequency = kind.frequency
   occupant = @rows[Int(frequency)].add(@author) else fail Full { kind, room: @room(frequency) }
   id = Id { kind, occupant }
@@ -396,6 +407,10 @@ pub fn Blocks.remove(edit self, id: Id) fails IdError {
   }
 
   claim every other: Id { (succeeds and other == id) or @keeps_id(other, old self) }
+  claim every other: Id {
+    other == id or @has_retired(other) == (old self).has_retired(other)
+  }
+
   claim every frequency: Frequency { @bytes(frequency) == (old self).bytes(frequency) }
 
   edit row = @rows[Int(id.kind.frequency)]
@@ -415,7 +430,10 @@ pub fn Blocks.enlarge(edit self, kind: Kind, room: Int) fails RoomError {
       or (room > (old self).room(kind.frequency) and room * @spacing(kind.frequency) <= 1 << 48))
   claim if succeeds { @room(kind.frequency) == room }
   claim if not grows { identical(self, old self) }
-  claim every id: Id { @keeps_id(id, old self) }
+  claim every id: Id {
+    @keeps_id(id, old self) and @has_retired(id) == (old self).has_retired(id)
+  }
+
   claim every frequency: Frequency {
     (now, was) = (@bytes(frequency), (old self).bytes(frequency))
     if grows and frequency == kind.frequency {
@@ -719,8 +737,12 @@ pub fn Blocks.go_back(edit self, snapshot: Blocks) fails GoBackError {
     }
   }
 
-  claim every id: Id {
-    if (old self).has_retired(id) or ((old self).has(id) and not @has(id)) { @has_retired(id) }
+  // They count as removed just those, and what they or the snapshot counted already.
+  claim if succeeds {
+    every id: Id {
+      is_dropped = (old self).has(id) and not @has(id)
+      @has_retired(id) == (is_dropped or (old self).has_retired(id) or snapshot.has_retired(id))
+    }
   }
 
   claim if succeeds {

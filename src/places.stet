@@ -173,6 +173,12 @@ pub fn Places.add(edit self, author: Author) -> Occupant? {
         and (@has_retired(other) or not (old self).has_retired(other)))
   }
 
+  claim if result is some(added) {
+    added.stamp.author == author and every other: Occupant {
+      other.stamp == added.stamp or @has_retired(other) == (old self).has_retired(other)
+    }
+  }
+
   if @in_use() == @room { return none }
 
   while @freed.is_empty() and @searched < @stamps.size {
@@ -240,9 +246,9 @@ pub fn Places.go_back(edit self, snapshot: Places) {
   claim every occupant: Occupant { @has(occupant) == snapshot.has(occupant) }
 
   claim every occupant: Occupant {
-    if (old self).has(occupant) or (old self).has_retired(occupant) {
-      @has(occupant) or @has_retired(occupant)
-    }
+    was_seen = (old self).has(occupant) or (old self).has_retired(occupant)
+    @has_retired(occupant)
+      == (snapshot.has_retired(occupant) or (was_seen and not snapshot.has(occupant)))
   }
 
   @stamps = snapshot.stamps
