@@ -104,6 +104,7 @@ pub fn draw_listed_to(edit blocks: Blocks, frequency: Frequency, edit memory: [u
   uploads = blocks.draw()
   wanted = blocks.bytes(frequency)
   for done, upload in uploads {
+    // The device has taken just this buffer's uploads so far.
     invariant is_copied(ranges_in(uploads[..done], frequency), wanted, old memory, memory)
 
     end = upload.offset + upload.size
