@@ -1,7 +1,7 @@
 # Notes
 
 ## Open questions about the spec
-None.
+**May memory grow with the number of snapshots that were added to?** Repeatedly adding and removing mustn't grow memory, and doesn't. But going back has to be refused for exactly the ids that count as removed, and any snapshot that holds one may still be alive. So blocks keep about 60 bytes for each related blocks whose adds they've inherited. A loop that adds to a new snapshot, goes back to it and removes what it added grows by that much each time. Only refusing some snapshots wrongly, or accepting them wrongly, would avoid it.
 
 ## Rules that must always hold
 1. After I make a draw's uploads, the device's bytes are exactly my current parameters.

@@ -66,7 +66,7 @@ demo/main.stet is a small renderer. Build it with `stet build demo/main.stet -o 
 | `blocks.draw_with(send)` | Calls `send` with each upload and its bytes, for every material and object at once. If `send` fails, the next draw makes up for it. |
 | `blocks.draw()` | Returns the uploads as a list, to copy from `blocks.bytes(frequency)` before you set, add or go back. If one fails, call `forget_device`. |
 | `blocks.forget_device()` | Makes the next draw upload everything, as the first one does. |
-| `blocks.snapshot()` | Returns blocks with the same room, ids and values, to go back to later or to draw on another device. Their first draw uploads everything. There's no other way to copy a `Blocks`. |
+| `blocks.snapshot()` | Returns blocks with the same room, ids and values, to go back to later or to draw on another device. Their first draw uploads everything. It needs the grant under "Undo". There's no other way to copy a `Blocks`. |
 | `blocks.go_back(snapshot)` | Takes the snapshot's frame values, materials and objects. The next draw sends only what differs from the device. |
 
 ## Undo
@@ -101,7 +101,7 @@ A refusal is a `GoBackError`, and changes nothing.
 
 Blocks count as removed whatever they've removed, by `remove` or by going back. They also count what their original counted when they were taken, and what a snapshot counted when they went back to it.
 
-So **going back can't undo a removal, or redo an add,** since a removed id is never accepted again. For those, switch to other blocks, by `blocks = before.snapshot()` or by a swap, and the next draw sends every buffer whole.
+So **going back can't undo a removal, or redo an add,** since a removed id is never accepted again. For those, switch to other blocks, by `blocks = before.snapshot()` or by a swap, and upload everything.
 
 **Whenever you switch to blocks that have drawn before, call `forget_device`.** They can't know that others wrote to their device, and would leave it wrong.
 
@@ -166,7 +166,7 @@ A set marks the 64-byte lines from its first number to its last, and a draw comp
 | 1,024 lights all move | 10 µs |
 | 1,024 matrices are set, and one has changed | 4 µs |
 
-A draw's time doesn't depend on the room, unless it sends a buffer whole. Adding, setting, drawing or removing a million objects takes under 0.3 s in each of the orders that test/million.stet tries. Going back compares every place that the snapshot uses, and with a million objects takes about 0.1 s, including the draw.
+A draw's time doesn't depend on the room, unless it sends a buffer whole. Adding, setting, drawing or removing a million objects takes about 0.5 s at most in each of the orders that test/million.stet tries. Going back compares every place that the snapshot uses, and with a million objects takes about 0.1 s, including the draw.
 
 A handle holds its parameter's name and any field names as one run of bytes, which a set compares. That adds about 5 ns for a record of 12 fields. `find`, `item` and `items` copy those bytes, which takes up to about 15 ns, so keep the handles that a hot loop uses.
 
@@ -227,7 +227,7 @@ A declaration, a value, an add, a removal, an enlargement or a going back that's
 
 ## What's only tested
 - That the shapes' sizes and alignments are those in the table above, since the proofs read the package's own table. Also whether a parameter is recorded as floats, ints or both.
-- Which declarations are refused, such as a name that's used twice, that a block can be filled right up to its limit, and which error a refusal gives.
+- Which declarations are refused, such as a name that's used twice, and which error a refusal gives. Also that a block can be filled right up to its limit.
 - Which offset is reported for an empty array.
 - That `set` stores every NaN as the same bits, which comes from `F32.bits`.
 - That the three buffers are sent in order, and that a failed upload makes only its own buffer be sent whole.
