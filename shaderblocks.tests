@@ -1,6 +1,4 @@
-fn Blocks.floats(self, frequency: Frequency) -> List<F32> {
-  @bytes(frequency).load_le32s(word => F32.from_bits(word))
-}
+import ./tests/helpers { DeviceBusy, drawn, drawn_blocks, floats_in }
 
 test "a matrix's columns and an array's items are padded with zeros" {
   var layout = Layout.new()
@@ -9,8 +7,8 @@ test "a matrix's columns and an array's items are padded with zeros" {
   var blocks = Blocks.new(layout, 64)
   blocks.set(normals, [1, 2, 3, 4, 5, 6, 7, 8, 9])
   blocks.set(corners, [1, 2, 3, 4])
-  expect blocks.floats(:object) == [1, 2, 3, 0, 4, 5, 6, 0, 7, 8, 9, 0]
-  expect blocks.floats(:material) == [1, 2, 0, 0, 3, 4, 0, 0]
+  expect floats_in(blocks.bytes(:object)) == [1, 2, 3, 0, 4, 5, 6, 0, 7, 8, 9, 0]
+  expect floats_in(blocks.bytes(:material)) == [1, 2, 0, 0, 3, 4, 0, 0]
 }
 
 test "a vec3 leaves alone the float that shares its register" {
@@ -20,7 +18,7 @@ test "a vec3 leaves alone the float that shares its register" {
   var blocks = Blocks.new(layout, 64)
   blocks.set(gloss, [4])
   blocks.set(tint, [1, 2, 3])
-  expect blocks.floats(:material) == [1, 2, 3, 4]
+  expect floats_in(blocks.bytes(:material)) == [1, 2, 3, 4]
 }
 
 test "a field can be set in every record at once" {
@@ -29,7 +27,7 @@ test "a field can be set in every record at once" {
   var blocks = Blocks.new(layout, 64)
   blocks.set(lights, [1, 2, 3, 4, 5, 6, 7, 8])
   blocks.set(try layout.find("lights.radius"), [10, 50])
-  expect blocks.floats(:frame) == [10, 0, 0, 0, 2, 3, 4, 0, 50, 0, 0, 0, 6, 7, 8, 0]
+  expect floats_in(blocks.bytes(:frame)) == [10, 0, 0, 0, 2, 3, 4, 0, 50, 0, 0, 0, 6, 7, 8, 0]
 }
 
 test "ints are little-endian, and bytes can set a record that mixes numbers" {
@@ -71,7 +69,7 @@ test "a handle from another layout works only if its position is the same here" 
   var blocks = Blocks.new(layout, 64)
   expect blocks.set(fog, [2]) fails :unknown_parameter
   blocks.set(tint, [1])
-  expect blocks.floats(:material) == [1, 0, 0, 0]
+  expect floats_in(blocks.bytes(:material)) == [1, 0, 0, 0]
 }
 
 test "a handle from another layout is refused even if the two names have the same hash" {
@@ -81,7 +79,7 @@ test "a handle from another layout is refused even if the two names have the sam
   stranger = other.add("EmsjoswzjCema", :frame, :float)
   var blocks = Blocks.new(layout, 64)
   expect blocks.set(each(stranger, stranger.item(0)), [1]) fails :unknown_parameter
-  expect blocks.floats(:frame) == [0, 0, 0, 0]
+  expect floats_in(blocks.bytes(:frame)) == [0, 0, 0, 0]
 }
 
 test "a record that mixes numbers refuses ints too" {
@@ -98,20 +96,15 @@ test "an empty array takes an empty value" {
   expect blocks.set(bones, []) succeeds
 }
 
-// Each upload's block, offset and size.
-fn Blocks.drawn(edit self) -> List<(Frequency, Int, Int)> {
-  @draw().map(upload => (upload.frequency, Int(upload.offset), Int(upload.size)))
-}
-
 test "the first draw uploads every block that has parameters, and so does one after a lost device" {
   var layout = Layout.new()
   _ = layout.add("model", :object, :mat4)
   _ = layout.add("time", :frame, :float)
   var blocks = Blocks.new(layout, 64)
-  expect blocks.drawn() == [(:frame, 0, 16), (:object, 0, 64)]
-  expect blocks.drawn() == []
+  expect drawn(edit blocks) == [(:frame, 0, 16), (:object, 0, 64)]
+  expect drawn(edit blocks) == []
   blocks.forget_device()
-  expect blocks.drawn() == [(:frame, 0, 16), (:object, 0, 64)]
+  expect drawn(edit blocks) == [(:frame, 0, 16), (:object, 0, 64)]
 }
 
 test "setting a parameter to its existing value causes no upload" {
@@ -122,10 +115,10 @@ test "setting a parameter to its existing value causes no upload" {
   blocks.set(tint, value)
   _ = blocks.draw()
   blocks.set(tint, value)
-  expect blocks.drawn() == []
+  expect drawn(edit blocks) == []
   blocks.set(tint, [7, 8, 9])
   blocks.set(tint, value)
-  expect blocks.drawn() == []
+  expect drawn(edit blocks) == []
 }
 
 test "a change from 0 to -0 is uploaded, since a shader can tell them apart" {
@@ -134,7 +127,7 @@ test "a change from 0 to -0 is uploaded, since a shader can tell them apart" {
   var blocks = Blocks.new(layout, 64)
   _ = blocks.draw()
   blocks.set(time, [-0.0])
-  expect blocks.drawn() == [(:frame, 0, 4)]
+  expect drawn(edit blocks) == [(:frame, 0, 4)]
 }
 
 // Quiet and signaling, with either sign. The last is also the int -1.
@@ -149,7 +142,7 @@ test "set_bytes keeps a NaN's bits, so a change from one NaN to another is uploa
   _ = blocks.draw()
   blocks.set_bytes(value, after.le_bytes())
   expect blocks.bytes(:frame).le32(0) == after
-  expect blocks.drawn() == if before == after { [] } else { [(:frame, 0, 4)] }
+  expect drawn(edit blocks) == if before == after { [] } else { [(:frame, 0, 4)] }
 }
 
 test "set stores every NaN as the same bits" {
@@ -163,7 +156,7 @@ test "set stores every NaN as the same bits" {
   made = each(nans.map(bits => F32.from_bits(bits)) + [-F32.nan(), F32.infinity() * 0])
   blocks.set(time, [made])
   expect blocks.bytes(:frame).le32(0) == 0x7fc0_0000
-  expect blocks.drawn() == []
+  expect drawn(edit blocks) == []
 }
 
 test "set_ints keeps an int whose bits would be a NaN" {
@@ -185,7 +178,7 @@ test "changes are joined across a cheap gap, but never across blocks" {
   var blocks = Blocks.new(layout, upload_cost)
   _ = blocks.draw()
   for parameter in [gloss, fog, time] { blocks.set(parameter, [1]) }
-  expect blocks.drawn()
+  expect drawn(edit blocks)
     == if upload_cost == 77 {
       [(:frame, 0, 84), (:material, 0, 4)]
     } else {
@@ -205,15 +198,13 @@ test "a wide gap is weighed to the byte, in every block" {
   _ = blocks.draw()
   blocks.set(first, [1, 1, 1, 1])
   blocks.set(last, [1])
-  expect blocks.drawn()
+  expect drawn(edit blocks)
     == if upload_cost == gap {
       [(frequency, 0, 16), (frequency, 16 + gap, 4)]
     } else {
       [(frequency, 0, 20 + gap)]
     }
 }
-
-data DeviceBusy {}
 
 test "a draw that fails loses no change" {
   var layout = Layout.new()
@@ -225,7 +216,7 @@ test "a draw that fails loses no change" {
     fail DeviceBusy {}
   }) fails DeviceBusy {}
 
-  expect blocks.drawn() == [(:material, 0, 16), (:object, 0, 4)]
+  expect drawn(edit blocks) == [(:material, 0, 16), (:object, 0, 4)]
 }
 
 test "a block is sent whole after any of its uploads fails, even the last or a whole one" {
@@ -240,8 +231,8 @@ test "a block is sent whole after any of its uploads fails, even the last or a w
   }) fails DeviceBusy {}
 
   expect blocks.draw_with((_, _) => fail DeviceBusy {}) fails DeviceBusy {}
-  expect blocks.drawn() == [(:frame, 0, 48)]
-  expect blocks.drawn() == []
+  expect drawn(edit blocks) == [(:frame, 0, 48)]
+  expect drawn(edit blocks) == []
 }
 
 // Draws on a device that has only one block.
@@ -262,7 +253,7 @@ test "the device matches after blocks that were saved are put back" {
 
   blocks = try saved.pop()
   blocks.draw_on(edit device)
-  expect blocks.floats(:material) == [1, 2, 3, 0]
+  expect floats_in(blocks.bytes(:material)) == [1, 2, 3, 0]
   expect device == blocks.bytes(:material)
 }
 
@@ -276,7 +267,7 @@ test "a new device matches blocks that start from another's values" {
   var other = original.snapshot()
   other.draw_on(edit device)
   expect device == original.bytes(:material)
-  expect original.drawn() == []
+  expect drawn(edit original) == []
 }
 
 test "some items of an array, or one field of one record, can be set by themselves" {
@@ -286,10 +277,10 @@ test "some items of an array, or one field of one record, can be set by themselv
   var blocks = Blocks.new(layout, 0)
   _ = blocks.draw()
   blocks.set(lights.items(1, 2), [1, 2, 3, 4, 5, 6, 7, 8])
-  expect blocks.drawn() == [(:frame, 16, 32)]
+  expect drawn(edit blocks) == [(:frame, 16, 32)]
   blocks.set(radii.items(1, 3).item(2), [9])
-  expect blocks.drawn() == [(:frame, 60, 4)]
-  expect blocks.floats(:frame) == [0, 0, 0, 0, 1, 2, 3, 4, 5, 6, 7, 8, 0, 0, 0, 9]
+  expect drawn(edit blocks) == [(:frame, 60, 4)]
+  expect floats_in(blocks.bytes(:frame)) == [0, 0, 0, 0, 1, 2, 3, 4, 5, 6, 7, 8, 0, 0, 0, 9]
 }
 
 test "items outside an array are refused" {
@@ -309,13 +300,6 @@ test "a handle for a longer array of the same name can't write past this one" {
   expect blocks.set(longer.item(2), [1]) fails :unknown_parameter
 }
 
-// Blocks that have been drawn once, so that the next draw shows just what was set.
-fn drawn_blocks(take layout: Layout) -> Blocks {
-  var blocks = Blocks.new(layout, 64)
-  _ = blocks.draw()
-  blocks
-}
-
 test "a handle for records whose fields were reordered is refused, and changes nothing" {
   var layout = Layout.new(), other = Layout.new()
   lights = other.add_records("lights", :frame, [("radius", :float), ("color", :vec3)], 2)
@@ -323,7 +307,7 @@ test "a handle for records whose fields were reordered is refused, and changes n
   var blocks = drawn_blocks(layout)
   expect blocks.set(lights.item(0), [10, 1, 0.5, 0]) fails :unknown_parameter
   expect blocks.set_bytes(lights.item(0), [1; 16]) fails :unknown_parameter
-  expect blocks.drawn() == []
+  expect drawn(edit blocks) == []
 }
 
 test "a handle for reordered fields is refused even if their shapes are the same" {
@@ -348,7 +332,7 @@ test "a handle for another shape, another frequency or a record of one field is 
   expect blocks.set_bytes(tint, [1; 16]) fails :unknown_parameter
   expect blocks.set(tint, [1, 2, 3, 4]) fails :unknown_parameter
   expect blocks.set_ints(tint, [1, 2, 3, 4]) fails :unknown_parameter
-  expect blocks.drawn() == []
+  expect drawn(edit blocks) == []
 }
 
 test "a handle for the same value, or for an array of one, is accepted" {
@@ -362,7 +346,7 @@ test "a handle for the same value, or for an array of one, is accepted" {
 
   var blocks = drawn_blocks(layout)
   blocks.set(tint, [1, 2, 3, 4])
-  expect blocks.drawn() == [(:material, 0, 16)]
+  expect drawn(edit blocks) == [(:material, 0, 16)]
 }
 
 test "shaders with different counts share handles for the items that both have" {
@@ -371,7 +355,7 @@ test "shaders with different counts share handles for the items that both have" 
   many = long.add_array("bones", :object, :mat4, 8)
   var short_blocks = drawn_blocks(short), long_blocks = drawn_blocks(long)
   long_blocks.set(few.item(3), [1; 16])
-  expect long_blocks.drawn() == [(:object, 192, 64)]
+  expect drawn(edit long_blocks) == [(:object, 192, 64)]
   expect short_blocks.set(many.item(5), [1; 16]) fails :unknown_parameter
 }
 
@@ -382,7 +366,7 @@ test "a field's handle is accepted whatever the other fields are" {
   var blocks = drawn_blocks(layout)
   expect blocks.set_bytes(lights, [1; 32]) fails :unknown_parameter
   blocks.set(try other.find("lights.color"), [1, 1, 1, 2, 2, 2])
-  expect blocks.drawn() == [(:frame, 0, 28)]
+  expect drawn(edit blocks) == [(:frame, 0, 28)]
 }
 
 test "a field's handle and an array's are shared if they have the same name and position" {
@@ -394,8 +378,8 @@ test "a field's handle and an array's are shared if they have the same name and 
   var field_blocks = drawn_blocks(with_field), array_blocks = drawn_blocks(with_array)
   field_blocks.set(array.item(1), [1, 2, 3])
   array_blocks.set(field.item(1), [1, 2, 3])
-  expect field_blocks.drawn() == [(:frame, 16, 12)]
-  expect array_blocks.drawn() == [(:frame, 32, 12)]
+  expect drawn(edit field_blocks) == [(:frame, 16, 12)]
+  expect drawn(edit array_blocks) == [(:frame, 32, 12)]
 }
 
 test "records whose field names only run together in the same way don't share handles" {
@@ -430,7 +414,7 @@ test "an empty array doesn't move the float after it" {
   expect offset_of(layout, "fog") == 4 and layout.block_size(:frame) == 16
   var blocks = drawn_blocks(layout)
   blocks.set(try layout.find("fog"), [1])
-  expect blocks.drawn() == [(:frame, 4, 4)]
+  expect drawn(edit blocks) == [(:frame, 4, 4)]
 }
 
 test "an empty array keeps its name and position, and can be set to no values" {
@@ -439,7 +423,7 @@ test "an empty array keeps its name and position, and can be set to no values" {
   lights = try layout.find("lights")
   blocks.set(lights, [])
   if has_records { blocks.set(try layout.find("lights.color"), []) }
-  expect blocks.drawn() == []
+  expect drawn(edit blocks) == []
   expect lights.item(0) fails NoSuchItems { .. }
   expect layout.add("lights", :object, :float) fails :duplicate_name("lights")
   expect blocks.set(try lit_layout(has_records, 1).find("fog"), [1]) succeeds
@@ -466,8 +450,8 @@ test "a layout and its handles can be constants" {
   var blocks = Blocks.new(fog_shader, 64)
   blocks.set(fog_density, [2])
   blocks.set(fog_sun, [3])
-  expect blocks.floats(:frame) == [2, 0, 0, 0]
-  expect blocks.floats(:object) == [3, 0, 0, 0]
+  expect floats_in(blocks.bytes(:frame)) == [2, 0, 0, 0]
+  expect floats_in(blocks.bytes(:object)) == [3, 0, 0, 0]
 }
 
 test "each refusal says what was wrong" {

@@ -1,3 +1,5 @@
+import ../tests/helpers { Form }
+
 fn Layout.offsets(self) -> List<Size> { @placements.map(placement => placement.offset) }
 
 test "each value starts at the next offset that's aligned for it" {
@@ -97,7 +99,7 @@ test "a declaration is refused just when it would pass 2^48 bytes, and then chan
   var full = Layout.new(), sparse = Layout.new()
   filled = (1 << 48) - bytes_left.ceil_div(16) * Int(16)
   _ = full.add_array("most", frequency, :vec4, filled / 16)
-  form = each(0..3)
+  form = each(Form.all)
   for name in ["a", "b", "c"] {
     var grown = copy sparse
     grown.declare(name, frequency, shape, form, count % 4)
@@ -113,19 +115,18 @@ test "a declaration is refused just when it would pass 2^48 bytes, and then chan
   }
 }
 
-// Declares a value, an array or an array of records, for a `form` of 0, 1 or 2.
 fn Layout.declare(
   edit self,
   name: Str,
   frequency: Frequency,
   shape: Shape,
-  form: Int,
+  form: Form,
   count: Size,
 ) {
   _ = match form {
-    0 => @add(name, frequency, shape)
-    1 => @add_array(name, frequency, shape, count)
-    else => @add_records(name, frequency, [("x", :float), ("y", shape)], count)
+    :value => @add(name, frequency, shape)
+    :array => @add_array(name, frequency, shape, count)
+    :records => @add_records(name, frequency, [("x", :float), ("y", shape)], count)
   }
 }
 

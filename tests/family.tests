@@ -13,7 +13,7 @@ type Member { blocks: Blocks, model: Model }
 fn Member.snapshot(self) -> Member { Member { blocks: @blocks.snapshot(), model: @model } }
 
 // Each block is 16 bytes, and begins with its add's number.
-fn shader() -> Layout {
+fn numbered_shader() -> Layout {
   var layout = Layout.new()
   for kind in Kind.all { _ = layout.add(kind.name, kind.frequency, :int) }
   layout
@@ -75,7 +75,7 @@ test "related blocks never mix up two ids, and refuse to go back just for what t
 ) {
   var rng = random.new(seed)
   room = 2 + rng.below(6)
-  blocks = Blocks.with_room(shader(), 64, materials: room, objects: room, alignment: 16)
+  blocks = Blocks.with_room(numbered_shader(), 64, materials: room, objects: room, alignment: 16)
   var given = Kind.all.map(kind => blocks.first(kind))
   var original = Member { blocks, model: Model { places: [], removed: Set() } }
   for number, id in given {

@@ -1,33 +1,10 @@
 // Going back to a snapshot, as an editor's undo does.
 import shaderblocks { Blocks, Frequency, GoBackError, Id, Kind, Layout, Parameter, Shape }
-
-fn shader(tint: Shape = :vec4) -> Layout {
-  var layout = Layout.new()
-  _ = layout.add("camera", :frame, :mat4)
-  _ = layout.add("tint", :material, tint)
-  _ = layout.add("model", :object, :mat4)
-  layout
-}
-
-fn handle(name: Str) -> Parameter { shader().find(name) else panic("it was declared") }
-
-const zeros: [F32; 16] = [0; 16]
-const ones: [F32; 16] = [1; 16]
-const twos: [F32; 16] = [2; 16]
-
-// Draws, and returns each upload's buffer, offset and numbers.
-fn drawn(edit blocks: Blocks) -> List<(Frequency, Int, List<F32>)> {
-  var uploads = List<(Frequency, Int, List<F32>)>()
-  blocks.draw_with((upload, bytes) => {
-    uploads.push((upload.frequency, upload.offset, bytes.load_le32s(word => F32.from_bits(word))))
-  })
-
-  uploads
-}
+import ./helpers { drawn_floats, handle, matrix_shader, ones, twos, zeros }
 
 // Blocks that have been drawn with an object A at 64, whose model is ones, and a snapshot of them.
 fn start() -> (Blocks, Id, Blocks) {
-  var blocks = Blocks.with_room(shader(), 64, materials: 2, objects: 4, alignment: 16)
+  var blocks = Blocks.with_room(matrix_shader(), 64, materials: 2, objects: 4, alignment: 16)
   a = blocks.add(:object)
   blocks.set_for(a, handle("model"), ones)
   _ = blocks.draw()
@@ -44,7 +21,7 @@ test "going back uploads nothing if nothing was drawn since the snapshot" {
   var (blocks, a, snapshot) = start()
   if each(false, true) { blocks.set_for(a, handle("model"), twos) }
   blocks.go_back(snapshot)
-  expect drawn(edit blocks) == []
+  expect drawn_floats(edit blocks) == []
 }
 
 test "going back uploads just the numbers that differ, each time" {
@@ -57,7 +34,7 @@ test "going back uploads just the numbers that differ, each time" {
     blocks.set_for(a, handle("model"), model)
     _ = blocks.draw()
     blocks.go_back(snapshot)
-    expect drawn(edit blocks) == [(:frame, 0, [0]), (:object, 112, [1])]
+    expect drawn_floats(edit blocks) == [(:frame, 0, [0]), (:object, 112, [1])]
     expect blocks.offset(a) == 64
   }
 }
@@ -66,15 +43,15 @@ test "an object that was added since is removed for good, and its place keeps it
   var (blocks, _, snapshot) = start()
   b = blocks.add(:object)
   blocks.set_for(b, handle("model"), twos)
-  expect drawn(edit blocks) == [(:object, 128, twos.list())]
+  expect drawn_floats(edit blocks) == [(:object, 128, twos.list())]
   blocks.go_back(snapshot)
   expect blocks.in_use(:object) == 2
   expect blocks.offset(b) fails :unknown_id
-  expect drawn(edit blocks) == []
+  expect drawn_floats(edit blocks) == []
 
   expect blocks.offset(blocks.add(:object)) == 128
   expect blocks.offset(b) fails :unknown_id
-  expect drawn(edit blocks) == [(:object, 128, zeros.list())]
+  expect drawn_floats(edit blocks) == [(:object, 128, zeros.list())]
 }
 
 test "a value that was set just before its place is left free is still uploaded" {
@@ -82,7 +59,7 @@ test "a value that was set just before its place is left free is still uploaded"
   b = blocks.add(:object)
   blocks.set_for(b, handle("model"), twos)
   blocks.go_back(snapshot)
-  expect drawn(edit blocks) == [(:object, 128, twos.list())]
+  expect drawn_floats(edit blocks) == [(:object, 128, twos.list())]
 }
 
 test "the blocks keep a larger room, and its buffer is still sent whole if that was due" {
@@ -93,7 +70,7 @@ test "the blocks keep a larger room, and its buffer is still sent whole if that 
   if is_drawn { _ = blocks.draw() }
   blocks.go_back(snapshot)
   expect blocks.room(:object) == 8
-  expect drawn(edit blocks)
+  expect drawn_floats(edit blocks)
     == if is_drawn { [(:object, 64, ones.list())] } else { [(:object, 0, only_a(8))] }
 }
 
@@ -103,7 +80,7 @@ test "a device that lost its memory is still sent everything" {
   _ = blocks.draw()
   blocks.forget_device()
   blocks.go_back(snapshot)
-  expect drawn(edit blocks)
+  expect drawn_floats(edit blocks)
     == [(:frame, 0, zeros.list()), (:material, 0, copy zeros[..8]), (:object, 0, only_a(4))]
 }
 
@@ -111,8 +88,8 @@ test "a snapshot that was changed is taken as it is now, and is left as it was" 
   var (blocks, _, snapshot) = start()
   snapshot.set(handle("tint"), ones[..4])
   blocks.go_back(snapshot)
-  expect drawn(edit blocks) == [(:material, 0, [1, 1, 1, 1])]
-  expect drawn(edit snapshot) == [
+  expect drawn_floats(edit blocks) == [(:material, 0, [1, 1, 1, 1])]
+  expect drawn_floats(edit snapshot) == [
     (:frame, 0, zeros.list()),
     (:material, 0, [1, 1, 1, 1, 0, 0, 0, 0]),
     (:object, 0, only_a(4)),
@@ -122,15 +99,15 @@ test "a snapshot that was changed is taken as it is now, and is left as it was" 
 test "a snapshot with other declarations, other spacing or more room is refused" {
   var (blocks, a, snapshot) = start()
   blocks.set_for(a, handle("model"), twos)
-  of_ints = Blocks.with_room(shader(tint: :ivec4), 64, 2, 4, 16).snapshot()
+  of_ints = Blocks.with_room(matrix_shader(tint: :ivec4), 64, 2, 4, 16).snapshot()
   expect blocks.go_back(of_ints) fails :different_declarations
-  wider = Blocks.with_room(shader(), 64, 2, 4, 256).snapshot()
+  wider = Blocks.with_room(matrix_shader(), 64, 2, 4, 256).snapshot()
   expect blocks.go_back(wider) fails :different_spacing(:material, 256, 16)
   snapshot.enlarge(:object, 8)
   expect blocks.go_back(snapshot) fails :more_room(:object, 8, 4)
   snapshot.enlarge(:material, 3)
   expect blocks.go_back(snapshot) fails :more_room(:material, 3, 2)
-  expect drawn(edit blocks) == [(:object, 64, twos.list())]
+  expect drawn_floats(edit blocks) == [(:object, 64, twos.list())]
 }
 
 test "a snapshot with an object that the blocks have removed is refused" {
@@ -143,12 +120,12 @@ test "a snapshot with an object that the blocks have removed is refused" {
   expect blocks.go_back(snapshot) fails :removed_id(:object, 64)
   expect blocks.offset(a) fails :unknown_id
   expect blocks.in_use(:object) == if is_place_reused { 2 } else { 1 }
-  expect drawn(edit blocks) == [(:material, 0, [1, 1, 1, 1])]
+  expect drawn_floats(edit blocks) == [(:material, 0, [1, 1, 1, 1])]
 
   // Without that object, the snapshot will do.
   snapshot.remove(a)
   blocks.go_back(snapshot)
-  expect drawn(edit blocks) == [(:material, 0, [0, 0, 0, 0])]
+  expect drawn_floats(edit blocks) == [(:material, 0, [0, 0, 0, 0])]
 }
 
 test "so is one with a material that was removed by going back" {
@@ -169,7 +146,7 @@ test "what's added to a snapshot takes the place of what the blocks added" {
   blocks.go_back(snapshot)
   expect blocks.offset(theirs) == 128
   expect blocks.offset(ours) fails :unknown_id
-  expect drawn(edit blocks) == [(:object, 128, twos.list())]
+  expect drawn_floats(edit blocks) == [(:object, 128, twos.list())]
 
   blocks.remove(theirs)
   expect blocks.go_back(snapshot) fails :removed_id(:object, 128)
@@ -218,12 +195,12 @@ test "any difference in the declarations is refused, even if the buffers are ali
 
 test "a snapshot of other blocks gives its values, but not its room or upload cost" {
   var (blocks, _, _) = start()
-  var other = Blocks.with_room(shader(), 0, materials: 1, objects: 3, alignment: 16)
+  var other = Blocks.with_room(matrix_shader(), 0, materials: 1, objects: 3, alignment: 16)
   for _ in 0..2 { _ = other.add(:object) }
   other.set(handle("tint"), [1, 0, 0, 1])
   blocks.go_back(other.snapshot())
   expect blocks.room(:material) == 2 and blocks.room(:object) == 4 and blocks.in_use(:object) == 3
-  expect drawn(edit blocks) == [(:material, 0, [1, 0, 0, 1]), (:object, 64, zeros.list())]
+  expect drawn_floats(edit blocks) == [(:material, 0, [1, 0, 0, 1]), (:object, 64, zeros.list())]
   expect blocks.offset(blocks.add(:object)) == 192
 }
 
@@ -234,7 +211,7 @@ test "places of no bytes go back at once, whatever their room and alignment" {
   kind = each(Kind.all)
   (ours, theirs) = (blocks.add(kind), snapshot.add(kind))
   blocks.go_back(snapshot)
-  expect blocks.offset(theirs) == 0 and drawn(edit blocks) == []
+  expect blocks.offset(theirs) == 0 and drawn_floats(edit blocks) == []
   expect blocks.offset(ours) fails :unknown_id
 }
 

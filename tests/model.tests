@@ -3,8 +3,7 @@
 import random
 import shaderblocks { Blocks, Field, Frequency, Full, Id, Kind, Layout, Parameter, Shape, Upload }
 import ../src/plain
-
-type Form = value | array | records
+import ./helpers { DeviceBusy, Form }
 
 data Declared {
   name: Text,
@@ -203,8 +202,6 @@ fn check_draw(edit blocks: Blocks, edit device: Device, buffers: [List<u8>], upl
     expect device.memory[at] == blocks.bytes(frequency)
   }
 }
-
-data DeviceBusy {}
 
 // Draws on a device that garbles and fails the upload after the first `good` ones.
 fn draw_badly(edit blocks: Blocks, edit device: Device, good: Int) {

@@ -1,55 +1,41 @@
 // Materials and objects that each have their own place on the device.
 import random
 import shaderblocks { Blocks, Frequency, Full, Id, IdError, Kind, Layout, Parameter, RoomError }
-
-// Its blocks have 64, 32 and 64 bytes.
-fn shader() -> Layout {
-  var layout = Layout.new()
-  _ = layout.add("camera", :frame, :mat4)
-  _ = layout.add("tint", :material, :vec4)
-  _ = layout.add("gloss", :material, :float)
-  _ = layout.add("model", :object, :mat4)
-  layout
-}
-
-// Draws, and returns each upload's buffer, offset and size.
-fn drawn(edit blocks: Blocks) -> List<(Frequency, Int, Int)> {
-  blocks.draw().map(upload => (upload.frequency, Int(upload.offset), Int(upload.size)))
-}
+import ./helpers { DeviceBusy, drawn, expect_unknown, glossy_shader, handle, ones, twos }
 
 fn buffer_sizes(blocks: Blocks) -> List<Int> {
   Frequency.all.map(frequency => Int(blocks.buffer_size(frequency)))
 }
 
 test "places are spaced by the alignment, and the first draw uploads each buffer whole" {
-  var blocks = Blocks.with_room(shader(), 64, materials: 3, objects: 4, alignment: 256)
+  var blocks = Blocks.with_room(glossy_shader(), 64, materials: 3, objects: 4, alignment: 256)
   expect buffer_sizes(blocks) == [64, 768, 1024]
   expect Frequency.all.map(frequency => blocks.room(frequency)) == [1, 3, 4]
   expect drawn(edit blocks) == [(:frame, 0, 64), (:material, 0, 768), (:object, 0, 1024)]
 }
 
 test "blocks that are made without a room have one place in each buffer" {
-  blocks = Blocks.new(shader(), 64)
+  blocks = Blocks.new(glossy_shader(), 64)
   expect buffer_sizes(blocks) == [64, 32, 64]
   expect Frequency.all.all(frequency => blocks.room(frequency) == 1)
 }
 
 test "an alignment has to be a power of two that's at least 16" {
   alignment = each(8, 48, 1, 0, -16, 17, Int.min_value(), Int.max_value())
-  expect Blocks.with_room(shader(), 64, 3, 4, alignment) fails :bad_alignment(alignment)
+  expect Blocks.with_room(glossy_shader(), 64, 3, 4, alignment) fails :bad_alignment(alignment)
 }
 
 test "a room has to be at least 1" {
   room = each(0, -1, Int.min_value())
-  expect Blocks.with_room(shader(), 64, 3, room, 16) fails :too_small(room, 1)
-  expect Blocks.with_room(shader(), 64, room, 4, 16) fails :too_small(room, 1)
+  expect Blocks.with_room(glossy_shader(), 64, 3, room, 16) fails :too_small(room, 1)
+  expect Blocks.with_room(glossy_shader(), 64, room, 4, 16) fails :too_small(room, 1)
 }
 
 test "a buffer that's too large to address is refused" {
   room = each((1 << 43) + 1, 1 << 56, 1 << 59, Int.max_value())
-  expect Blocks.with_room(shader(), 64, room, 1, 16) fails :too_large(room)
-  expect Blocks.with_room(shader(), 64, 1, room, 16) fails :too_large(room)
-  expect Blocks.with_room(shader(), 64, 1, 1, 1 << 62) fails :too_large(1)
+  expect Blocks.with_room(glossy_shader(), 64, room, 1, 16) fails :too_large(room)
+  expect Blocks.with_room(glossy_shader(), 64, 1, room, 16) fails :too_large(room)
+  expect Blocks.with_room(glossy_shader(), 64, 1, 1, 1 << 62) fails :too_large(1)
 }
 
 test "places of no bytes can have any room and alignment" {
@@ -68,7 +54,7 @@ test "each refusal of a room says what was wrong" {
 }
 
 test "each object that's added takes the next place, until they're all in use" {
-  var blocks = Blocks.with_room(shader(), 64, materials: 3, objects: 4, alignment: 256)
+  var blocks = Blocks.with_room(glossy_shader(), 64, materials: 3, objects: 4, alignment: 256)
   expect Frequency.all.all(frequency => blocks.in_use(frequency) == 1)
   expect blocks.offset(blocks.first(each(Kind.all))) == 0
   objects = List.filled_by(3, _ => blocks.add(:object))
@@ -79,20 +65,20 @@ test "each object that's added takes the next place, until they're all in use" {
 }
 
 test "blocks that are made without a room are full" {
-  var blocks = Blocks.new(shader(), 64)
+  var blocks = Blocks.new(glossy_shader(), 64)
   kind = each(Kind.all)
   expect blocks.add(kind) fails Full { kind, room: 1 }
 }
 
 test "an id can be a key" {
-  var blocks = Blocks.with_room(shader(), 64, materials: 2, objects: 2, alignment: 16)
+  var blocks = Blocks.with_room(glossy_shader(), 64, materials: 2, objects: 2, alignment: 16)
   ids = [blocks.first(:object), blocks.first(:object), blocks.add(:object), blocks.add(:material)]
   expect Set<Id>.of(ids).size == 3
 }
 
 test "an id for a place that other blocks have is refused" {
-  var other = Blocks.with_room(shader(), 64, materials: 1, objects: 2, alignment: 16)
-  expect Blocks.new(shader(), 64).offset(other.add(:object)) fails :unknown_id
+  var other = Blocks.with_room(glossy_shader(), 64, materials: 1, objects: 2, alignment: 16)
+  expect Blocks.new(glossy_shader(), 64).offset(other.add(:object)) fails :unknown_id
 }
 
 test "each refusal of an id says what was wrong" {
@@ -103,17 +89,12 @@ test "each refusal of an id says what was wrong" {
     == "tint is set for each material, not for each object"
 }
 
-fn handle(name: Str) -> Parameter { shader().find(name) else panic("it was declared") }
-
-const ones: [F32; 16] = [1; 16]
-const twos: [F32; 16] = [2; 16]
-
 // The materials M and N, and the objects A, B and C.
 data Scene { m: Id, n: Id, a: Id, b: Id, c: Id }
 
 // Blocks with room for four of each kind, which were drawn once before the scene was added.
 fn with_scene(upload_cost: Size = 64, alignment: Int = 16) -> (Blocks, Scene) {
-  var blocks = Blocks.with_room(shader(), upload_cost, materials: 4, objects: 4, alignment)
+  var blocks = Blocks.with_room(glossy_shader(), upload_cost, materials: 4, objects: 4, alignment)
   _ = blocks.draw()
   (m, n) = (blocks.add(:material), blocks.add(:material))
   (a, b, c) = (blocks.add(:object), blocks.add(:object), blocks.add(:object))
@@ -197,7 +178,7 @@ test "each setter takes an id with a field, some items or an empty array" {
 fn translation(x: F32) -> [F32; 16] { [1, 0, 0, 0, 0, 1, 0, 0, 0, 0, 1, 0, x, 0, 0, 1] }
 
 test "a still scene costs one upload of 4 bytes when the camera moves, in any order" {
-  var blocks = Blocks.with_room(shader(), 64, materials: 20, objects: 500, alignment: 16)
+  var blocks = Blocks.with_room(glossy_shader(), 64, materials: 20, objects: 500, alignment: 16)
   materials = [blocks.first(:material)] + List.filled_by(19, _ => blocks.add(:material))
   objects = [blocks.first(:object)] + List.filled_by(499, _ => blocks.add(:object))
   (tint, gloss, model) = (handle("tint"), handle("gloss"), handle("model"))
@@ -216,15 +197,6 @@ test "a still scene costs one upload of 4 bytes when the camera moves, in any or
     if frame > 1 { expect uploads == [(:frame, 48, 4)] }
     rng.shuffle(edit order)
   }
-}
-
-fn expect_unknown(edit blocks: Blocks, id: Id) {
-  model = handle("model")
-  expect blocks.set_for(id, model, twos) fails :unknown_id
-  expect blocks.set_ints_for(id, model, [2; 16]) fails :unknown_id
-  expect blocks.set_bytes_for(id, model, [2; 64]) fails :unknown_id
-  expect blocks.offset(id) fails :unknown_id
-  expect blocks.remove(id) fails :unknown_id
 }
 
 test "a new object takes the lowest free place and starts as zeros, and the old id stays unknown" {
@@ -273,8 +245,6 @@ test "places of no bytes can be added, removed and filled" {
   expect blocks.offset(removed) fails :unknown_id
   expect (blocks.add(kind) succeeds) == (kind == :object)
 }
-
-data DeviceBusy {}
 
 test "a snapshot has the same places and ids, and then goes its own way" {
   var (original, scene) = with_scene()
@@ -339,7 +309,7 @@ test "an enlarged buffer keeps its ids and values, and is sent whole" {
 }
 
 test "blocks that are made without a room can be enlarged, with changes still to draw" {
-  var blocks = Blocks.new(shader(), 64)
+  var blocks = Blocks.new(glossy_shader(), 64)
   _ = blocks.draw()
   blocks.set(handle("gloss"), [1])
   blocks.enlarge(:material, 2)

@@ -1,29 +1,10 @@
 // Related blocks, which are an original and all that descend from it by snapshots.
 import shaderblocks { Blocks, Frequency, Id, Layout, Parameter }
-
-fn shader() -> Layout {
-  var layout = Layout.new()
-  _ = layout.add("time", :frame, :float)
-  _ = layout.add("tint", :material, :vec4)
-  _ = layout.add("x", :object, :float)
-  layout
-}
-
-fn handle(name: Str) -> Parameter { shader().find(name) else panic("it was declared") }
-
-// Draws, and returns each upload's buffer, offset and numbers.
-fn drawn(edit blocks: Blocks) -> List<(Frequency, Int, List<F32>)> {
-  var uploads = List<(Frequency, Int, List<F32>)>()
-  blocks.draw_with((upload, bytes) => {
-    uploads.push((upload.frequency, upload.offset, bytes.load_le32s(word => F32.from_bits(word))))
-  })
-
-  uploads
-}
+import ./helpers { drawn_floats, expect_unknown, handle, small_shader }
 
 // New blocks that have been drawn once. Their buffers have 16, 32 and 64 bytes.
 fn start() -> Blocks {
-  var blocks = Blocks.with_room(shader(), 64, materials: 2, objects: 4, alignment: 16)
+  var blocks = Blocks.with_room(small_shader(), 64, materials: 2, objects: 4, alignment: 16)
   _ = blocks.draw()
   blocks
 }
@@ -32,12 +13,6 @@ fn add_object(edit blocks: Blocks, x: F32) -> Id {
   id = blocks.add(:object)
   blocks.set_for(id, handle("x"), [x])
   id
-}
-
-fn expect_unknown(edit blocks: Blocks, id: Id) {
-  expect blocks.set_for(id, handle("x"), [3]) fails :unknown_id
-  expect blocks.offset(id) fails :unknown_id
-  expect blocks.remove(id) fails :unknown_id
 }
 
 test "a removed id isn't given again after the blocks are replaced with an earlier snapshot" {
@@ -62,7 +37,7 @@ test "blocks that were replaced can go back to an object that they never had" {
   blocks.go_back(s1)
   expect blocks.offset(a) == 16
   expect_unknown(edit blocks, b)
-  expect drawn(edit blocks) == [(:object, 16, [5])]
+  expect drawn_floats(edit blocks) == [(:object, 16, [5])]
 }
 
 test "objects that are added to two snapshots are told apart" {
@@ -70,10 +45,10 @@ test "objects that are added to two snapshots are told apart" {
   (p, q) = (add_object(edit s1, 5), add_object(edit s2, 7))
   expect s1.offset(p) == 16 and s2.offset(q) == 16 and p != q
   blocks.go_back(s1)
-  expect drawn(edit blocks) == [(:object, 16, [5])]
+  expect drawn_floats(edit blocks) == [(:object, 16, [5])]
   blocks.go_back(s2)
   expect_unknown(edit blocks, p)
-  expect drawn(edit blocks) == [(:object, 16, [7])]
+  expect drawn_floats(edit blocks) == [(:object, 16, [7])]
   expect blocks.go_back(s1) fails :removed_id(:object, 16)
 }
 
@@ -100,7 +75,7 @@ test "an object that's added to a snapshot's snapshot, or beside one, is told fr
   if each(false, true) { blocks.remove(a) }
   blocks.go_back(d)
   expect_unknown(edit blocks, a)
-  expect drawn(edit blocks) == [(:object, 16, [7])]
+  expect drawn_floats(edit blocks) == [(:object, 16, [7])]
 }
 
 test "going back isn't refused for an object that the blocks never had" {
@@ -151,10 +126,10 @@ test "a redo that swaps the blocks back and forgets the device uploads everythin
   blocks.set(handle("time"), [1])
   _ = blocks.draw()
   swap(edit blocks, edit s)
-  expect drawn(edit blocks) == whole_at(0)
+  expect drawn_floats(edit blocks) == whole_at(0)
   swap(edit blocks, edit s)
   blocks.forget_device()
-  expect drawn(edit blocks) == whole_at(1)
+  expect drawn_floats(edit blocks) == whole_at(1)
 }
 
 // All three buffers, which are zeros but for the time.
