@@ -1,7 +1,159 @@
-// Tries every handle of a random shader on a variant of that shader, and compares the answers with
-// the rule for sharing handles.
+// Which handles blocks accept, whichever layout they came from.
 import random
 import shaderblocks { Blocks, Field, Frequency, Layout, Parameter, Shape }
+import ./helpers { drawn, drawn_blocks, floats_in }
+
+test "a parameter of another shader, or one that was declared too late, is refused" {
+  var layout = Layout.new(), other = Layout.new()
+  _ = layout.add("tint", :material, :vec3)
+  glow = other.add("glow", :material, :vec3)
+  var blocks = Blocks.new(layout, 64)
+  late = layout.add("late", :material, :vec3)
+  expect blocks.set(each(glow, late), [1, 2, 3]) fails :unknown_parameter
+}
+
+test "a handle from another layout works only if its position is the same here" {
+  var layout = Layout.new(), other = Layout.new()
+  for name in ["tint", "glow", "fog"] { _ = layout.add(name, :material, :float) }
+  tint = other.add("tint", :material, :float)
+  fog = other.add("fog", :material, :float)
+  var blocks = Blocks.new(layout, 64)
+  expect blocks.set(fog, [2]) fails :unknown_parameter
+  blocks.set(tint, [1])
+  expect floats_in(blocks.bytes(:material)) == [1, 0, 0, 0]
+}
+
+test "a handle from another layout is refused even if the two names have the same hash" {
+  // These names collide under 64-bit FNV-1a.
+  var layout = Layout.new(), other = Layout.new()
+  _ = layout.add("hsgAsfhcDjyjp", :frame, :float)
+  stranger = other.add("EmsjoswzjCema", :frame, :float)
+  var blocks = Blocks.new(layout, 64)
+  expect blocks.set(each(stranger, stranger.item(0)), [1]) fails :unknown_parameter
+  expect floats_in(blocks.bytes(:frame)) == [0, 0, 0, 0]
+}
+
+test "a handle for a longer array of the same name can't write past this one" {
+  var layout = Layout.new(), other = Layout.new()
+  _ = layout.add_array("weights", :object, :float, 2)
+  _ = layout.add("after", :object, :float)
+  longer = other.add_array("weights", :object, :float, 3)
+  var blocks = Blocks.new(layout, 64)
+  expect blocks.set(longer.item(2), [1]) fails :unknown_parameter
+}
+
+test "a handle for records whose fields were reordered is refused, and changes nothing" {
+  var layout = Layout.new(), other = Layout.new()
+  lights = other.add_records("lights", :frame, [("radius", :float), ("color", :vec3)], 2)
+  _ = layout.add_records("lights", :frame, [("color", :vec3), ("radius", :float)], 2)
+  var blocks = drawn_blocks(layout)
+  expect blocks.set(lights.item(0), [10, 1, 0.5, 0]) fails :unknown_parameter
+  expect blocks.set_bytes(lights.item(0), [1; 16]) fails :unknown_parameter
+  expect drawn(edit blocks) == []
+}
+
+test "a handle for reordered fields is refused even if their shapes are the same" {
+  var layout = Layout.new(), other = Layout.new()
+  lights = other.add_records("lights", :frame, [("position", :vec3), ("color", :vec3)], 2)
+  _ = layout.add_records("lights", :frame, [("color", :vec3), ("position", :vec3)], 2)
+  var blocks = drawn_blocks(layout)
+  expect blocks.set(lights.item(0), [1, 2, 3, 4, 5, 6]) fails :unknown_parameter
+}
+
+test "a handle for another shape, another frequency or a record of one field is refused" {
+  var layout = Layout.new(), other = Layout.new()
+  _ = layout.add("tint", :material, :vec4)
+  tint = match each(0..4) {
+    0 => other.add("tint", :material, :mat2)
+    1 => other.add("tint", :material, :ivec4)
+    2 => other.add("tint", :object, :vec4)
+    else => other.add_records("tint", :material, [(each("value", "tint", ""), :vec4)], 1)
+  }
+
+  var blocks = drawn_blocks(layout)
+  expect blocks.set_bytes(tint, [1; 16]) fails :unknown_parameter
+  expect blocks.set(tint, [1, 2, 3, 4]) fails :unknown_parameter
+  expect blocks.set_ints(tint, [1, 2, 3, 4]) fails :unknown_parameter
+  expect drawn(edit blocks) == []
+}
+
+test "a handle for the same value, or for an array of one, is accepted" {
+  var layout = Layout.new(), other = Layout.new()
+  _ = layout.add("tint", :material, :vec4)
+  tint = if each(true, false) {
+    other.add("tint", :material, :vec4)
+  } else {
+    other.add_array("tint", :material, :vec4, 1)
+  }
+
+  var blocks = drawn_blocks(layout)
+  blocks.set(tint, [1, 2, 3, 4])
+  expect drawn(edit blocks) == [(:material, 0, 16)]
+}
+
+test "shaders with different counts share handles for the items that both have" {
+  var short = Layout.new(), long = Layout.new()
+  few = short.add_array("bones", :object, :mat4, 4)
+  many = long.add_array("bones", :object, :mat4, 8)
+  var short_blocks = drawn_blocks(short), long_blocks = drawn_blocks(long)
+  long_blocks.set(few.item(3), [1; 16])
+  expect drawn(edit long_blocks) == [(:object, 192, 64)]
+  expect short_blocks.set(many.item(5), [1; 16]) fails :unknown_parameter
+}
+
+test "a field's handle is accepted whatever the other fields are" {
+  var layout = Layout.new(), other = Layout.new()
+  lights = other.add_records("lights", :frame, [("color", :vec3), ("radius", :float)], 2)
+  _ = layout.add_records("lights", :frame, [("color", :vec3), ("kind", :int)], 2)
+  var blocks = drawn_blocks(layout)
+  expect blocks.set_bytes(lights, [1; 32]) fails :unknown_parameter
+  blocks.set(try other.find("lights.color"), [1, 1, 1, 2, 2, 2])
+  expect drawn(edit blocks) == [(:frame, 0, 28)]
+}
+
+test "a field's handle and an array's are shared if they have the same name and position" {
+  var with_field = Layout.new(), with_array = Layout.new()
+  _ = with_field.add_records("lights", :frame, [("color", :vec3)], 2)
+  field = try with_field.find("lights.color")
+  _ = with_array.add("time", :frame, :float)
+  array = with_array.add_array("lights.color", :frame, :vec3, 2)
+  var field_blocks = drawn_blocks(with_field), array_blocks = drawn_blocks(with_array)
+  field_blocks.set(array.item(1), [1, 2, 3])
+  array_blocks.set(field.item(1), [1, 2, 3])
+  expect drawn(edit field_blocks) == [(:frame, 16, 12)]
+  expect drawn(edit array_blocks) == [(:frame, 32, 12)]
+}
+
+test "records whose field names only run together in the same way don't share handles" {
+  between = each("", ".", ":", " ", ":float ", "\0", "ÿ\0")
+  var layout = Layout.new(), other = Layout.new()
+  _ = layout.add_records("sun", :frame, [("a{between}b", :float), ("c", :float)], 1)
+  sun = other.add_records("sun", :frame, [("a", :float), ("b{between}c", :float)], 1)
+  var blocks = drawn_blocks(layout)
+  expect blocks.set(sun, [1, 2]) fails :unknown_parameter
+}
+
+fn fog_layout() -> Layout {
+  var layout = Layout.new()
+  _ = layout.add("fog", :frame, :float) catch _ { panic("the layout is empty") }
+  _ = layout.add_records("sun", :object, [("size", :float)], 1) catch _ { panic("the name is new") }
+  layout
+}
+
+const fog_shader: Layout = fog_layout()
+const fog_density: Parameter = fog_shader.find("fog") else panic("it was declared")
+const fog_sun: Parameter = fog_shader.find("sun") else panic("it was declared")
+
+test "a layout and its handles can be constants" {
+  var blocks = Blocks.new(fog_shader, 64)
+  blocks.set(fog_density, [2])
+  blocks.set(fog_sun, [3])
+  expect floats_in(blocks.bytes(:frame)) == [2, 0, 0, 0]
+  expect floats_in(blocks.bytes(:object)) == [3, 0, 0, 0]
+}
+
+// The rest of this file tries every handle of a random shader on a variant of that shader, and
+// compares the answers with the rule for sharing handles.
 
 type Item = plain(Shape) | record(List<(Text, Shape)>)
 
