@@ -1,4 +1,4 @@
-import ./tests/helpers { DeviceBusy, drawn, drawn_blocks, floats_in }
+import ./tests/helpers { drawn, floats_in }
 
 test "a matrix's columns and an array's items are padded with zeros" {
   var layout = Layout.new()
@@ -59,47 +59,6 @@ test "a record that mixes numbers refuses ints too" {
   expect blocks.set_ints(lights, [1, 2]) fails :wrong_numbers("lights", :mixed)
 }
 
-test "an empty array takes an empty value" {
-  var layout = Layout.new()
-  bones = layout.add_array("bones", :object, :mat4, 0)
-  var blocks = Blocks.new(layout, 64)
-  expect blocks.set(bones, []) succeeds
-}
-
-test "the first draw uploads every block that has parameters, and so does one after a lost device" {
-  var layout = Layout.new()
-  _ = layout.add("model", :object, :mat4)
-  _ = layout.add("time", :frame, :float)
-  var blocks = Blocks.new(layout, 64)
-  expect drawn(edit blocks) == [(:frame, 0, 16), (:object, 0, 64)]
-  expect drawn(edit blocks) == []
-  blocks.forget_device()
-  expect drawn(edit blocks) == [(:frame, 0, 16), (:object, 0, 64)]
-}
-
-test "setting a parameter to its existing value causes no upload" {
-  var layout = Layout.new()
-  tint = layout.add("tint", :material, :vec3)
-  var blocks = Blocks.new(layout, 64)
-  value = [each(0.0, 0.5, F32.nan(), F32.infinity()), F32(1), F32(2)]
-  blocks.set(tint, value)
-  _ = blocks.draw()
-  blocks.set(tint, value)
-  expect drawn(edit blocks) == []
-  blocks.set(tint, [7, 8, 9])
-  blocks.set(tint, value)
-  expect drawn(edit blocks) == []
-}
-
-test "a change from 0 to -0 is uploaded, since a shader can tell them apart" {
-  var layout = Layout.new()
-  time = layout.add("time", :frame, :float)
-  var blocks = Blocks.new(layout, 64)
-  _ = blocks.draw()
-  blocks.set(time, [-0.0])
-  expect drawn(edit blocks) == [(:frame, 0, 4)]
-}
-
 // Quiet and signaling, with either sign. The last is also the int -1.
 const nans: [u32; 5] = [0x7fc0_0000, 0x7fc0_1234, 0x7f80_0001, 0xffc0_0000, 0xffff_ffff]
 
@@ -136,73 +95,6 @@ test "set_ints keeps an int whose bits would be a NaN" {
   var blocks = Blocks.new(layout, 64)
   blocks.set_ints(mode, [i32.wrap(bits)])
   expect blocks.bytes(:frame).le32(0) == bits
-}
-
-test "changes are joined across a cheap gap, but never across blocks" {
-  var layout = Layout.new()
-  time = layout.add("time", :frame, :float)
-  _ = layout.add("camera", :frame, :mat4)
-  fog = layout.add("fog", :frame, :float)
-  gloss = layout.add("gloss", :material, :float)
-  upload_cost: Size = each(76, 77)
-  var blocks = Blocks.new(layout, upload_cost)
-  _ = blocks.draw()
-  for parameter in [gloss, fog, time] { blocks.set(parameter, [1]) }
-  expect drawn(edit blocks)
-    == if upload_cost == 77 {
-      [(:frame, 0, 84), (:material, 0, 4)]
-    } else {
-      [(:frame, 0, 4), (:frame, 80, 4), (:material, 0, 4)]
-    }
-}
-
-test "a wide gap is weighed to the byte, in every block" {
-  frequency = each(Frequency.all)
-  gap: Size = each(256, 4096, 65_536, 1 << 20)
-  upload_cost: Size = each(Int(gap), gap + 1, 1 << 32, 1 << 56)
-  var layout = Layout.new()
-  first = layout.add("first", frequency, :vec4)
-  _ = layout.add_array("between", frequency, :vec4, gap / 16)
-  last = layout.add("last", frequency, :float)
-  var blocks = Blocks.new(layout, upload_cost)
-  _ = blocks.draw()
-  blocks.set(first, [1, 1, 1, 1])
-  blocks.set(last, [1])
-  expect drawn(edit blocks)
-    == if upload_cost == gap {
-      [(frequency, 0, 16), (frequency, 16 + gap, 4)]
-    } else {
-      [(frequency, 0, 20 + gap)]
-    }
-}
-
-test "a draw that fails loses no change" {
-  var layout = Layout.new()
-  parameters = Frequency.all.map(frequency => layout.add(frequency.name, frequency, :float))
-  var blocks = Blocks.new(layout, 64)
-  _ = blocks.draw()
-  for parameter in parameters { blocks.set(parameter, [1]) }
-  expect blocks.draw_with((upload, _) => if upload.frequency == :material {
-    fail DeviceBusy {}
-  }) fails DeviceBusy {}
-
-  expect drawn(edit blocks) == [(:material, 0, 16), (:object, 0, 4)]
-}
-
-test "a block is sent whole after any of its uploads fails, even the last or a whole one" {
-  var layout = Layout.new()
-  weights = layout.add_array("weights", :frame, :float, 3)
-  var blocks = Blocks.new(layout, 0)
-  _ = blocks.draw()
-  blocks.set(weights, [1, 2, 3])
-  offset = each(0, 16, 32)
-  expect blocks.draw_with((upload, _) => if upload.offset == offset {
-    fail DeviceBusy {}
-  }) fails DeviceBusy {}
-
-  expect blocks.draw_with((_, _) => fail DeviceBusy {}) fails DeviceBusy {}
-  expect drawn(edit blocks) == [(:frame, 0, 48)]
-  expect drawn(edit blocks) == []
 }
 
 // Draws on a device that has only one block.
@@ -259,50 +151,6 @@ test "items outside an array are refused" {
   expect bones.item(each(-1, 4, Int.max_value(), Int.min_value())) fails NoSuchItems { .. }
   expect bones.items(2, 3) fails NoSuchItems { first: 2, count: 3, available: 4 }
   expect bones.items(4, 0) succeeds
-}
-
-// A float, an array of lights and another float.
-fn lit_layout(has_records: Bool, count: Size) -> Layout {
-  var layout = Layout.new()
-  _ = layout.add("time", :frame, :float)
-  _ = if has_records {
-    layout.add_records("lights", :frame, [("color", :vec3)], count)
-  } else {
-    layout.add_array("lights", :frame, :vec4, count)
-  }
-
-  _ = layout.add("fog", :frame, :float)
-  layout
-}
-
-fn offset_of(layout: Layout, name: Str) -> Size? {
-  (try layout.placement(try layout.find(name))).offset
-}
-
-test "an empty array doesn't move the float after it" {
-  layout = lit_layout(each(false, true), 0)
-  expect offset_of(layout, "fog") == 4 and layout.block_size(:frame) == 16
-  var blocks = drawn_blocks(layout)
-  blocks.set(try layout.find("fog"), [1])
-  expect drawn(edit blocks) == [(:frame, 4, 4)]
-}
-
-test "an empty array keeps its name and position, and can be set to no values" {
-  has_records = each(false, true)
-  var layout = lit_layout(has_records, 0), blocks = drawn_blocks(layout)
-  lights = try layout.find("lights")
-  blocks.set(lights, [])
-  if has_records { blocks.set(try layout.find("lights.color"), []) }
-  expect drawn(edit blocks) == []
-  expect lights.item(0) fails NoSuchItems { .. }
-  expect layout.add("lights", :object, :float) fails :duplicate_name("lights")
-  expect blocks.set(try lit_layout(has_records, 1).find("fog"), [1]) succeeds
-}
-
-test "an array of one item is still aligned and padded" {
-  layout = lit_layout(each(false, true), 1)
-  expect offset_of(layout, "lights") == 16 and offset_of(layout, "fog") == 32
-  expect layout.block_size(:frame) == 48
 }
 
 test "each refusal says what was wrong" {

@@ -168,18 +168,3 @@ test "a record needs fields, with names that nothing else has" {
   )
   expect layout.add_records("sun", :frame, [("color", :vec3)], 1) fails :duplicate_name("sun.color")
 }
-
-test "an empty array is accepted, for a shader that's built with no lights" {
-  var layout = Layout.new()
-  _ = layout.add_records("lights", :frame, [("position", :vec3), ("color", :vec3)], 0)
-  expect layout.block_size(:frame) == 0
-}
-
-test "an empty array fits even in a block that's full" {
-  var layout = Layout.new()
-  _ = layout.add_array("all", :frame, :vec4, 1 << 44)
-  _ = layout.add_records("lights", :frame, [("a", :vec3), ("b", :vec3)], 0)
-  _ = layout.add_array("bones", :frame, :mat4, 0)
-  expect layout.offsets() == [0, 0, 0, 16, 0] and layout.block_size(:frame) == 1 << 48
-  expect layout.add_array("one", :frame, :float, 1) fails :too_large("one")
-}

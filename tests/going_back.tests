@@ -1,5 +1,5 @@
 // Going back to a snapshot, as an editor's undo does.
-import shaderblocks { Blocks, Frequency, GoBackError, Id, Kind, Layout, Parameter, Shape }
+import shaderblocks { Blocks, GoBackError, Id, Kind, Layout }
 import ./helpers { drawn_floats, handle, matrix_shader, ones, twos, zeros }
 
 // Blocks that have been drawn with an object A at 64, whose model is ones, and a snapshot of them.

@@ -1,6 +1,6 @@
 // Materials and objects that each have their own place on the device.
 import random
-import shaderblocks { Blocks, Frequency, Full, Id, IdError, Kind, Layout, Parameter, RoomError }
+import shaderblocks { Blocks, Frequency, Full, Id, IdError, Kind, Layout, RoomError }
 import ./helpers { DeviceBusy, drawn, expect_unknown, glossy_shader, handle, ones, twos }
 
 fn buffer_sizes(blocks: Blocks) -> List<Int> {

@@ -1,5 +1,5 @@
 // Related blocks, which are an original and all that descend from it by snapshots.
-import shaderblocks { Blocks, Frequency, Id, Layout, Parameter }
+import shaderblocks { Blocks, Frequency, Id }
 import ./helpers { drawn_floats, expect_unknown, handle, small_shader }
 
 // New blocks that have been drawn once. Their buffers have 16, 32 and 64 bytes.
