@@ -168,3 +168,10 @@ test "a record needs fields, with names that nothing else has" {
   )
   expect layout.add_records("sun", :frame, [("color", :vec3)], 1) fails :duplicate_name("sun.color")
 }
+
+test "each refusal of a declaration says what was wrong" {
+  expect "{DeclarationError.no_fields("sun")}" == "sun is a record with no fields"
+  expect "{DeclarationError.too_large("bones")}"
+    == "bones would make its block larger than memory can address"
+  expect "{DeclarationError.duplicate_name("tint")}" == "tint is declared twice"
+}

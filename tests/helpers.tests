@@ -45,6 +45,26 @@ pub fn drawn_blocks(take layout: Layout) -> Blocks {
   blocks
 }
 
+// Blocks for the small shader that have been drawn once. Their buffers have 16, 32 and 64 bytes.
+pub fn small_blocks() -> Blocks {
+  var blocks = Blocks.with_room(small_shader(), 64, materials: 2, objects: 4, alignment: 16)
+  _ = blocks.draw()
+  blocks
+}
+
+// The materials M and N, and the objects A, B and C.
+pub data Scene { m: Id, n: Id, a: Id, b: Id, c: Id }
+
+// Blocks for the glossy shader, with room for four of each kind. They were drawn once before the
+// scene was added.
+pub fn with_scene(upload_cost: Size = 64, alignment: Int = 16) -> (Blocks, Scene) {
+  var blocks = Blocks.with_room(glossy_shader(), upload_cost, materials: 4, objects: 4, alignment)
+  _ = blocks.draw()
+  (m, n) = (blocks.add(:material), blocks.add(:material))
+  (a, b, c) = (blocks.add(:object), blocks.add(:object), blocks.add(:object))
+  (blocks, Scene { m, n, a, b, c })
+}
+
 // Draws by `draw`, and returns each upload's buffer, offset and size.
 pub fn drawn(edit blocks: Blocks) -> List<(Frequency, Int, Int)> {
   blocks.draw().map(upload => (upload.frequency, Int(upload.offset), Int(upload.size)))
@@ -75,4 +95,11 @@ pub fn expect_unknown(edit blocks: Blocks, id: Id) {
   expect blocks.set_bytes_for(id, parameter, List.filled(4 * words, u8(2))) fails :unknown_id
   expect blocks.offset(id) fails :unknown_id
   expect blocks.remove(id) fails :unknown_id
+}
+
+// A buffer of zeros, but for one matrix of ones.
+pub fn ones_at(offset: Size, size: Size) -> List<u8> {
+  var bytes = List.filled(size, u8(0))
+  for at in offset..offset + 64 by 4 { bytes.store_le32(at, F32(1).bits()) }
+  bytes
 }

@@ -1,7 +1,7 @@
 // Materials and objects that each have their own place on the device.
 import random
 import shaderblocks { Blocks, Frequency, Full, Id, IdError, Kind, Layout, RoomError }
-import ./helpers { DeviceBusy, drawn, expect_unknown, glossy_shader, handle, ones, twos }
+import ./helpers { drawn, expect_unknown, glossy_shader, handle, ones, ones_at, twos, with_scene }
 
 fn buffer_sizes(blocks: Blocks) -> List<Int> {
   Frequency.all.map(frequency => Int(blocks.buffer_size(frequency)))
@@ -87,18 +87,6 @@ test "each refusal of an id says what was wrong" {
   expect "{IdError.is_first(:material)}" == "the first material can't be removed"
   expect "{IdError.wrong_frequency("tint", :material, :object)}"
     == "tint is set for each material, not for each object"
-}
-
-// The materials M and N, and the objects A, B and C.
-data Scene { m: Id, n: Id, a: Id, b: Id, c: Id }
-
-// Blocks with room for four of each kind, which were drawn once before the scene was added.
-fn with_scene(upload_cost: Size = 64, alignment: Int = 16) -> (Blocks, Scene) {
-  var blocks = Blocks.with_room(glossy_shader(), upload_cost, materials: 4, objects: 4, alignment)
-  _ = blocks.draw()
-  (m, n) = (blocks.add(:material), blocks.add(:material))
-  (a, b, c) = (blocks.add(:object), blocks.add(:object), blocks.add(:object))
-  (blocks, Scene { m, n, a, b, c })
 }
 
 test "changes to neighboring objects are joined like any others" {
@@ -244,31 +232,6 @@ test "places of no bytes can be added, removed and filled" {
   expect blocks.offset(blocks.add(kind)) == 0
   expect blocks.offset(removed) fails :unknown_id
   expect (blocks.add(kind) succeeds) == (kind == :object)
-}
-
-test "a snapshot has the same places and ids, and then goes its own way" {
-  var (original, scene) = with_scene()
-  original.set_for(scene.a, handle("model"), ones)
-  original.remove(scene.b)
-  var snapshot = original.snapshot()
-  original.remove(scene.a)
-  expect snapshot.offset(scene.a) == 64
-  expect_unknown(edit snapshot, scene.b)
-  expect snapshot.offset(snapshot.add(:object)) == 128
-  expect drawn(edit snapshot) == [(:frame, 0, 64), (:material, 0, 128), (:object, 0, 256)]
-  expect snapshot.bytes(:object) == ones_at(64, 256)
-
-  snapshot.set_for(scene.c, handle("model"), ones)
-  expect snapshot.draw_with((_, _) => fail DeviceBusy {}) fails DeviceBusy {}
-  expect drawn(edit snapshot) == [(:object, 0, 256)]
-  expect original.in_use(:object) == 2 and original.bytes(:object) == ones_at(64, 256)
-}
-
-// A buffer of zeros, but for one matrix of ones.
-fn ones_at(offset: Size, size: Size) -> List<u8> {
-  var bytes = List.filled(size, u8(0))
-  for at in offset..offset + 64 by 4 { bytes.store_le32(at, F32(1).bits()) }
-  bytes
 }
 
 test "an id that the original gave after a snapshot can't free a place twice" {

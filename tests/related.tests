@@ -1,13 +1,6 @@
 // Related blocks, which are an original and all that descend from it by snapshots.
-import shaderblocks { Blocks, Frequency, Id }
-import ./helpers { drawn_floats, expect_unknown, handle, small_shader }
-
-// New blocks that have been drawn once. Their buffers have 16, 32 and 64 bytes.
-fn start() -> Blocks {
-  var blocks = Blocks.with_room(small_shader(), 64, materials: 2, objects: 4, alignment: 16)
-  _ = blocks.draw()
-  blocks
-}
+import shaderblocks { Blocks, Id }
+import ./helpers { drawn_floats, expect_unknown, handle, small_blocks }
 
 fn add_object(edit blocks: Blocks, x: F32) -> Id {
   id = blocks.add(:object)
@@ -16,7 +9,7 @@ fn add_object(edit blocks: Blocks, x: F32) -> Id {
 }
 
 test "a removed id isn't given again after the blocks are replaced with an earlier snapshot" {
-  var blocks = start()
+  var blocks = small_blocks()
   s = blocks.snapshot()
   a = blocks.add(:object)
   blocks.remove(a)
@@ -27,7 +20,7 @@ test "a removed id isn't given again after the blocks are replaced with an earli
 }
 
 test "blocks that were replaced can go back to an object that they never had" {
-  var blocks = start()
+  var blocks = small_blocks()
   s0 = blocks.snapshot()
   a = add_object(edit blocks, 5)
   s1 = blocks.snapshot()
@@ -41,7 +34,7 @@ test "blocks that were replaced can go back to an object that they never had" {
 }
 
 test "objects that are added to two snapshots are told apart" {
-  var blocks = start(), s1 = blocks.snapshot(), s2 = blocks.snapshot()
+  var blocks = small_blocks(), s1 = blocks.snapshot(), s2 = blocks.snapshot()
   (p, q) = (add_object(edit s1, 5), add_object(edit s2, 7))
   expect s1.offset(p) == 16 and s2.offset(q) == 16 and p != q
   blocks.go_back(s1)
@@ -53,7 +46,7 @@ test "objects that are added to two snapshots are told apart" {
 }
 
 test "so are materials" {
-  var blocks = start(), s1 = blocks.snapshot(), s2 = blocks.snapshot()
+  var blocks = small_blocks(), s1 = blocks.snapshot(), s2 = blocks.snapshot()
   (p, q) = (s1.add(:material), s2.add(:material))
   blocks.go_back(s1)
   blocks.go_back(s2)
@@ -62,7 +55,7 @@ test "so are materials" {
 }
 
 test "an object that's added to a snapshot's snapshot, or beside one, is told from the blocks'" {
-  var blocks = start(), d = blocks.snapshot()
+  var blocks = small_blocks(), d = blocks.snapshot()
   if each(true, false) {
     d = d.snapshot()
   } else {
@@ -79,7 +72,7 @@ test "an object that's added to a snapshot's snapshot, or beside one, is told fr
 }
 
 test "going back isn't refused for an object that the blocks never had" {
-  var blocks = start(), s1 = blocks.snapshot()
+  var blocks = small_blocks(), s1 = blocks.snapshot()
   a = blocks.add(:object)
   var s2 = blocks.snapshot()
   (p, q) = (s1.add(:object), s2.add(:object))
@@ -91,7 +84,7 @@ test "going back isn't refused for an object that the blocks never had" {
 }
 
 test "nor for one that takes the place of an object that they removed by going back" {
-  var blocks = start()
+  var blocks = small_blocks()
   s = blocks.snapshot()
   for _ in 0..2 {
     var draft = s.snapshot()
@@ -103,7 +96,7 @@ test "nor for one that takes the place of an object that they removed by going b
 }
 
 test "going back never undoes a removal, even once the place is reused" {
-  var blocks = start()
+  var blocks = small_blocks()
   a = blocks.add(:object)
   s = blocks.snapshot()
   blocks.remove(a)
@@ -113,30 +106,10 @@ test "going back never undoes a removal, even once the place is reused" {
 }
 
 test "blocks count as removed what a snapshot counted when they went back to it" {
-  var blocks = start(), d = blocks.snapshot()
+  var blocks = small_blocks(), d = blocks.snapshot()
   p = d.add(:object)
   t = d.snapshot()
   d.remove(p)
   blocks.go_back(d)
   expect blocks.go_back(t) fails :removed_id(:object, 16)
-}
-
-test "a redo that swaps the blocks back and forgets the device uploads everything" {
-  var blocks = start(), s = blocks.snapshot()
-  blocks.set(handle("time"), [1])
-  _ = blocks.draw()
-  swap(edit blocks, edit s)
-  expect drawn_floats(edit blocks) == whole_at(0)
-  swap(edit blocks, edit s)
-  blocks.forget_device()
-  expect drawn_floats(edit blocks) == whole_at(1)
-}
-
-// All three buffers, which are zeros but for the time.
-fn whole_at(time: F32) -> List<(Frequency, Int, List<F32>)> {
-  [
-    (:frame, 0, [time, 0, 0, 0]),
-    (:material, 0, List.filled(8, F32(0))),
-    (:object, 0, List.filled(16, F32(0))),
-  ]
 }

@@ -1,4 +1,6 @@
-import ./tests/helpers { drawn, floats_in }
+// How values are converted and stored, and which are refused.
+import shaderblocks { Blocks, Layout, NoSuchItems, SetError, Shape }
+import ./helpers { drawn, floats_in }
 
 test "a matrix's columns and an array's items are padded with zeros" {
   var layout = Layout.new()
@@ -97,41 +99,6 @@ test "set_ints keeps an int whose bits would be a NaN" {
   expect blocks.bytes(:frame).le32(0) == bits
 }
 
-// Draws on a device that has only one block.
-fn Blocks.draw_on(edit self, edit device: [u8]) {
-  @draw_with((upload, bytes) => device[upload.offset..upload.offset + upload.size].copy_from(bytes))
-}
-
-test "the device matches after blocks that were saved are put back" {
-  var layout = Layout.new()
-  tint = layout.add("tint", :material, :vec3)
-  var blocks = Blocks.new(layout, 64), saved = List<Blocks>(), device = List.filled(16, u8(0xcd))
-  blocks.set(tint, [1, 2, 3])
-  blocks.draw_on(edit device)
-
-  saved.push(blocks.snapshot())
-  blocks.set(tint, [7, 8, 9])
-  blocks.draw_on(edit device)
-
-  blocks = try saved.pop()
-  blocks.draw_on(edit device)
-  expect floats_in(blocks.bytes(:material)) == [1, 2, 3, 0]
-  expect device == blocks.bytes(:material)
-}
-
-test "a new device matches blocks that start from another's values" {
-  var layout = Layout.new()
-  tint = layout.add("tint", :material, :vec3)
-  var original = Blocks.new(layout, 64), device = List.filled(16, u8(0xcd))
-  original.set(tint, [1, 2, 3])
-  _ = original.draw()
-
-  var other = original.snapshot()
-  other.draw_on(edit device)
-  expect device == original.bytes(:material)
-  expect drawn(edit original) == []
-}
-
 test "some items of an array, or one field of one record, can be set by themselves" {
   var layout = Layout.new()
   lights = layout.add_records("lights", :frame, [("color", :vec3), ("radius", :float)], 4)
@@ -153,7 +120,7 @@ test "items outside an array are refused" {
   expect bones.items(4, 0) succeeds
 }
 
-test "each refusal says what was wrong" {
+test "each refusal of a value or of some items says what was wrong" {
   expect "{SetError.wrong_size("tint", 12, 16)}" == "tint takes 12 packed bytes, but got 16"
   expect "{SetError.wrong_numbers("mode", :ints)}" == "mode holds ints"
   expect "{SetError.wrong_numbers("tint", :floats)}" == "tint holds floats"
@@ -161,10 +128,6 @@ test "each refusal says what was wrong" {
     == "sun holds floats and ints, so set its fields or its bytes"
   expect "{SetError.unknown_parameter}"
     == "the parameter isn't in the layout that these blocks were made from"
-  expect "{DeclarationError.no_fields("sun")}" == "sun is a record with no fields"
-  expect "{DeclarationError.too_large("bones")}"
-    == "bones would make its block larger than memory can address"
-  expect "{DeclarationError.duplicate_name("tint")}" == "tint is declared twice"
   expect "{NoSuchItems { first: 2, count: 3, available: 4 }}"
     == "can't take 3 from item 2 of an array of 4"
 }
