@@ -39,7 +39,7 @@ test "a value that's set again after some detours is accepted, and isn't uploade
   expect redraw_same_value(edit blocks, none, cone, detours, :floats([1, 2])).is_empty()
 }
 
-test "nor is a value that's set again for an added object" {
+test "a value that's set again for an added object isn't uploaded" {
   var layout = scene()
   size = layout.add("size", :object, :float)
   var blocks = Blocks.with_room(layout, 64, materials: 1, objects: 2, alignment: 16)

@@ -1,16 +1,6 @@
-// Going back to a snapshot, as an editor's undo does.
-import shaderblocks { Blocks, GoBackError, Id, Kind, Layout }
-import ./helpers { drawn_floats, handle, matrix_shader, ones, twos, zeros }
-
-// Blocks that have been drawn with an object A at 64, whose model is ones, and a snapshot of them.
-fn start() -> (Blocks, Id, Blocks) {
-  var blocks = Blocks.with_room(matrix_shader(), 64, materials: 2, objects: 4, alignment: 16)
-  a = blocks.add(:object)
-  blocks.set_for(a, handle("model"), ones)
-  _ = blocks.draw()
-  snapshot = blocks.snapshot()
-  (blocks, a, snapshot)
-}
+// Going back to a snapshot, as an editor's undo does. related.tests covers what it does to ids.
+import shaderblocks { Blocks, GoBackError, Kind, Layout }
+import ./helpers { drawn_floats, handle, matrix_shader, ones, twos, with_snapshot, zeros }
 
 // An object buffer that's zeros, but for A's ones.
 fn only_a(room: Int) -> List<F32> {
@@ -18,14 +8,14 @@ fn only_a(room: Int) -> List<F32> {
 }
 
 test "going back uploads nothing if nothing was drawn since the snapshot" {
-  var (blocks, a, snapshot) = start()
+  var (blocks, a, snapshot) = with_snapshot()
   if each(false, true) { blocks.set_for(a, handle("model"), twos) }
   blocks.go_back(snapshot)
   expect drawn_floats(edit blocks) == []
 }
 
 test "going back uploads just the numbers that differ, each time" {
-  var (blocks, a, snapshot) = start()
+  var (blocks, a, snapshot) = with_snapshot()
   var camera = zeros, model = ones
   camera[0] = 1
   model[12] = 2
@@ -39,8 +29,8 @@ test "going back uploads just the numbers that differ, each time" {
   }
 }
 
-test "an object that was added since is removed for good, and its place keeps its bytes" {
-  var (blocks, _, snapshot) = start()
+test "going back removes an object that was added since, and its place keeps its bytes" {
+  var (blocks, _, snapshot) = with_snapshot()
   b = blocks.add(:object)
   blocks.set_for(b, handle("model"), twos)
   expect drawn_floats(edit blocks) == [(:object, 128, twos.list())]
@@ -54,16 +44,16 @@ test "an object that was added since is removed for good, and its place keeps it
   expect drawn_floats(edit blocks) == [(:object, 128, zeros.list())]
 }
 
-test "a value that was set just before its place is left free is still uploaded" {
-  var (blocks, _, snapshot) = start()
+test "a value that was set just before going back frees its place is still uploaded" {
+  var (blocks, _, snapshot) = with_snapshot()
   b = blocks.add(:object)
   blocks.set_for(b, handle("model"), twos)
   blocks.go_back(snapshot)
   expect drawn_floats(edit blocks) == [(:object, 128, twos.list())]
 }
 
-test "the blocks keep a larger room, and its buffer is still sent whole if that was due" {
-  var (blocks, a, snapshot) = start()
+test "going back keeps a larger room, and its buffer is still sent whole if that was due" {
+  var (blocks, a, snapshot) = with_snapshot()
   blocks.enlarge(:object, 8)
   blocks.set_for(a, handle("model"), twos)
   is_drawn = each(true, false)
@@ -74,8 +64,8 @@ test "the blocks keep a larger room, and its buffer is still sent whole if that 
     == if is_drawn { [(:object, 64, ones.list())] } else { [(:object, 0, only_a(8))] }
 }
 
-test "a device that lost its memory is still sent everything" {
-  var (blocks, a, snapshot) = start()
+test "a device that lost its memory is still sent everything after going back" {
+  var (blocks, a, snapshot) = with_snapshot()
   blocks.set_for(a, handle("model"), twos)
   _ = blocks.draw()
   blocks.forget_device()
@@ -85,7 +75,7 @@ test "a device that lost its memory is still sent everything" {
 }
 
 test "a snapshot that was changed is taken as it is now, and is left as it was" {
-  var (blocks, _, snapshot) = start()
+  var (blocks, _, snapshot) = with_snapshot()
   snapshot.set(handle("tint"), ones[..4])
   blocks.go_back(snapshot)
   expect drawn_floats(edit blocks) == [(:material, 0, [1, 1, 1, 1])]
@@ -97,7 +87,7 @@ test "a snapshot that was changed is taken as it is now, and is left as it was" 
 }
 
 test "a snapshot with other declarations, other spacing or more room is refused" {
-  var (blocks, a, snapshot) = start()
+  var (blocks, a, snapshot) = with_snapshot()
   blocks.set_for(a, handle("model"), twos)
   of_ints = Blocks.with_room(matrix_shader(tint: :ivec4), 64, 2, 4, 16).snapshot()
   expect blocks.go_back(of_ints) fails :different_declarations
@@ -108,59 +98,6 @@ test "a snapshot with other declarations, other spacing or more room is refused"
   snapshot.enlarge(:material, 3)
   expect blocks.go_back(snapshot) fails :more_room(:material, 3, 2)
   expect drawn_floats(edit blocks) == [(:object, 64, twos.list())]
-}
-
-test "a snapshot with an object that the blocks have removed is refused" {
-  var (blocks, a, snapshot) = start()
-  blocks.remove(a)
-  is_place_reused = each(false, true)
-  if is_place_reused { _ = blocks.add(:object) }
-  _ = blocks.draw()
-  blocks.set(handle("tint"), ones[..4])
-  expect blocks.go_back(snapshot) fails :removed_id(:object, 64)
-  expect blocks.offset(a) fails :unknown_id
-  expect blocks.in_use(:object) == if is_place_reused { 2 } else { 1 }
-  expect drawn_floats(edit blocks) == [(:material, 0, [1, 1, 1, 1])]
-
-  // Without that object, the snapshot will do.
-  snapshot.remove(a)
-  blocks.go_back(snapshot)
-  expect drawn_floats(edit blocks) == [(:material, 0, [0, 0, 0, 0])]
-}
-
-test "so is one with a material that was removed by going back" {
-  var (blocks, _, earlier) = start()
-  added = blocks.add(:material)
-  later = blocks.snapshot()
-  blocks.go_back(earlier)
-  expect blocks.go_back(later) fails :removed_id(:material, 16)
-  expect blocks.offset(added) fails :unknown_id
-}
-
-test "what's added to a snapshot takes the place of what the blocks added" {
-  var (blocks, _, snapshot) = start()
-  ours = blocks.add(:object)
-  if each(false, true) { blocks.remove(ours) }
-  theirs = snapshot.add(:object)
-  snapshot.set_for(theirs, handle("model"), twos)
-  blocks.go_back(snapshot)
-  expect blocks.offset(theirs) == 128
-  expect blocks.offset(ours) fails :unknown_id
-  expect drawn_floats(edit blocks) == [(:object, 128, twos.list())]
-
-  blocks.remove(theirs)
-  expect blocks.go_back(snapshot) fails :removed_id(:object, 128)
-}
-
-test "a removed id isn't brought back by another snapshot that added in the same place" {
-  var (blocks, _, one) = start()
-  var other = blocks.snapshot()
-  id = one.add(:object)
-  expect other.add(:object) != id
-  blocks.go_back(one)
-  blocks.remove(id)
-  blocks.go_back(other)
-  expect blocks.offset(id) fails :unknown_id
 }
 
 // Each change alters one thing about the declarations, and most leave every block's size alone.
@@ -194,7 +131,7 @@ test "any difference in the declarations is refused, even if the buffers are ali
 }
 
 test "a snapshot of other blocks gives its values, but not its room or upload cost" {
-  var (blocks, _, _) = start()
+  var (blocks, _, _) = with_snapshot()
   var other = Blocks.with_room(matrix_shader(), 0, materials: 1, objects: 3, alignment: 16)
   for _ in 0..2 { _ = other.add(:object) }
   other.set(handle("tint"), [1, 0, 0, 1])

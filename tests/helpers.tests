@@ -52,6 +52,17 @@ pub fn small_blocks() -> Blocks {
   blocks
 }
 
+// Blocks for the matrix shader that have been drawn with an object A at 64, whose model is ones. It
+// also returns A, and a snapshot of them.
+pub fn with_snapshot() -> (Blocks, Id, Blocks) {
+  var blocks = Blocks.with_room(matrix_shader(), 64, materials: 2, objects: 4, alignment: 16)
+  a = blocks.add(:object)
+  blocks.set_for(a, handle("model"), ones)
+  _ = blocks.draw()
+  snapshot = blocks.snapshot()
+  (blocks, a, snapshot)
+}
+
 // The materials M and N, and the objects A, B and C.
 pub data Scene { m: Id, n: Id, a: Id, b: Id, c: Id }
 

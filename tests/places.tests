@@ -234,26 +234,6 @@ test "places of no bytes can be added, removed and filled" {
   expect (blocks.add(kind) succeeds) == (kind == :object)
 }
 
-test "an id that the original gave after a snapshot can't free a place twice" {
-  var (original, scene) = with_scene()
-  original.remove(scene.b)
-  var snapshot = original.snapshot()
-  expect_unknown(edit snapshot, original.add(:object))
-  expect snapshot.offset(snapshot.add(:object)) == 128
-  expect snapshot.add(:object) fails Full { .. }
-}
-
-test "a snapshot and its original never give the same id" {
-  var (original, scene) = with_scene()
-  original.remove(scene.b)
-  for _ in 0..each(0..3) { original = original.snapshot() }
-  var snapshot = original.snapshot()
-  (ours, theirs) = (original.add(:object), snapshot.add(:object))
-  expect original.offset(ours) == 128 and snapshot.offset(theirs) == 128
-  expect_unknown(edit original, theirs)
-  expect_unknown(edit snapshot, ours)
-}
-
 test "an enlarged buffer keeps its ids and values, and is sent whole" {
   var (blocks, scene) = with_scene()
   blocks.set_for(scene.a, handle("model"), ones)
