@@ -1,6 +1,9 @@
 // Going back to a snapshot, as an editor's undo does. related.tests covers what it does to ids.
-import shaderblocks { Blocks, GoBackError, Kind, Layout }
-import ./helpers { drawn_floats, handle, matrix_shader, ones, twos, with_snapshot, zeros }
+import shaderblocks { Blocks, GoBackError, Kind, Layout, Shape }
+import ./helpers {
+  drawn, drawn_floats, drawn_with_room, handle, matrix_shader, ones, small_blocks, twos,
+  with_snapshot, zeros,
+}
 
 // An object buffer that's zeros, but for A's ones.
 fn only_a(room: Int) -> List<F32> {
@@ -100,6 +103,30 @@ test "a snapshot with other declarations, other spacing or more room is refused"
   expect drawn_floats(edit blocks) == [(:object, 64, twos.list())]
 }
 
+test "going back checks the materials' ids before the objects' room" {
+  var blocks = small_blocks()
+  m = blocks.add(:material)
+  var snapshot = blocks.snapshot()
+  blocks.remove(m)
+  snapshot.enlarge(:object, 8)
+  expect blocks.go_back(snapshot) fails :removed_id(:material, 16)
+  snapshot.remove(m)
+  expect blocks.go_back(snapshot) fails :more_room(:object, 8, 4)
+  blocks.enlarge(:object, 8)
+  blocks.go_back(snapshot)
+  expect drawn(edit blocks) == [(:object, 0, 128)]
+}
+
+test "going back compares the spacing of the places, and not the alignment" {
+  var layout = Layout.new()
+  _ = layout.add("model", :object, :mat4)
+  var blocks = drawn_with_room(layout)
+  blocks.go_back(Blocks.with_room(layout, 64, 2, 4, alignment: 64).snapshot())
+  expect drawn(edit blocks) == []
+  wider = Blocks.with_room(layout, 64, 2, 4, alignment: 128).snapshot()
+  expect blocks.go_back(wider) fails :different_spacing(:object, 128, 64)
+}
+
 // Each change alters one thing about the declarations, and most leave every block's size alone.
 type Change = nothing | name | frequency | shape | length | field_name | order | empty_array
 
@@ -127,6 +154,21 @@ test "any difference in the declarations is refused, even if the buffers are ali
     ours.go_back(theirs.snapshot())
   } else {
     expect ours.go_back(theirs.snapshot()) fails :different_declarations
+  }
+}
+
+test "going back takes a vec4 for an array of one, but not a float, which an array pads" {
+  shape = each(Shape.vec4, :float)
+  var single = Layout.new(), array = Layout.new()
+  _ = single.add("v", :frame, shape)
+  v = array.add_array("v", :frame, shape, 1)
+  var blocks = drawn_with_room(single), snapshot = drawn_with_room(array).snapshot()
+  if shape == :vec4 {
+    snapshot.set(v, [0, 1, 0, 0])
+    blocks.go_back(snapshot)
+    expect drawn(edit blocks) == [(:frame, 4, 4)]
+  } else {
+    expect blocks.go_back(snapshot) fails :different_declarations
   }
 }
 

@@ -1,7 +1,7 @@
 // Which handles blocks accept, whichever layout they came from.
 import random
 import shaderblocks { Blocks, Field, Frequency, Layout, Parameter, Shape }
-import ./helpers { drawn, drawn_blocks, floats_in }
+import ./helpers { drawn, drawn_blocks, drawn_with_room, floats_in }
 
 test "a parameter of another shader, or one that was declared too late, is refused" {
   var layout = Layout.new(), other = Layout.new()
@@ -40,6 +40,17 @@ test "a handle for a longer array of the same name can't write past this one" {
   longer = other.add_array("weights", :object, :float, 3)
   var blocks = Blocks.new(layout, 64)
   expect blocks.set(longer.item(2), [1]) fails :unknown_parameter
+}
+
+test "a handle for no items is refused only by an array that ends before it starts" {
+  var long = Layout.new(), four = Layout.new(), five = Layout.new()
+  no_items = long.add_array("weights", :frame, :float, 8).items(5, 0)
+  _ = four.add_array("weights", :frame, :float, 4)
+  _ = five.add_array("weights", :frame, :float, 5)
+  var of_four = drawn_with_room(four), of_five = drawn_with_room(five)
+  expect of_four.set(no_items, []) fails :unknown_parameter
+  of_five.set(no_items, [])
+  expect drawn(edit of_five) == []
 }
 
 test "a handle for records whose fields were reordered is refused, and changes nothing" {

@@ -45,12 +45,15 @@ pub fn drawn_blocks(take layout: Layout) -> Blocks {
   blocks
 }
 
-// Blocks for the small shader that have been drawn once. Their buffers have 16, 32 and 64 bytes.
-pub fn small_blocks() -> Blocks {
-  var blocks = Blocks.with_room(small_shader(), 64, materials: 2, objects: 4, alignment: 16)
+// The same, with room for two materials and four objects.
+pub fn drawn_with_room(take layout: Layout) -> Blocks {
+  var blocks = Blocks.with_room(layout, 64, materials: 2, objects: 4, alignment: 16)
   _ = blocks.draw()
   blocks
 }
+
+// Its buffers have 16, 32 and 64 bytes.
+pub fn small_blocks() -> Blocks { drawn_with_room(small_shader()) }
 
 // Blocks for the matrix shader that have been drawn with an object A at 64, whose model is ones. It
 // also returns A, and a snapshot of them.

@@ -1,7 +1,9 @@
 // Materials and objects that each have their own place on the device.
 import random
 import shaderblocks { Blocks, Frequency, Full, Id, IdError, Kind, Layout, RoomError }
-import ./helpers { drawn, expect_unknown, glossy_shader, handle, ones, ones_at, twos, with_scene }
+import ./helpers {
+  drawn, expect_unknown, glossy_shader, handle, ones, ones_at, small_blocks, twos, with_scene,
+}
 
 fn buffer_sizes(blocks: Blocks) -> List<Int> {
   Frequency.all.map(frequency => Int(blocks.buffer_size(frequency)))
@@ -146,6 +148,19 @@ test "a parameter of another frequency, or a value that doesn't suit it, is refu
   stranger = other.add("glow", each(Frequency.all), :float)
   expect blocks.set_for(scene.a, stranger, [1]) fails :unknown_parameter
   expect drawn(edit blocks) == [] and blocks.in_use(:object) == 4
+}
+
+test "a set is checked for its id, handle, frequency, kind of numbers and size, in that order" {
+  var blocks = small_blocks(), other = Layout.new()
+  (a, b) = (blocks.add(:object), blocks.add(:object))
+  blocks.remove(a)
+  glow = other.add("glow", :material, :float)
+  expect blocks.set_ints_for(a, glow, [1, 2]) fails :unknown_id
+  expect blocks.set_ints_for(b, glow, [1, 2]) fails :unknown_parameter
+  expect blocks.set_ints_for(b, handle("tint"), [1, 2]) fails :wrong_frequency(_, _, _)
+  expect blocks.set_ints_for(b, handle("x"), [1, 2]) fails :wrong_numbers("x", :floats)
+  expect blocks.set_for(b, handle("x"), [1, 2]) fails :wrong_size("x", 4, 8)
+  expect drawn(edit blocks) == []
 }
 
 test "each setter takes an id with a field, some items or an empty array" {

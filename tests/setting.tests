@@ -1,6 +1,6 @@
 // How values are converted and stored, and which are refused.
 import shaderblocks { Blocks, Layout, NoSuchItems, SetError, Shape }
-import ./helpers { drawn, floats_in }
+import ./helpers { drawn, floats_in, handle, small_blocks }
 
 test "a matrix's columns and an array's items are padded with zeros" {
   var layout = Layout.new()
@@ -88,6 +88,15 @@ test "set stores every NaN as the same bits" {
   blocks.set(time, [made])
   expect blocks.bytes(:frame).le32(0) == 0x7fc0_0000
   expect drawn(edit blocks) == []
+}
+
+test "a color that's packed into a float is kept by set_bytes, and not by set if it's a NaN" {
+  var blocks = small_blocks()
+  blue: [u8; 4] = [0, 0, 255, 255]
+  blocks.set_bytes(handle("time"), blue)
+  expect drawn(edit blocks) == [(:frame, 0, 4)] and blocks.bytes(:frame)[..4] == blue
+  blocks.set(handle("time"), floats_in(blue))
+  expect drawn(edit blocks) == [(:frame, 0, 4)] and blocks.bytes(:frame)[..4] == [0, 0, 192, 127]
 }
 
 test "set_ints keeps an int whose bits would be a NaN" {

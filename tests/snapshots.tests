@@ -2,7 +2,7 @@
 import shaderblocks { Blocks, Frequency, Layout }
 import ./helpers {
   DeviceBusy, drawn, drawn_floats, expect_unknown, floats_in, handle, ones, ones_at, small_blocks,
-  with_scene,
+  small_shader, with_scene,
 }
 
 test "a snapshot has the same places and ids, and then goes its own way" {
@@ -21,6 +21,23 @@ test "a snapshot has the same places and ids, and then goes its own way" {
   expect snapshot.draw_with((_, _) => fail DeviceBusy {}) fails DeviceBusy {}
   expect drawn(edit snapshot) == [(:object, 0, 256)]
   expect original.in_use(:object) == 2 and original.bytes(:object) == ones_at(64, 256)
+}
+
+test "a snapshot fills its free places from the lowest, and so do blocks that go back to it" {
+  var blocks = Blocks.with_room(small_shader(), 64, materials: 2, objects: 40, alignment: 16)
+  _ = blocks.draw()
+  objects = [blocks.first(:object)] + List.filled_by(34, _ => blocks.add(:object))
+  for offset in [528, 48, 272] { blocks.remove(objects[offset / 16]) }
+
+  var snapshot = blocks.snapshot()
+  for offset in [48, 272, 528, 560] { expect snapshot.offset(snapshot.add(:object)) == offset }
+  expect blocks.in_use(:object) == 32
+  expect blocks.offset(blocks.add(:object)) == 48
+
+  blocks.go_back(snapshot)
+  expect blocks.in_use(:object) == 36
+  expect blocks.offset(blocks.add(:object)) == 576
+  expect drawn(edit blocks) == []
 }
 
 // Draws on a device that has only one block.
