@@ -4,7 +4,7 @@ import ./shaderblocks {
   Blocks, Frequency, Full, GoBackError, Id, IdError, Kind, Layout, Parameter, RoomError, SetError,
   Upload, ranges_in, words_in,
 }
-import ./src/block { Block }
+import ./src/buffer { Buffer }
 import ./src/change { are_right_uploads, is_copied, no_change_is_no_upload, uploads_suffice }
 import ./src/layout { item_for, numbers_are_apart }
 import ./src/offset_lemmas { numbers_are_in_items }
@@ -13,8 +13,8 @@ import ./src/places { Occupant, Places }
 import ./src/ranges { Range }
 import ./src/stamps { Author }
 
-// `memory` is the device's buffer for one block. Wherever `blocks` relies on what that holds, it's
-// right.
+// `memory` is the device's buffer for `frequency`. Wherever `blocks` relies on what that holds,
+// it's right.
 pub spec fn is_in_step(blocks: Blocks, frequency: Frequency, memory: [u8]) -> Bool {
   memory.size == blocks.bytes(frequency).size
     and (blocks.on_device(frequency) is none or blocks.on_device(frequency) == some(memory))
@@ -26,7 +26,7 @@ pub data DeviceBusy {}
 pub data Fault { upload: Int, junk: List<u8> }
 
 // After `draw_with`, the device has exactly the current bytes, and got them by the right uploads.
-// One that fails misleads no later draw. This returns the ranges that one block's buffer was sent.
+// One that fails misleads no later draw. This returns the ranges that one buffer was sent.
 pub inline fn draw_to(
   edit blocks: Blocks,
   frequency: Frequency,
@@ -51,7 +51,7 @@ pub inline fn draw_to(
   var made = List<Range>(), count = 0
   spec before = memory
   blocks.draw_with((upload, bytes) => {
-    invariant blocks.block(frequency).history == (old blocks).block(frequency).history + made
+    invariant blocks.buffer(frequency).history == (old blocks).buffer(frequency).history + made
     invariant is_copied(made, (old blocks).bytes(frequency), before, memory)
 
     if fault is some(Fault { upload: failing, junk }) and failing == count {
@@ -66,11 +66,11 @@ pub inline fn draw_to(
       made.push(Range { start: upload.offset, end })
     }
   }) catch busy {
-    proof settles(blocks.block(frequency), (old blocks).block(frequency), made, before, memory)
+    proof settles(blocks.buffer(frequency), (old blocks).buffer(frequency), made, before, memory)
     fail busy
   }
 
-  proof settles(blocks.block(frequency), (old blocks).block(frequency), made, before, memory)
+  proof settles(blocks.buffer(frequency), (old blocks).buffer(frequency), made, before, memory)
   proof if (old blocks).on_device(frequency) == some(memory) {
     no_change_is_no_upload(made, memory, blocks.upload_cost())
   }
@@ -78,19 +78,19 @@ pub inline fn draw_to(
   made
 }
 
-// What the copies did to the buffer, in each state that a draw can leave its block in.
-proof fn settles(block: Block, was: Block, made: [Range], before: [u8], after: [u8]) {
+// What the copies did to the device's memory, in each state that a draw can leave a buffer in.
+proof fn settles(buffer: Buffer, was: Buffer, made: [Range], before: [u8], after: [u8]) {
   require was.on_device() is none or was.on_device() == some(before)
-  require block.on_device() is none
-    or (block.history == was.history + made and is_copied(made, was.bytes(), before, after))
-  claim if block.is_drawn_from(was) {
+  require buffer.on_device() is none
+    or (buffer.history == was.history + made and is_copied(made, was.bytes(), before, after))
+  claim if buffer.is_drawn_from(was) {
     after == was.bytes() and are_right_uploads(made, was.on_device(), after, was.upload_cost())
   }
 
-  claim if identical(block, was) { block.on_device() is none or after == before }
+  claim if identical(buffer, was) { buffer.on_device() is none or after == before }
 
   // A finished draw made the right uploads, and those leave the wanted bytes.
-  if block.is_drawn_from(was) {
+  if buffer.is_drawn_from(was) {
     uploads_suffice(made, was.on_device(), was.bytes(), was.upload_cost(), before, after)
   }
 }

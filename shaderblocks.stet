@@ -3,7 +3,7 @@
 
 pub module
 
-import ./src/block { Block }
+import ./src/buffer { Buffer }
 import ./src/change { are_right_uploads }
 import ./src/device { word_size }
 import ./src/layout { are_declared_alike }
@@ -111,19 +111,22 @@ pub GoBackError is Shown {
 
 // The current values of one shader's parameters, and what one device has of them. It can't be
 // copied, since the copy would be wrong about the device as soon as the original drew.
+//
+// A block is the parameters of the frame, of one material or of one object. Each frequency has a
+// buffer, which is a row of places that can each hold a block.
 pub unique type Blocks {
   pub readonly layout: Layout,
-  blocks: [Block; 3],
+  buffers: [Buffer; 3],
   rows: [Places; 3],
 
   // It's in each id that they give, and no related blocks share it.
   internal readonly author: Author = original_author,
 }
   claim every frequency: Frequency {
-    (block, row) = (@blocks[Int(frequency)], @rows[Int(frequency)])
-    block.bytes().size == row.room * row.spacing
+    (buffer, row) = (@buffers[Int(frequency)], @rows[Int(frequency)])
+    buffer.bytes().size == row.room * row.spacing
       and @layout.block_size(frequency) <= row.spacing
-      and block.upload_cost() == @blocks[0].upload_cost()
+      and buffer.upload_cost() == @buffers[0].upload_cost()
   }
   claim every pub method {
     identical(@layout, old @layout) and @upload_cost() == (old self).upload_cost()
@@ -138,17 +141,17 @@ pub unique type Blocks {
   // Only these four change the places, or who is in them.
   claim every pub method except [add, remove, enlarge, go_back] { @has_places_of(old self) }
 
-pub spec fn Blocks.upload_cost(self) -> Int { @blocks[0].upload_cost() }
+pub spec fn Blocks.upload_cost(self) -> Int { @buffers[0].upload_cost() }
 
 // The bytes from the start of one place in a buffer to the start of the next.
 pub spec fn Blocks.spacing(self, frequency: Frequency) -> Int { @rows[Int(frequency)].spacing }
 
 // What the device is taken to hold in a buffer, or none if it may hold anything.
 pub spec fn Blocks.on_device(self, frequency: Frequency) -> [u8]? {
-  @blocks[Int(frequency)].on_device()
+  @buffers[Int(frequency)].on_device()
 }
 
-internal spec fn Blocks.block(self, frequency: Frequency) -> Block { @blocks[Int(frequency)] }
+internal spec fn Blocks.buffer(self, frequency: Frequency) -> Buffer { @buffers[Int(frequency)] }
 
 internal spec fn Blocks.row(self, frequency: Frequency) -> Places { @rows[Int(frequency)] }
 
@@ -311,10 +314,10 @@ fn Blocks.of_rows(take layout: Layout, upload_cost: Size, take rows: [Places; 3]
     layout.block_size(frequency) <= rows[Int(frequency)].spacing
   }
 
-  frame = Block.new(rows[0].buffer_size(), upload_cost)
-  material = Block.new(rows[1].buffer_size(), upload_cost)
-  object = Block.new(rows[2].buffer_size(), upload_cost)
-  Blocks { layout, blocks: [frame, material, object], rows }
+  frame = Buffer.new(rows[0].buffer_size(), upload_cost)
+  material = Buffer.new(rows[1].buffer_size(), upload_cost)
+  object = Buffer.new(rows[2].buffer_size(), upload_cost)
+  Blocks { layout, buffers: [frame, material, object], rows }
 }
 
 // The size of the buffer that the device needs.
@@ -391,7 +394,7 @@ pub fn Blocks.add(edit self, kind: Kind) -> Id fails Full {
   start = @offset(id) catch _ { panic("it was just added") }
   size = @layout.block_size(frequency)
   if size > 0 {
-    @blocks[Int(frequency)].edit_bytes(start, start + size, (edit bytes) => bytes.fill(0))
+    @buffers[Int(frequency)].edit_bytes(start, start + size, (edit bytes) => bytes.fill(0))
   }
 
   id
@@ -448,7 +451,7 @@ pub fn Blocks.enlarge(edit self, kind: Kind, room: Int) fails RoomError {
   edit row = @rows[Int(kind.frequency)]
   if room == row.room { return }
   row.enlarge(room)
-  @blocks[Int(kind.frequency)].enlarge(row.buffer_size())
+  @buffers[Int(kind.frequency)].enlarge(row.buffer_size())
 }
 
 // Sets a parameter from tightly packed floats, such as 9 for a mat3 or 6 for an array of two vec3s.
@@ -585,7 +588,7 @@ inline fn Blocks.write(
   end = start + padding.padded_size(placed, parameter.count)
   prove end <= base + reach(placed)
   spec before = @bytes(placed.frequency)
-  @blocks[Int(placed.frequency)].edit_bytes(start, end, (edit bytes) => {
+  @buffers[Int(placed.frequency)].edit_bytes(start, end, (edit bytes) => {
     padding.spread(edit bytes, placed, parameter.count, packed_size, word_at)
   })
 
@@ -609,7 +612,7 @@ inline fn Blocks.write(
 pub fn Blocks.bytes(self, frequency: Frequency) -> [u8] {
   claim never panics
 
-  @blocks[Int(frequency)].bytes()
+  @buffers[Int(frequency)].bytes()
 }
 
 // A range of bytes to copy to the same offset in the device's buffer for `frequency`.
@@ -623,26 +626,26 @@ pub fn Blocks.draw_with<E>(edit self, send: fn(Upload, [u8]) fails E) fails E {
 
   // proved.stet's `draw_to` says what this means for a device.
   claim every frequency: Frequency {
-    (block, before) = (@block(frequency), (old self).block(frequency))
-    block.is_drawn_from(before)
-      or (fails and (block.on_device() is none or identical(block, before)))
+    (buffer, before) = (@buffer(frequency), (old self).buffer(frequency))
+    buffer.is_drawn_from(before)
+      or (fails and (buffer.on_device() is none or identical(buffer, before)))
   }
 
   for done, frequency in Frequency.all {
-    invariant every at, block in @blocks {
-      before = (old @blocks)[at]
-      block.has_values_of(before)
-        and if at < done { block.is_drawn_from(before) } else { identical(block, before) }
+    invariant every at, buffer in @buffers {
+      before = (old @buffers)[at]
+      buffer.has_values_of(before)
+        and if at < done { buffer.is_drawn_from(before) } else { identical(buffer, before) }
     }
 
-    prove Int(frequency) == done and identical(@blocks[done], (old @blocks)[done])
-    @blocks[Int(frequency)].send_changes((offset, bytes) => {
+    prove Int(frequency) == done and identical(@buffers[done], (old @buffers)[done])
+    @buffers[Int(frequency)].send_changes((offset, bytes) => {
       send(Upload { frequency, offset, size: bytes.size }, bytes)
     })
   }
 }
 
-// The ranges that some uploads give for one block.
+// The ranges that some uploads give for one buffer.
 internal spec fn ranges_in(uploads: [Upload], frequency: Frequency) -> [Range] {
   last = uploads.last() else return []
   earlier = ranges_in(uploads[..uploads.size - 1], frequency)
@@ -660,7 +663,7 @@ pub inline fn Blocks.draw(edit self) -> List<Upload> {
   claim terminates
   claim never panics
 
-  // Each block gets just the uploads that its changes need, and then counts as up to date.
+  // Each buffer gets just the uploads that its changes need, and then counts as up to date.
   claim every upload in result { upload.offset + upload.size <= @bytes(upload.frequency).size }
   claim every frequency: Frequency { @bytes(frequency) == (old self).bytes(frequency) }
   claim every frequency: Frequency { @on_device(frequency) == some(@bytes(frequency)) }
@@ -669,17 +672,17 @@ pub inline fn Blocks.draw(edit self) -> List<Upload> {
     are_right_uploads(ranges, (old self).on_device(frequency), @bytes(frequency), @upload_cost())
   }
 
-  // The prover only follows this closure through the three blocks if `draw` is inline.
+  // The prover only follows this closure through the three buffers if `draw` is inline.
   var uploads = List<Upload>()
   @draw_with((upload, _) => {
-    // Each upload so far is inside its block.
+    // Each upload so far is inside its buffer.
     invariant every made in uploads {
       made.offset + made.size <= (old self).bytes(made.frequency).size
     }
 
     invariant every frequency: Frequency {
-      @block(frequency).history
-        == (old self).block(frequency).history + ranges_in(uploads, frequency)
+      @buffer(frequency).history
+        == (old self).buffer(frequency).history + ranges_in(uploads, frequency)
     }
 
     uploads.push(upload)
@@ -696,7 +699,7 @@ pub fn Blocks.forget_device(edit self) {
     @on_device(frequency) is none and @bytes(frequency) == (old self).bytes(frequency)
   }
 
-  for edit block in @blocks { block.forget_device() }
+  for edit buffer in @buffers { buffer.forget_device() }
 }
 
 // Returns blocks with the same room, ids and values, to go back to later or to draw on another
@@ -710,9 +713,9 @@ pub fn Blocks.snapshot(self) -> Blocks uses Random.bytes {
     result.on_device(frequency) is none and result.bytes(frequency) == @bytes(frequency)
   }
 
-  blocks = [@blocks[0].snapshot(), @blocks[1].snapshot(), @blocks[2].snapshot()]
+  buffers = [@buffers[0].snapshot(), @buffers[1].snapshot(), @buffers[2].snapshot()]
   rows = [@rows[0].snapshot(), @rows[1].snapshot(), @rows[2].snapshot()]
-  Blocks { layout: @layout, blocks, rows, author: Author.draw() }
+  Blocks { layout: @layout, buffers, rows, author: Author.draw() }
 }
 
 // Takes a snapshot's frame values, materials and objects, and removes any others. The next draw
@@ -754,7 +757,7 @@ pub fn Blocks.go_back(edit self, snapshot: Blocks) fails GoBackError {
 
   for at in 0..3 {
     @rows[at].go_back(snapshot.rows[at])
-    copy_places(edit @blocks[at], snapshot.blocks[at].bytes(), snapshot.rows[at])
+    copy_places(edit @buffers[at], snapshot.buffers[at].bytes(), snapshot.rows[at])
   }
 }
 
@@ -804,25 +807,26 @@ fn Blocks.check_row(self, frequency: Frequency, snapshot: Blocks) fails GoBackEr
 
 // Copies the places that are in use in `row`. One that's the same already is left untouched, so
 // that the next draw needn't look at it.
-fn copy_places(edit block: Block, source: [u8], row: Places) {
-  proved require source.size == row.room * row.spacing, source.size <= block.bytes().size
+fn copy_places(edit buffer: Buffer, source: [u8], row: Places) {
+  proved require source.size == row.room * row.spacing, source.size <= buffer.bytes().size
   claim never panics
-  claim has_places_from(block.bytes(), source, row, (old block).bytes())
-  claim block.on_device() == (old block).on_device()
-  claim block.upload_cost() == (old block).upload_cost()
+  claim has_places_from(buffer.bytes(), source, row, (old buffer).bytes())
+  claim buffer.on_device() == (old buffer).on_device()
+  claim buffer.upload_cost() == (old buffer).upload_cost()
 
   for place in 0..row.end() {
     // The earlier places that are in use have been copied, and no other byte has changed.
-    invariant block.bytes().size == (old block).bytes().size and every at in 0..block.bytes().size {
-      is_copied = at < place * row.spacing and row.is_in_use_at(at)
-      block.bytes()[at] == if is_copied { source[at] } else { (old block).bytes()[at] }
-    }
+    invariant buffer.bytes().size == (old buffer).bytes().size
+      and every at in 0..buffer.bytes().size {
+        is_copied = at < place * row.spacing and row.is_in_use_at(at)
+        buffer.bytes()[at] == if is_copied { source[at] } else { (old buffer).bytes()[at] }
+      }
 
     proof mul_monotonic(place + 1, row.room, row.spacing)
     start = place * row.spacing
     end = start + row.spacing
-    if not row.is_free(place) and block.bytes()[start..end] != source[start..end] {
-      block.edit_bytes(start, end, (edit bytes) => bytes.copy_from(source[start..end]))
+    if not row.is_free(place) and buffer.bytes()[start..end] != source[start..end] {
+      buffer.edit_bytes(start, end, (edit bytes) => bytes.copy_from(source[start..end]))
     }
   }
 }

@@ -2,7 +2,7 @@
 // none of the code that it judges.
 import ./ranges { Range }
 
-// A block's bytes as the device has them, and as they should be.
+// A buffer's bytes as the device has them, and as they should be.
 pub spec data Change { before: List<u8>, after: List<u8> }
 
 // Whether the four-byte word with this index is different.
@@ -45,7 +45,7 @@ pub spec fn has_no_cheap_gap(ranges: [Range], upload_cost: Int) -> Bool {
   every i in 1..ranges.size { ranges[i].start - ranges[i - 1].end >= max(upload_cost, 1) }
 }
 
-// The whole rule for one block. `on_device` is none if the device may hold anything.
+// The whole rule for one buffer. `on_device` is none if the device may hold anything.
 pub spec fn are_right_uploads(
   ranges: [Range],
   on_device: [u8]?,

@@ -1,4 +1,4 @@
-// The byte ranges of one block that a draw uploads, and the rule for joining them.
+// The byte ranges of one buffer that a draw uploads, and the rule for joining them.
 
 pub data Range { start: Size, end: Size }
 

@@ -2,7 +2,7 @@
 import shaderblocks { Blocks, Frequency, Layout }
 import ./helpers { DeviceBusy, drawn }
 
-test "the first draw uploads every block that has parameters, and so does one after a lost device" {
+test "the first draw uploads every buffer that has parameters, and so does one after a lost device" {
   var layout = Layout.new()
   _ = layout.add("model", :object, :mat4)
   _ = layout.add("time", :frame, :float)
@@ -36,7 +36,7 @@ test "a change from 0 to -0 is uploaded, since a shader can tell them apart" {
   expect drawn(edit blocks) == [(:frame, 0, 4)]
 }
 
-test "changes are joined across a cheap gap, but never across blocks" {
+test "changes are joined across a cheap gap, but never across buffers" {
   var layout = Layout.new()
   time = layout.add("time", :frame, :float)
   _ = layout.add("camera", :frame, :mat4)
@@ -54,7 +54,7 @@ test "changes are joined across a cheap gap, but never across blocks" {
     }
 }
 
-test "a wide gap is weighed to the byte, in every block" {
+test "a wide gap is weighed to the byte, in every buffer" {
   frequency = each(Frequency.all)
   gap: Size = each(256, 4096, 65_536, 1 << 20)
   upload_cost: Size = each(Int(gap), gap + 1, 1 << 32, 1 << 56)
@@ -87,7 +87,7 @@ test "a draw that fails loses no change" {
   expect drawn(edit blocks) == [(:material, 0, 16), (:object, 0, 4)]
 }
 
-test "a block is sent whole after any of its uploads fails, even the last or a whole one" {
+test "a buffer is sent whole after any of its uploads fails, even the last or a whole one" {
   var layout = Layout.new()
   weights = layout.add_array("weights", :frame, :float, 3)
   var blocks = Blocks.new(layout, 0)

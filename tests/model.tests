@@ -161,7 +161,7 @@ fn set_words(edit blocks: Blocks, parameter: Parameter, words: [u32], setter: Se
   }
 }
 
-// The device starts full of junk, and `is_known` says which blocks have been written since.
+// The device starts full of junk, and `is_known` says which buffers have been written since.
 data Device { memory: List<List<u8>>, is_known: [Bool; 3] = [false; 3] }
 
 fn lost_device(blocks: Blocks) -> Device {

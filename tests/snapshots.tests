@@ -40,7 +40,7 @@ test "a snapshot fills its free places from the lowest, and so do blocks that go
   expect drawn(edit blocks) == []
 }
 
-// Draws on a device that has only one block.
+// Draws on a device that has only one buffer.
 fn draw_on(edit blocks: Blocks, edit device: [u8]) {
   blocks.draw_with(
     (upload, bytes) => device[upload.offset..upload.offset + upload.size].copy_from(bytes)

@@ -12,7 +12,7 @@ const line_size = 64
 const lines_per_group = 64
 const group_size = lines_per_group * line_size
 
-pub type Block {
+pub type Buffer {
   size: Size,
 
   // Both of these are padded with zeros to whole lines, so that a comparison has no ragged end.
@@ -62,19 +62,19 @@ spec fn is_touched(touched: [u64], line: Int) -> Bool {
 }
 
 // What the device is taken to hold, or none if it may hold anything.
-pub spec fn Block.on_device(self) -> [u8]? {
+pub spec fn Buffer.on_device(self) -> [u8]? {
   if @is_device_known { @sent[..@size] } else { none }
 }
 
-pub spec fn Block.upload_cost(self) -> Int { @uploads.upload_cost }
+pub spec fn Buffer.upload_cost(self) -> Int { @uploads.upload_cost }
 
 // Nothing that a caller gave it differs from `before`.
-pub spec fn Block.has_values_of(self, before: Block) -> Bool {
+pub spec fn Buffer.has_values_of(self, before: Buffer) -> Bool {
   @size == before.size and @current == before.current and @upload_cost() == before.upload_cost()
 }
 
 // A draw that began at `before` has sent just the right ranges, and the device is up to date.
-pub spec fn Block.is_drawn_from(self, before: Block) -> Bool {
+pub spec fn Buffer.is_drawn_from(self, before: Buffer) -> Bool {
   opaque
 
   before.history.is_prefix_of(@history)
@@ -88,18 +88,18 @@ pub spec fn Block.is_drawn_from(self, before: Block) -> Bool {
 }
 
 // With no group to look at, the device is up to date already.
-proof fn untouched_is_drawn(block: Block) {
-  require block.is_device_known, block.touched_groups.is_empty()
-  claim block.is_drawn_from(block)
+proof fn untouched_is_drawn(buffer: Buffer) {
+  require buffer.is_device_known, buffer.touched_groups.is_empty()
+  claim buffer.is_drawn_from(buffer)
 }
 
-// Makes a block of zeros, which the first draw uploads whole.
-pub fn Block.new(size: Size, upload_cost: Size) -> Block {
+// Makes a buffer of zeros, which the first draw uploads whole.
+pub fn Buffer.new(size: Size, upload_cost: Size) -> Buffer {
   require size % word_size == 0
 
   lines = size.ceil_div(line_size)
   groups = lines.ceil_div(lines_per_group)
-  Block {
+  Buffer {
     size,
     current: List.filled(lines * line_size, u8(0)),
     touched: List.filled(groups, u64(0)),
@@ -107,12 +107,12 @@ pub fn Block.new(size: Size, upload_cost: Size) -> Block {
   }
 }
 
-// Returns a block with the same bytes, which knows nothing of any device.
-pub fn Block.snapshot(self) -> Block {
+// Returns a buffer with the same bytes, which knows nothing of any device.
+pub fn Buffer.snapshot(self) -> Buffer {
   claim never panics
   claim result.has_values_of(self) and result.on_device() is none
 
-  Block {
+  Buffer {
     size: @size,
     current: @current,
     touched: List.filled(@touched.size, u64(0)),
@@ -121,7 +121,7 @@ pub fn Block.snapshot(self) -> Block {
 }
 
 // Adds zeros at the end. The device needs a new buffer for them, so the next draw uploads it whole.
-pub fn Block.enlarge(edit self, size: Size) {
+pub fn Buffer.enlarge(edit self, size: Size) {
   require size % word_size == 0, size >= @size
   claim never panics
   claim @on_device() is none and @upload_cost() == (old self).upload_cost()
@@ -136,17 +136,17 @@ pub fn Block.enlarge(edit self, size: Size) {
   @is_device_known = false
 }
 
-pub fn Block.bytes(self) -> [u8] { @current[..@size] }
+pub fn Buffer.bytes(self) -> [u8] { @current[..@size] }
 
 // Lets `write` change the bytes in `start..end`, which the next draw will look at.
-pub inline fn Block.edit_bytes(edit self, start: Size, end: Size, write: fn(edit [u8])) {
+pub inline fn Buffer.edit_bytes(edit self, start: Size, end: Size, write: fn(edit [u8])) {
   require start < end <= @size
 
   @touch(start / line_size, (end - 1) / line_size)
   write(edit @current[start..end])
 }
 
-inline fn Block.touch(edit self, first_line: Size, last_line: Size) {
+inline fn Buffer.touch(edit self, first_line: Size, last_line: Size) {
   proved require first_line <= last_line, last_line * line_size < @current.size
   claim every line in 0..@touched.size * lines_per_group {
     is_touched(@touched, line)
@@ -166,7 +166,7 @@ inline fn Block.touch(edit self, first_line: Size, last_line: Size) {
   }
 }
 
-inline fn Block.touch_group(edit self, group: Size, lines: u64) {
+inline fn Buffer.touch_group(edit self, group: Size, lines: u64) {
   proved require lines != 0,
     every k in 0..lines_per_group {
       if has_bit(lines, k) { (group * lines_per_group + k) * line_size < @current.size }
@@ -176,10 +176,10 @@ inline fn Block.touch_group(edit self, group: Size, lines: u64) {
   @touched[group] |= lines
 }
 
-pub fn Block.forget_device(edit self) { @is_device_known = false }
+pub fn Buffer.forget_device(edit self) { @is_device_known = false }
 
 // Calls `send` with the offset and bytes of each range that brings the device up to date.
-pub inline fn Block.send_changes<E>(edit self, send: fn(Size, [u8]) fails E) fails E {
+pub inline fn Buffer.send_changes<E>(edit self, send: fn(Size, [u8]) fails E) fails E {
   claim @has_values_of(old self)
   claim if succeeds { @is_drawn_from(old self) } else { @on_device() is none }
 
@@ -205,14 +205,14 @@ pub inline fn Block.send_changes<E>(edit self, send: fn(Size, [u8]) fails E) fai
   prove @on_device() == some((old self).bytes())
 }
 
-fn Block.bytes_in(self, range: Range) -> [u8] {
+fn Buffer.bytes_in(self, range: Range) -> [u8] {
   proved require range.start <= range.end <= @size
   claim never panics
 
   @current[range.start..range.end]
 }
 
-fn Block.plan_whole_upload(edit self) {
+fn Buffer.plan_whole_upload(edit self) {
   proved require @uploads.list.is_empty()
 
   @sent.clear()
@@ -222,7 +222,7 @@ fn Block.plan_whole_upload(edit self) {
   if @size > 0 { @uploads.add(0, @size) }
 }
 
-simd fn Block.plan_touched_lines(edit self) {
+simd fn Buffer.plan_touched_lines(edit self) {
   spec change = Change { before: (old @sent)[..old @size], after: (old self).bytes() }
 
   require @is_device_known
