@@ -3,6 +3,8 @@
 
 pub module
 
+part src/blocks/errors, src/blocks/going_back, src/blocks/writing
+
 import ./src/buffer { Buffer }
 import ./src/change { are_right_uploads }
 import ./src/device { word_size }
@@ -46,68 +48,6 @@ pub type Id { pub readonly kind: Kind, occupant: Occupant }
 pub Id is Equal
 
 internal spec fn Id.stamp(self) -> Stamp { @occupant.stamp }
-
-pub data Full { kind: Kind, room: Int }
-
-pub Full is Shown {
-  fn text(self) -> Text { "all {@room} {@kind.name} places are in use" }
-}
-
-// These aren't cases of SetError, so that a set that names no id needn't be ready for them.
-pub type IdError =
-  | unknown_id
-  | is_first(Kind)  // The first material and the first object can't be removed.
-  // The parameter's name and frequency, and the id's kind.
-  | wrong_frequency(Text, Frequency, Kind)
-
-pub IdError is Shown {
-  fn text(self) -> Text {
-    match self {
-      :unknown_id => "the id isn't that of a material or object in these blocks"
-      :is_first(kind) => "the first {kind.name} can't be removed"
-      :wrong_frequency(name, frequency, kind) =>
-        "{name} is set for each {frequency.name}, not for each {kind.name}"
-    }
-  }
-}
-
-pub type SetError =
-  | unknown_parameter
-  | wrong_numbers(Text, Numbers)  // The parameter's name, and the numbers that it holds.
-  | wrong_size(Text, Int, Int)    // The name, and the packed bytes that were needed and given.
-
-pub SetError is Shown {
-  fn text(self) -> Text {
-    match self {
-      :unknown_parameter => "the parameter isn't in the layout that these blocks were made from"
-      :wrong_numbers(name, :floats) => "{name} holds floats"
-      :wrong_numbers(name, :ints) => "{name} holds ints"
-      :wrong_numbers(name, :mixed) => "{name} holds floats and ints, so set its fields or its bytes"
-      :wrong_size(name, needed, given) => "{name} takes {needed} packed bytes, but got {given}"
-    }
-  }
-}
-
-pub type GoBackError =
-  | different_declarations
-  | different_spacing(Frequency, Int, Int)  // The buffer, the snapshot's spacing and the blocks'.
-  | more_room(Frequency, Int, Int)          // The buffer, the snapshot's room and the blocks'.
-  // The buffer and offset of a material or object that the snapshot has and the blocks removed.
-  | removed_id(Frequency, Int)
-
-pub GoBackError is Shown {
-  fn text(self) -> Text {
-    match self {
-      :different_declarations => "the snapshot's layout has different declarations"
-      :different_spacing(frequency, theirs, ours) =>
-        "the snapshot's {frequency.name} places are {theirs} bytes apart, not {ours}"
-      :more_room(frequency, theirs, ours) =>
-        "the snapshot has {theirs} {frequency.name} places, but the blocks have only {ours}"
-      :removed_id(frequency, offset) =>
-        "the snapshot's {frequency.name} at {offset} has an id that the blocks have removed"
-    }
-  }
-}
 
 // The current values of one shader's parameters, and what one device has of them. It can't be
 // copied, since the copy would be wrong about the device as soon as the original drew.
@@ -533,79 +473,8 @@ pub fn Blocks.set_bytes_for(edit self, id: Id, parameter: Parameter, bytes: [u8]
   @write(base, parameter, none, bytes.size, at => bytes.load_le32(at * word_size))
 }
 
-// Where the id's block begins, so long as the parameter is in that kind of block.
-inline fn Blocks.base_for(self, id: Id, parameter: Parameter) -> Size fails SetError | IdError {
-  base = @offset(id)
-  placed = @layout.placement(parameter) else fail SetError.unknown_parameter
-  if placed.frequency != id.kind.frequency {
-    fail IdError.wrong_frequency(placed.name, placed.frequency, id.kind)
-  }
-
-  base
-}
-
 internal spec fn words_in(bytes: [u8]) -> [u32] {
   range_list(0, bytes.size / 4).map(word => bytes.load_le32(4 * word))
-}
-
-// Writes to the block that begins at `base`. `numbers` is none for raw bytes, which suit any
-// parameter.
-inline fn Blocks.write(
-  edit self,
-  base: Size,
-  parameter: Parameter,
-  numbers: Numbers?,
-  packed_size: Int,
-  word_at: fn(Size) -> u32,
-) fails SetError {
-  proved require if @layout.placement(parameter) is some(placed) {
-    base + @layout.block_size(placed.frequency) <= @bytes(placed.frequency).size
-  }
-
-  claim if fails { identical(self, old self) }
-  claim succeeds == (old self).accepts(parameter, numbers, packed_size)
-  claim if succeeds { @differs_only_at(base, parameter, old self) }
-
-  placed = @layout.placement(parameter) else fail :unknown_parameter
-  if numbers is some(given) and given != placed.numbers {
-    fail :wrong_numbers(placed.name, placed.numbers)
-  }
-
-  // The items are inside the block, so no size or offset below can overflow.
-  prove fits_its_stride(placed) and base + reach(placed) <= @bytes(placed.frequency).size
-  proof numbers_are_in_items(placed, parameter.count)
-  proof mul_monotonic(parameter.first + parameter.count, placed.count, placed.stride)
-  proof mul_nonnegative(parameter.first, placed.stride)
-  prove parameter.count * placed.packed_size == 4 * numbers_in(placed, parameter.count)
-  prove 0 <= 4 * numbers_in(placed, parameter.count) <= @bytes(placed.frequency).size
-  prove 0 <= parameter.count * placed.packed_size <= 1 << 56
-  needed = parameter.count * placed.packed_size
-  if packed_size != needed { fail :wrong_size(placed.name, needed, packed_size) }
-  if packed_size == 0 { return }
-
-  proof mul_nonnegative(parameter.count - 1, placed.stride)
-  start = base + placed.offset + parameter.first * placed.stride
-  end = start + padding.padded_size(placed, parameter.count)
-  prove end <= base + reach(placed)
-  spec before = @bytes(placed.frequency)
-  @buffers[Int(placed.frequency)].edit_bytes(start, end, (edit bytes) => {
-    padding.spread(edit bytes, placed, parameter.count, packed_size, word_at)
-  })
-
-  // What `spread` claims of its slice carries over to the whole buffer.
-  spec after = @bytes(placed.frequency)
-  prove after.size == before.size
-    and every at in 0..after.size { start <= at < end or after[at] == before[at] }
-  prove keeps_other_bytes(before[start..end], after[start..end], placed, 0, packed_size / 4)
-  prove every number in 0..packed_size / 4 {
-    holds_word(after[start..end], padded_offset(placed, number), word_at(number))
-  }
-
-  prove every number in 0..packed_size / 4 {
-    holds_word(after, start + padded_offset(placed, number), word_at(number))
-  }
-
-  prove keeps_other_bytes(before, after, placed, start, packed_size / 4)
 }
 
 // A whole buffer's current bytes, in the device's arrangement. Its padding is zeros.
@@ -787,46 +656,5 @@ pub spec fn Blocks.has_gone_back(
 spec fn has_places_from(bytes: [u8], source: [u8], row: Places, before: [u8]) -> Bool {
   bytes.size == before.size and every at in 0..bytes.size {
     bytes[at] == if at < source.size and row.is_in_use_at(at) { source[at] } else { before[at] }
-  }
-}
-
-fn Blocks.check_row(self, frequency: Frequency, snapshot: Blocks) fails GoBackError {
-  claim never panics
-  claim succeeds == @has_row_for(frequency, snapshot)
-
-  (ours, theirs) = (@rows[Int(frequency)], snapshot.rows[Int(frequency)])
-  if theirs.spacing != ours.spacing {
-    fail :different_spacing(frequency, theirs.spacing, ours.spacing)
-  }
-
-  if theirs.room > ours.room { fail :more_room(frequency, theirs.room, ours.room) }
-  if ours.find_retired(theirs) is some(occupant) {
-    fail :removed_id(frequency, occupant.place * theirs.spacing)
-  }
-}
-
-// Copies the places that are in use in `row`. One that's the same already is left untouched, so
-// that the next draw needn't look at it.
-fn copy_places(edit buffer: Buffer, source: [u8], row: Places) {
-  proved require source.size == row.room * row.spacing, source.size <= buffer.bytes().size
-  claim never panics
-  claim has_places_from(buffer.bytes(), source, row, (old buffer).bytes())
-  claim buffer.on_device() == (old buffer).on_device()
-  claim buffer.upload_cost() == (old buffer).upload_cost()
-
-  for place in 0..row.end() {
-    // The earlier places that are in use have been copied, and no other byte has changed.
-    invariant buffer.bytes().size == (old buffer).bytes().size
-      and every at in 0..buffer.bytes().size {
-        is_copied = at < place * row.spacing and row.is_in_use_at(at)
-        buffer.bytes()[at] == if is_copied { source[at] } else { (old buffer).bytes()[at] }
-      }
-
-    proof mul_monotonic(place + 1, row.room, row.spacing)
-    start = place * row.spacing
-    end = start + row.spacing
-    if not row.is_free(place) and buffer.bytes()[start..end] != source[start..end] {
-      buffer.edit_bytes(start, end, (edit bytes) => bytes.copy_from(source[start..end]))
-    }
   }
 }
