@@ -1,9 +1,12 @@
 // Places drawing parameters in padded blocks by how often they change, and lists the byte ranges
 // to upload at each draw.
+//
+// This file has the calls of Blocks, and src/layout.stet has those of Layout and Parameter. The
+// parts below have the errors, the terms that the claims use, and the calls' helpers.
 
 pub module
 
-part src/blocks/errors, src/blocks/going_back, src/blocks/writing
+part src/blocks/errors, src/blocks/terms, src/blocks/writing, src/blocks/going_back
 
 import ./src/buffer { Buffer }
 import ./src/change { are_right_uploads }
@@ -47,7 +50,8 @@ pub type Id { pub readonly kind: Kind, occupant: Occupant }
 
 pub Id is Equal
 
-internal spec fn Id.stamp(self) -> Stamp { @occupant.stamp }
+// A range of bytes to copy to the same offset in the device's buffer for `frequency`.
+pub data Upload { frequency: Frequency, offset: Size, size: Size }
 
 // The current values of one shader's parameters, and what one device has of them. It can't be
 // copied, since the copy would be wrong about the device as soon as the original drew.
@@ -81,117 +85,7 @@ pub unique type Blocks {
   // Only these four change the places, or who is in them.
   claim every pub method except [add, remove, enlarge, go_back] { @has_places_of(old self) }
 
-pub spec fn Blocks.upload_cost(self) -> Int { @buffers[0].upload_cost() }
-
-// The bytes from the start of one place in a buffer to the start of the next.
-pub spec fn Blocks.spacing(self, frequency: Frequency) -> Int { @rows[Int(frequency)].spacing }
-
-// What the device is taken to hold in a buffer, or none if it may hold anything.
-pub spec fn Blocks.on_device(self, frequency: Frequency) -> [u8]? {
-  @buffers[Int(frequency)].on_device()
-}
-
-internal spec fn Blocks.buffer(self, frequency: Frequency) -> Buffer { @buffers[Int(frequency)] }
-
-internal spec fn Blocks.row(self, frequency: Frequency) -> Places { @rows[Int(frequency)] }
-
-// The blocks accept this id.
-pub spec fn Blocks.has(self, id: Id) -> Bool { @rows[Int(id.kind.frequency)].has(id.occupant) }
-
-pub spec fn Blocks.offset_of(self, id: Id) -> Int {
-  id.occupant.place * @spacing(id.kind.frequency)
-}
-
-// The blocks count this id as removed. They refuse it, and can't give it to anything else.
-pub spec fn Blocks.has_retired(self, id: Id) -> Bool {
-  @rows[Int(id.kind.frequency)].has_retired(id.occupant)
-}
-
-// The place with this index is in use.
-pub spec fn Blocks.is_taken(self, kind: Kind, place: Int) -> Bool {
-  @rows[Int(kind.frequency)].is_taken(place)
-}
-
-// Every room, place and id is as it is in `other`.
-pub spec fn Blocks.has_places_of(self, other: Blocks) -> Bool { identical(@rows, other.rows) }
-
-// The same, except that they may differ in how far they've searched for free places.
-pub spec fn Blocks.has_places_like(self, other: Blocks) -> Bool {
-  every frequency: Frequency { @rows[Int(frequency)].is_like(other.rows[Int(frequency)]) }
-}
-
-// The id is accepted just if it was in `before`, at the same offset. If it was retired, it still
-// is.
-pub spec fn Blocks.keeps_id(self, id: Id, before: Blocks) -> Bool {
-  @has(id) == before.has(id)
-    and @offset_of(id) == before.offset_of(id)
-    and (@has_retired(id) or not before.has_retired(id))
-}
-
-// No byte of any buffer differs from `before`, except in this id's block.
-pub spec fn Blocks.differs_only_for(self, id: Id, before: Blocks) -> Bool {
-  every frequency: Frequency {
-    (now, was) = (@bytes(frequency), before.bytes(frequency))
-    now.size == was.size and every at in 0..now.size {
-      now[at] == was[at]
-        or (frequency == id.kind.frequency
-          and 0 <= at - @offset_of(id) < @layout.block_size(frequency))
-    }
-  }
-}
-
-// The parameter is in this layout, has this many packed bytes, and is made of these numbers, which
-// are none for raw bytes.
-pub spec fn Blocks.accepts(self, parameter: Parameter, numbers: Numbers?, size: Int) -> Bool {
-  @layout.placement(parameter) is some(placed)
-    and (numbers is none or numbers == placed.numbers)
-    and size == 4 * numbers_in(placed, parameter.count)
-}
-
-// The blocks know this id, and the parameter is one of its frequency.
-pub spec fn Blocks.suits(self, id: Id, parameter: Parameter) -> Bool {
-  @has(id)
-    and @layout.placement(parameter) is some(placed)
-    and placed.frequency == id.kind.frequency
-}
-
-// In the block that begins at `base`, the parameter's numbers have these bits, each where the
-// layout puts it.
-pub spec fn Blocks.holds_at(self, base: Int, parameter: Parameter, words: [u32]) -> Bool {
-  @layout.placement(parameter) is some(placed)
-    and words.size == numbers_in(placed, parameter.count)
-    and every number, word in words {
-      at = base + start_of(placed, parameter.first) + padded_offset(placed, number)
-      holds_word(@bytes(placed.frequency), at, word)
-    }
-}
-
-// No byte of any buffer differs from `before`, except those of the parameter's own numbers in the
-// block that begins at `base`.
-pub spec fn Blocks.differs_only_at(self, base: Int, parameter: Parameter, before: Blocks) -> Bool {
-  @layout.placement(parameter) is some(placed) and every frequency: Frequency {
-    if frequency == placed.frequency {
-      keeps_other_bytes(
-        before.bytes(frequency),
-        @bytes(frequency),
-        placed,
-        base + start_of(placed, parameter.first),
-        numbers_in(placed, parameter.count),
-      )
-    } else {
-      @bytes(frequency) == before.bytes(frequency)
-    }
-  }
-}
-
-// The same two rules, for the frame and for the first material and object.
-pub spec fn Blocks.holds(self, parameter: Parameter, words: [u32]) -> Bool {
-  @holds_at(0, parameter, words)
-}
-
-pub spec fn Blocks.differs_only_in(self, parameter: Parameter, before: Blocks) -> Bool {
-  @differs_only_at(0, parameter, before)
-}
+// ## Making blocks
 
 // Makes blocks with room for one material and one object. Every parameter starts as zeros.
 // `upload_cost` is the fixed cost of one upload, as the number of bytes that the device could be
@@ -242,13 +136,6 @@ pub fn Blocks.with_room(
   Blocks.of_rows(layout, upload_cost, [frame, material, object])
 }
 
-// Every byte is zero, and the device may hold anything.
-pub spec fn Blocks.is_new(self) -> Bool {
-  every frequency: Frequency {
-    @on_device(frequency) is none and every byte in @bytes(frequency) { byte == 0 }
-  }
-}
-
 fn Blocks.of_rows(take layout: Layout, upload_cost: Size, take rows: [Places; 3]) -> Blocks {
   proved require every frequency: Frequency {
     layout.block_size(frequency) <= rows[Int(frequency)].spacing
@@ -259,6 +146,8 @@ fn Blocks.of_rows(take layout: Layout, upload_cost: Size, take rows: [Places; 3]
   object = Buffer.new(rows[2].buffer_size(), upload_cost)
   Blocks { layout, buffers: [frame, material, object], rows }
 }
+
+// ## Reading a buffer
 
 // The size of the buffer that the device needs.
 pub fn Blocks.buffer_size(self, frequency: Frequency) -> Size {
@@ -273,6 +162,15 @@ pub fn Blocks.room(self, frequency: Frequency) -> Int { @rows[Int(frequency)].ro
 
 // How many of a buffer's places are in use, counting the first.
 pub fn Blocks.in_use(self, frequency: Frequency) -> Size { @rows[Int(frequency)].in_use() }
+
+// A whole buffer's current bytes, in the device's arrangement. Its padding is zeros.
+pub fn Blocks.bytes(self, frequency: Frequency) -> [u8] {
+  claim never panics
+
+  @buffers[Int(frequency)].bytes()
+}
+
+// ## Materials and objects
 
 // The material or object that blocks start with. It's at offset 0, and is the one that `set`,
 // `set_ints` and `set_bytes` change.
@@ -394,6 +292,8 @@ pub fn Blocks.enlarge(edit self, kind: Kind, room: Int) fails RoomError {
   @buffers[Int(kind.frequency)].enlarge(row.buffer_size())
 }
 
+// ## Setting values
+
 // Sets a parameter from tightly packed floats, such as 9 for a mat3 or 6 for an array of two vec3s.
 // A material or object parameter is set for the first one.
 pub fn Blocks.set(edit self, parameter: Parameter, values: [F32]) fails SetError {
@@ -406,6 +306,7 @@ pub fn Blocks.set(edit self, parameter: Parameter, values: [F32]) fails SetError
   @write(0, parameter, :floats, values.size * word_size, at => values[at].bits())
 }
 
+// The same as `set`, for a parameter that holds ints.
 pub fn Blocks.set_ints(edit self, parameter: Parameter, values: [i32]) fails SetError {
   claim never panics
   claim if fails { identical(self, old self) }
@@ -444,6 +345,7 @@ pub fn Blocks.set_for(edit self, id: Id, parameter: Parameter, values: [F32])
   @write(base, parameter, :floats, values.size * word_size, at => values[at].bits())
 }
 
+// The same as `set_for`, for a parameter that holds ints.
 pub fn Blocks.set_ints_for(edit self, id: Id, parameter: Parameter, values: [i32])
     fails SetError | IdError {
   claim never panics
@@ -460,6 +362,7 @@ pub fn Blocks.set_ints_for(edit self, id: Id, parameter: Parameter, values: [i32
   @write(base, parameter, :ints, values.size * word_size, at => u32.wrap(values[at]))
 }
 
+// The same as `set_for`, from the words that `set_bytes` takes.
 pub fn Blocks.set_bytes_for(edit self, id: Id, parameter: Parameter, bytes: [u8])
     fails SetError | IdError {
   claim never panics
@@ -473,19 +376,7 @@ pub fn Blocks.set_bytes_for(edit self, id: Id, parameter: Parameter, bytes: [u8]
   @write(base, parameter, none, bytes.size, at => bytes.load_le32(at * word_size))
 }
 
-internal spec fn words_in(bytes: [u8]) -> [u32] {
-  range_list(0, bytes.size / 4).map(word => bytes.load_le32(4 * word))
-}
-
-// A whole buffer's current bytes, in the device's arrangement. Its padding is zeros.
-pub fn Blocks.bytes(self, frequency: Frequency) -> [u8] {
-  claim never panics
-
-  @buffers[Int(frequency)].bytes()
-}
-
-// A range of bytes to copy to the same offset in the device's buffer for `frequency`.
-pub data Upload { frequency: Frequency, offset: Size, size: Size }
+// ## Drawing
 
 // Calls `send` with each upload that a draw needs and its bytes, in order of buffer and offset. The
 // first draw sends each buffer whole. If `send` fails, the draw stops, and the next one sends that
@@ -511,17 +402,6 @@ pub fn Blocks.draw_with<E>(edit self, send: fn(Upload, [u8]) fails E) fails E {
     @buffers[Int(frequency)].send_changes((offset, bytes) => {
       send(Upload { frequency, offset, size: bytes.size }, bytes)
     })
-  }
-}
-
-// The ranges that some uploads give for one buffer.
-internal spec fn ranges_in(uploads: [Upload], frequency: Frequency) -> [Range] {
-  last = uploads.last() else return []
-  earlier = ranges_in(uploads[..uploads.size - 1], frequency)
-  if last.frequency == frequency and Size.of(last.offset + last.size) is some(end) {
-    earlier + [Range { start: last.offset, end }]
-  } else {
-    earlier
   }
 }
 
@@ -570,6 +450,8 @@ pub fn Blocks.forget_device(edit self) {
 
   for edit buffer in @buffers { buffer.forget_device() }
 }
+
+// ## Snapshots
 
 // Returns blocks with the same room, ids and values, to go back to later or to draw on another
 // device. Their first draw uploads everything. Random bytes keep the ids that they give apart from
@@ -627,34 +509,5 @@ pub fn Blocks.go_back(edit self, snapshot: Blocks) fails GoBackError {
   for at in 0..3 {
     @rows[at].go_back(snapshot.rows[at])
     copy_places(edit @buffers[at], snapshot.buffers[at].bytes(), snapshot.rows[at])
-  }
-}
-
-// The snapshot has the same declarations and spacing, no more room, and no id that's retired here.
-pub spec fn Blocks.can_go_back_to(self, snapshot: Blocks) -> Bool {
-  are_declared_alike(@layout, snapshot.layout)
-    and every frequency: Frequency { @has_row_for(frequency, snapshot) }
-}
-
-spec fn Blocks.has_row_for(self, frequency: Frequency, snapshot: Blocks) -> Bool {
-  snapshot.spacing(frequency) == @spacing(frequency)
-    and snapshot.room(frequency) <= @room(frequency)
-    and @rows[Int(frequency)].has_retired_none_of(snapshot.rows[Int(frequency)])
-}
-
-// The places that are in use in the snapshot have its bytes, and the rest are as in `before`.
-pub spec fn Blocks.has_gone_back(
-  self,
-  frequency: Frequency,
-  snapshot: Blocks,
-  before: Blocks,
-) -> Bool {
-  row = snapshot.rows[Int(frequency)]
-  has_places_from(@bytes(frequency), snapshot.bytes(frequency), row, before.bytes(frequency))
-}
-
-spec fn has_places_from(bytes: [u8], source: [u8], row: Places, before: [u8]) -> Bool {
-  bytes.size == before.size and every at in 0..bytes.size {
-    bytes[at] == if at < source.size and row.is_in_use_at(at) { source[at] } else { before[at] }
   }
 }

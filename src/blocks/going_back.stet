@@ -21,7 +21,7 @@ fn Blocks.check_row(self, frequency: Frequency, snapshot: Blocks) fails GoBackEr
 fn copy_places(edit buffer: Buffer, source: [u8], row: Places) {
   proved require source.size == row.room * row.spacing, source.size <= buffer.bytes().size
   claim never panics
-  claim has_places_from(buffer.bytes(), source, row, (old buffer).bytes())
+  claim has_bytes_copied_from(buffer.bytes(), source, row, (old buffer).bytes())
   claim buffer.on_device() == (old buffer).on_device()
   claim buffer.upload_cost() == (old buffer).upload_cost()
 
