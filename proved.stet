@@ -327,7 +327,7 @@ pub type Call =
 // Makes the call, and carries on if it's refused.
 pub fn make_call(edit blocks: Blocks, call: Call) {
   claim every id: Id {
-    if (old blocks).has_retired(id) { blocks.has_retired(id) }
+    if (old blocks).counts_as_removed(id) { blocks.counts_as_removed(id) }
   }
 
   // The device is taken to hold what it did, unless it needs a new buffer.
@@ -353,7 +353,7 @@ pub fn remove_for_good(edit blocks: Blocks, id: Id, calls: [Call]) -> Blocks fai
 
   blocks.remove(id)
   for call in calls {
-    invariant blocks.has_retired(id)
+    invariant blocks.counts_as_removed(id)
 
     make_call(edit blocks, call)
   }
@@ -586,9 +586,6 @@ pub fn matches_after(
   memory == blocks.bytes(frequency)
 }
 
-// The blocks have this id, or count it as removed.
-pub spec fn has_seen(blocks: Blocks, id: Id) -> Bool { blocks.has(id) or blocks.has_retired(id) }
-
 // An original and all that descend from it by snapshots. To replace blocks is to carry on with
 // another member. A draw isn't among its methods, since Blocks claims that one changes no ids.
 pub type Family {
@@ -614,19 +611,19 @@ pub type Family {
   }
   claim every id in @given {
     @authors.has(id.stamp().author)
-      and every member in @members { member.author != id.stamp().author or has_seen(member, id) }
+      and every member in @members { member.author != id.stamp().author or member.has_seen(id) }
   }
 
-  // No member has seen an id that's still to be given.
+  // No member has seen an id that's still to be given. The first ids aren't given by any author.
   claim every member in @members {
     every id: Id {
-      not has_seen(member, id) or id.stamp().serial <= 0 or @authors.has(id.stamp().author)
+      not member.has_seen(id) or id.stamp().is_before_any_add() or @authors.has(id.stamp().author)
     }
   }
   claim every member in @members {
     every giver in @members {
       every id: Id {
-        not has_seen(member, id) or giver.author != id.stamp().author or has_seen(giver, id)
+        not member.has_seen(id) or giver.author != id.stamp().author or giver.has_seen(id)
       }
     }
   }
@@ -661,11 +658,11 @@ pub fn Family.add(edit self, at: Size, kind: Kind) -> Id fails Full {
   proved require at < @members.size
   claim if succeeds { @given == old @given + [result] }
   claim if succeeds {
-    every member in old @members { not has_seen(member, result) }
+    every member in old @members { not member.has_seen(result) }
   }
 
   claim every id in old @given {
-    @members[at].has_retired(id) == (old @members)[at].has_retired(id)
+    @members[at].counts_as_removed(id) == (old @members)[at].counts_as_removed(id)
   }
 
   id = @members[at].add(kind)

@@ -201,7 +201,7 @@ pub fn Blocks.add(edit self, kind: Kind) -> Id fails Full {
     result.kind == kind
       and @has(result)
       and not (old self).has(result)
-      and not (old self).has_retired(result)
+      and not (old self).counts_as_removed(result)
       and @in_use(kind.frequency) == (old self).in_use(kind.frequency) + 1
   }
 
@@ -216,13 +216,16 @@ pub fn Blocks.add(edit self, kind: Kind) -> Id fails Full {
     }
   }
 
-  claim every other: Id { (succeeds and other == result) or @keeps_id(other, old self) }
+  claim every other: Id {
+    (succeeds and other == result) or @keeps_offset(other, old self)
+  }
 
-  // proved.stet's `Family` says what this means for related blocks.
+  // The same ids count as removed, and so does any with the new stamp and another place. `Family`
+  // in proved.stet shows that this never affects an id that related blocks gave.
   claim if succeeds {
     result.stamp().author == @author and every other: Id {
-      (other.kind == kind and other.stamp() == result.stamp())
-        or @has_retired(other) == (old self).has_retired(other)
+      is_misplaced = other.kind == kind and other.stamp() == result.stamp() and other != result
+      @counts_as_removed(other) == ((old self).counts_as_removed(other) or is_misplaced)
     }
   }
 
@@ -244,12 +247,13 @@ pub fn Blocks.remove(edit self, id: Id) fails IdError {
   claim succeeds == ((old self).has(id) and id != (old self).first(id.kind))
   claim if fails { identical(self, old self) }
   claim if succeeds {
-    @has_retired(id) and @in_use(id.kind.frequency) == (old self).in_use(id.kind.frequency) - 1
+    @counts_as_removed(id)
+      and @in_use(id.kind.frequency) == (old self).in_use(id.kind.frequency) - 1
   }
 
-  claim every other: Id { (succeeds and other == id) or @keeps_id(other, old self) }
+  claim every other: Id { (succeeds and other == id) or @keeps_offset(other, old self) }
   claim every other: Id {
-    other == id or @has_retired(other) == (old self).has_retired(other)
+    other == id or @counts_as_removed(other) == (old self).counts_as_removed(other)
   }
 
   claim every frequency: Frequency { @bytes(frequency) == (old self).bytes(frequency) }
@@ -272,7 +276,7 @@ pub fn Blocks.enlarge(edit self, kind: Kind, room: Int) fails RoomError {
   claim if succeeds { @room(kind.frequency) == room }
   claim if not grows { identical(self, old self) }
   claim every id: Id {
-    @keeps_id(id, old self) and @has_retired(id) == (old self).has_retired(id)
+    @keeps_offset(id, old self) and @counts_as_removed(id) == (old self).counts_as_removed(id)
   }
 
   claim every frequency: Frequency {
@@ -470,8 +474,8 @@ pub fn Blocks.snapshot(self) -> Blocks uses Random.bytes {
 }
 
 // Takes a snapshot's frame values, materials and objects, and removes any others. The next draw
-// sends only what differs from the device. A removed id is never accepted again, so a snapshot that
-// has one is refused. What the snapshot counts as removed is then counted here too.
+// sends only what differs from the device. A snapshot is refused if it has an id that the blocks
+// count as removed. What the snapshot counts as removed is then counted here too.
 pub fn Blocks.go_back(edit self, snapshot: Blocks) fails GoBackError {
   claim never panics
   claim succeeds == (old self).can_go_back_to(snapshot)
@@ -495,7 +499,8 @@ pub fn Blocks.go_back(edit self, snapshot: Blocks) fails GoBackError {
   claim if succeeds {
     every id: Id {
       is_dropped = (old self).has(id) and not @has(id)
-      @has_retired(id) == (is_dropped or (old self).has_retired(id) or snapshot.has_retired(id))
+      @counts_as_removed(id)
+        == (is_dropped or (old self).counts_as_removed(id) or snapshot.counts_as_removed(id))
     }
   }
 

@@ -1,6 +1,6 @@
 // The row of places in one buffer, each of which can hold a block, and who is in them.
 import ./paged { PagedList }
-import ./stamps { Author, Seen, Stamp, original_author, out_of_serials }
+import ./stamps { Author, Seen, Stamp, first_stamp, out_of_serials }
 
 pub type RoomError =
   | bad_alignment(Int)
@@ -22,10 +22,7 @@ pub RoomError is Shown {
 pub data Occupant { place: Size, stamp: Stamp }
 
 // The first place is always in use.
-pub const first_occupant = Occupant {
-  place: 0,
-  stamp: Stamp { author: original_author, serial: 0 },
-}
+pub const first_occupant = Occupant { place: 0, stamp: first_stamp }
 
 // Place i begins at byte `i * spacing`.
 pub type Places {
@@ -34,9 +31,9 @@ pub type Places {
 
   // The stamp of each place's occupant, up to at least the highest place that has one. It can't
   // cover the whole room, which has no limit if the places have no bytes.
-  stamps: PagedList<Stamp?> = PagedList.of(some(first_occupant.stamp)),
+  stamps: PagedList<Stamp?> = PagedList.of(some(first_stamp)),
 
-  // The stamps of all that are here, and of all that count as removed.
+  // The stamps that `has_seen` asks about.
   seen: Seen = Seen.new(),
 
   // How many places in `stamps` are empty, and those of them that are below `searched`. The rest
@@ -46,7 +43,7 @@ pub type Places {
   searched: Size = 0,
 }
   claim @spacing % 16 == 0 and @room * @spacing <= 1 << 48
-  claim 1 <= @stamps.size <= @room and @stamps.items[0] == some(first_occupant.stamp)
+  claim 1 <= @stamps.size <= @room and @stamps.items[0] == some(first_stamp)
   claim every entry in @stamps.items {
     entry is none or (entry is some(stamp) and @seen.includes(stamp))
   }
@@ -67,13 +64,20 @@ pub spec fn Places.is_in_use_at(self, byte: Int) -> Bool {
   @spacing > 0 and @is_taken(byte / @spacing)
 }
 
-// It counts as removed, since it has been seen and isn't here.
-pub spec fn Places.has_retired(self, occupant: Occupant) -> Bool {
-  @seen.includes(occupant.stamp) and not @has(occupant)
+// Blocks have seen all that they have or ever had, all that their original had seen when they were
+// taken, and all that a snapshot had seen when they went back to it.
+pub spec fn Places.has_seen(self, occupant: Occupant) -> Bool { @seen.includes(occupant.stamp) }
+
+// Whatever they've seen and don't have counts as removed, so a removal needs no record of its own.
+// They never have it again, since an add takes a stamp that they haven't seen, and they refuse to
+// go back to a snapshot that has it.
+pub spec fn Places.counts_as_removed(self, occupant: Occupant) -> Bool {
+  @has_seen(occupant) and not @has(occupant)
 }
 
-pub spec fn Places.has_retired_none_of(self, other: Places) -> Bool {
-  every occupant: Occupant { not (other.has(occupant) and @has_retired(occupant)) }
+// None of `other`'s occupants counts as removed here.
+pub spec fn Places.counts_none_as_removed(self, other: Places) -> Bool {
+  every occupant: Occupant { not (other.has(occupant) and @counts_as_removed(occupant)) }
 }
 
 // They differ only in how far they've searched for empty places.
@@ -163,19 +167,18 @@ pub fn Places.add(edit self, author: Author) -> Occupant? {
     @has(added)
       and @in_use() == (old self).in_use() + 1
       and not (old self).is_taken(added.place)
-      and not (old self).has_retired(added)
+      and not (old self).counts_as_removed(added)
       and every place in 0..added.place { (old self).is_taken(place) }
   }
 
   claim every other: Occupant {
-    result == some(other)
-      or (@has(other) == (old self).has(other)
-        and (@has_retired(other) or not (old self).has_retired(other)))
+    result == some(other) or @has(other) == (old self).has(other)
   }
 
   claim if result is some(added) {
     added.stamp.author == author and every other: Occupant {
-      other.stamp == added.stamp or @has_retired(other) == (old self).has_retired(other)
+      is_misplaced = other.stamp == added.stamp and other != added
+      @counts_as_removed(other) == ((old self).counts_as_removed(other) or is_misplaced)
     }
   }
 
@@ -201,11 +204,11 @@ pub fn Places.remove(edit self, occupant: Occupant) {
   proved require @has(occupant), occupant != first_occupant
   claim never panics
   claim @room == old @room and @spacing == old @spacing
-  claim @has_retired(occupant) and @in_use() == (old self).in_use() - 1
+  claim @counts_as_removed(occupant) and @in_use() == (old self).in_use() - 1
   claim every other: Occupant {
     other == occupant
       or (@has(other) == (old self).has(other)
-        and @has_retired(other) == (old self).has_retired(other))
+        and @counts_as_removed(other) == (old self).counts_as_removed(other))
   }
 
   @stamps.set(occupant.place, none)
@@ -220,13 +223,13 @@ pub fn Places.snapshot(self) -> Places {
   Places { ..self, freed: Heap(), searched: 0 }
 }
 
-// The first of the snapshot's occupants that has been retired here.
-pub fn Places.find_retired(self, snapshot: Places) -> Occupant? {
+// The first of the snapshot's occupants that counts as removed here.
+pub fn Places.find_counted_as_removed(self, snapshot: Places) -> Occupant? {
   claim never panics
   claim if result is some(found) {
-    snapshot.has(found) and @has_retired(found)
+    snapshot.has(found) and @counts_as_removed(found)
   } else {
-    @has_retired_none_of(snapshot)
+    @counts_none_as_removed(snapshot)
   }
 
   for place in 0..snapshot.end() {
@@ -238,7 +241,7 @@ pub fn Places.find_retired(self, snapshot: Places) -> Occupant? {
   none
 }
 
-// Takes the snapshot's occupants, and retires any others. The room stays.
+// Takes the snapshot's occupants, and removes any others. The room stays.
 pub fn Places.go_back(edit self, snapshot: Places) {
   proved require snapshot.room <= @room
   claim never panics
@@ -246,9 +249,7 @@ pub fn Places.go_back(edit self, snapshot: Places) {
   claim every occupant: Occupant { @has(occupant) == snapshot.has(occupant) }
 
   claim every occupant: Occupant {
-    was_seen = (old self).has(occupant) or (old self).has_retired(occupant)
-    @has_retired(occupant)
-      == (snapshot.has_retired(occupant) or (was_seen and not snapshot.has(occupant)))
+    @has_seen(occupant) == ((old self).has_seen(occupant) or snapshot.has_seen(occupant))
   }
 
   @stamps = snapshot.stamps

@@ -16,15 +16,23 @@ pub fn Author.draw() -> Author uses Random.bytes {
 // An author numbers its adds from 1.
 pub data Stamp { author: Author, serial: Int }
 
-// A set of stamps. Blocks only learn of an add from blocks that have seen all of its author's
-// earlier ones, so it's enough to keep each author's latest serial number.
+// No add gave the first material or the first object, so their number is 0.
+pub const first_stamp = Stamp { author: original_author, serial: 0 }
+
+// Of the stamps that ids have, this is true only of `first_stamp`.
+pub spec fn Stamp.is_before_any_add(self) -> Bool { @serial <= 0 }
+
+// A set of stamps, for `Places.has_seen`. Blocks only learn of an add from blocks that have seen
+// all of its author's earlier ones, so it's enough to keep each author's latest serial number.
 pub type Seen { latest: Map<Author, Int> = Map() }
   claim every _, serial in @latest { serial > 0 }
 
 pub fn Seen.new() -> Seen { Seen {} }
 
+// All blocks start with the first material and object, so even a new Seen includes their stamp.
 pub spec fn Seen.includes(self, stamp: Stamp) -> Bool {
-  stamp.serial <= 0 or (@latest.get(stamp.author) is some(latest) and stamp.serial <= latest)
+  stamp.is_before_any_add()
+    or (@latest.get(stamp.author) is some(latest) and stamp.serial <= latest)
 }
 
 pub fn Seen.has(self, stamp: Stamp) -> Bool {

@@ -46,7 +46,7 @@ pub type GoBackError =
   | different_declarations
   | different_spacing(Frequency, Int, Int)  // The buffer, the snapshot's spacing and the blocks'.
   | more_room(Frequency, Int, Int)          // The buffer, the snapshot's room and the blocks'.
-  // The buffer and offset of a material or object that the snapshot has and the blocks removed.
+  // The buffer and offset of a material or object in the snapshot that the blocks count as removed.
   | removed_id(Frequency, Int)
 
 pub GoBackError is Shown {

@@ -11,7 +11,7 @@ fn Blocks.check_row(self, frequency: Frequency, snapshot: Blocks) fails GoBackEr
   }
 
   if theirs.room > ours.room { fail :more_room(frequency, theirs.room, ours.room) }
-  if ours.find_retired(theirs) is some(occupant) {
+  if ours.find_counted_as_removed(theirs) is some(occupant) {
     fail :removed_id(frequency, occupant.place * theirs.spacing)
   }
 }

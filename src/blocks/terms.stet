@@ -60,17 +60,18 @@ pub spec fn Blocks.offset_of(self, id: Id) -> Int {
 
 internal spec fn Id.stamp(self) -> Stamp { @occupant.stamp }
 
-// The blocks count this id as removed. They refuse it, and can't give it to anything else.
-pub spec fn Blocks.has_retired(self, id: Id) -> Bool {
-  @rows[Int(id.kind.frequency)].has_retired(id.occupant)
+// `Places.has_seen` and `Places.counts_as_removed`, in src/places.stet, say what these two mean.
+internal spec fn Blocks.has_seen(self, id: Id) -> Bool {
+  @rows[Int(id.kind.frequency)].has_seen(id.occupant)
 }
 
-// The id is accepted just if it was in `before`, at the same offset. If it was retired, it still
-// is.
-pub spec fn Blocks.keeps_id(self, id: Id, before: Blocks) -> Bool {
-  @has(id) == before.has(id)
-    and @offset_of(id) == before.offset_of(id)
-    and (@has_retired(id) or not before.has_retired(id))
+pub spec fn Blocks.counts_as_removed(self, id: Id) -> Bool {
+  @rows[Int(id.kind.frequency)].counts_as_removed(id.occupant)
+}
+
+// The id is accepted just if it was in `before`, at the same offset.
+pub spec fn Blocks.keeps_offset(self, id: Id, before: Blocks) -> Bool {
+  @has(id) == before.has(id) and @offset_of(id) == before.offset_of(id)
 }
 
 // ## Values
@@ -146,7 +147,8 @@ pub spec fn Blocks.differs_only_for(self, id: Id, before: Blocks) -> Bool {
 
 // ## Going back
 
-// The snapshot has the same declarations and spacing, no more room, and no id that's retired here.
+// The snapshot has the same declarations and spacing, no more room, and no id that counts as
+// removed here.
 pub spec fn Blocks.can_go_back_to(self, snapshot: Blocks) -> Bool {
   are_declared_alike(@layout, snapshot.layout)
     and every frequency: Frequency { @has_row_for(frequency, snapshot) }
@@ -155,7 +157,7 @@ pub spec fn Blocks.can_go_back_to(self, snapshot: Blocks) -> Bool {
 spec fn Blocks.has_row_for(self, frequency: Frequency, snapshot: Blocks) -> Bool {
   snapshot.spacing(frequency) == @spacing(frequency)
     and snapshot.room(frequency) <= @room(frequency)
-    and @rows[Int(frequency)].has_retired_none_of(snapshot.rows[Int(frequency)])
+    and @rows[Int(frequency)].counts_none_as_removed(snapshot.rows[Int(frequency)])
 }
 
 // The places that are in use in the snapshot have its bytes, and the rest are as in `before`.
@@ -174,4 +176,13 @@ spec fn has_bytes_copied_from(bytes: [u8], source: [u8], row: Places, before: [u
   bytes.size == before.size and every at in 0..bytes.size {
     bytes[at] == if at < source.size and row.is_in_use_at(at) { source[at] } else { before[at] }
   }
+}
+
+// ## Older names
+
+// The package no longer uses these two. They're kept for programs whose own claims do.
+pub spec fn Blocks.has_retired(self, id: Id) -> Bool { @counts_as_removed(id) }
+
+pub spec fn Blocks.keeps_id(self, id: Id, before: Blocks) -> Bool {
+  @keeps_offset(id, before) and (@counts_as_removed(id) or not before.counts_as_removed(id))
 }
