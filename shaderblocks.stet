@@ -12,6 +12,7 @@ import ./src/buffer { Buffer }
 import ./src/change { are_right_uploads }
 import ./src/device { word_size }
 import ./src/layout { are_declared_alike }
+import ./src/limits { promised_max_bytes }
 import ./src/offset_lemmas { numbers_are_in_items }
 import ./src/offsets {
   extent, fits_its_stride, holds_word, keeps_other_bytes, numbers_in, padded_offset, reach,
@@ -272,7 +273,8 @@ pub fn Blocks.enlarge(edit self, kind: Kind, room: Int) fails RoomError {
   claim never panics
   claim succeeds
     == (room == (old self).room(kind.frequency)
-      or (room > (old self).room(kind.frequency) and room * @spacing(kind.frequency) <= 1 << 48))
+      or (room > (old self).room(kind.frequency)
+        and room * @spacing(kind.frequency) <= promised_max_bytes()))
   claim if succeeds { @room(kind.frequency) == room }
   claim if not grows { identical(self, old self) }
   claim every id: Id {

@@ -291,6 +291,7 @@ simd fn Buffer.plan_touched_lines(edit self) {
 
 // Once they're in order, a draw that goes from each group to the next skips no touched line.
 inline fn sort_groups(edit groups: List<Size>, touched: ProofOnly<List<u64>>) {
+  // Every real list is this short, but one that's only for proofs needn't be.
   proved require touched.size <= Size.max_items(), lists_each_once(groups, touched)
   claim never panics
   claim every group in groups { group < touched.size }
@@ -325,7 +326,8 @@ inline fn sync_line(current: [u8], edit sent: [u8]) -> u16 {
   changed
 }
 
-// Adds each run of set bits in `changed` as a range of the line that begins at `start`.
+// Adds each run of set bits in `changed` as a range of the line that begins at `start`. The line's
+// end has to fit in a Size, since a range may end there.
 inline fn add_changed_words(
   edit uploads: Ranges,
   start: Size,
@@ -333,7 +335,7 @@ inline fn add_changed_words(
   change: ProofOnly<Change>,
 ) {
   require changed != 0
-  proved require start % line_size == 0, start + line_size <= 1 << 56
+  proved require start % line_size == 0, start + line_size <= Size.largest()
   proved require every word in 0..16 { has_bit(changed, word) == change.alters(start / 4 + word) }
   proved require change.is_planned(uploads.list, uploads.upload_cost, start)
   claim never panics
@@ -375,7 +377,7 @@ inline fn add_changed_words(
   prove every k in from..16 { not has_bit(changed, k) }
 }
 
-// Adds the words `first..end` of the line that begins at `start`.
+// Adds the words `first..end` of the line that begins at `start`, whose end has to fit in a Size.
 inline fn add_words(
   edit uploads: Ranges,
   start: Size,
@@ -383,7 +385,7 @@ inline fn add_words(
   end: Int,
   change: ProofOnly<Change>,
 ) {
-  proved require start % line_size == 0, start + line_size <= 1 << 56, 0 <= first < end <= 16
+  proved require start % line_size == 0, start + line_size <= Size.largest(), 0 <= first < end <= 16
   proved require change.is_planned(uploads.list, uploads.upload_cost, start + 4 * first)
   proved require change.is_worth_sending(start + 4 * first, start + 4 * end, uploads.upload_cost)
   claim never panics

@@ -3,6 +3,7 @@
 // Parameters stay in the order they were declared. A shader can then list them in the same order,
 // and a programmer can keep those that change together next to each other.
 import ./device { Alignment, Frequency, Numbers, Piece, Shape, register_size, word_size }
+import ./limits { max_bytes, promised_max_bytes }
 import ./offset_lemmas { items_are_apart, number_is_in_its_item }
 import ./offsets {
   are_in_order, end_of_fields, extent, fits_its_stride, is_clear_of, is_field_of, is_within,
@@ -47,9 +48,10 @@ pub type Parameter {
   signature: Signature,
 
   // The items of the array that it stands for, which are all of them until `items` narrows it.
+  // Their end fits in a Size, so narrowing can't overflow.
   pub readonly first: Size,
   pub readonly count: Size,
-} where first + count <= 1 << 56
+} where first + count <= Size.largest()
 
 // What the handle was made for.
 spec fn Parameter.meaning(self) -> Meaning { @signature.meaning }
@@ -92,7 +94,7 @@ pub type Layout {
   used: [Size; 3] = [0; 3],  // The bytes taken so far in each frequency's block.
 }
   // No block is too large to address.
-  claim every used in @used { used <= 1 << 48 }
+  claim every used in @used { used <= promised_max_bytes() }
 
   // Every declared parameter is inside its block, and no two share a byte.
   claim every placement in @placements { is_inside(placement, @used) }
@@ -408,7 +410,7 @@ pub inline fn Layout.placement(self, parameter: Parameter) -> read Placement? {
 // The size of one block, before any padding to the device's binding alignment.
 pub fn Layout.block_size(self, frequency: Frequency) -> Size {
   claim result % 16 == 0 and @used[Int(frequency)] <= result < @used[Int(frequency)] + 16
-  claim result <= 1 << 48
+  claim result <= promised_max_bytes()
 
   @used[Int(frequency)].round_up(register_size)
 }
@@ -454,7 +456,7 @@ fn Layout.reserve(
 
   offset = @used[Int(frequency)].round_up(alignment)
   end = i128(offset) + i128(stride) * count
-  if end > Size.max_items() { fail DeclarationError.too_large(name) }
+  if end > max_bytes { fail DeclarationError.too_large(name) }
   @used[Int(frequency)] = offset + stride * count
   offset
 }
@@ -515,6 +517,8 @@ fn arrange(fields: [Field]) -> Record {
   claim are_in_order(result.pieces), extent(result.pieces) <= result.size
   claim offsets_in(result.pieces) == offsets_of_record(fields)
   claim result.packed_size == 4 * offsets_in(result.pieces).size
+
+  // A field takes at most 64 bytes, after less than 16 of padding. So no size here overflows.
   claim fields.size <= result.packed_size, result.size <= 80 * fields.size
 
   var field_offsets = List<Size>(), pieces = List<Piece>(), packed_size: Size = 0, size: Size = 0
@@ -541,7 +545,9 @@ fn arrange(fields: [Field]) -> Record {
 // Adds the pieces of a field that begins at `start`.
 fn add_pieces(edit pieces: List<Piece>, shape: Shape, start: Size) {
   proved require are_in_order(pieces), extent(pieces) <= start, start % shape.alignment == 0
-  proved require start + 64 <= 1 << 56
+
+  // No shape has more than 64 bytes, so each piece's offset fits in a Size.
+  proved require start + 64 <= Size.largest()
   claim are_in_order(pieces), extent(pieces) <= start + device.size_of(shape)
   claim offsets_in(pieces) == offsets_in(old pieces) + offsets_of_shape(shape, start)
   claim offsets_in(pieces).size == offsets_in(old pieces).size + shape.rows * shape.columns

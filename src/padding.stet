@@ -6,11 +6,12 @@ import ./offsets {
   extent, fits_its_stride, holds_word, keeps_other_bytes, numbers_in, offsets_in, padded_offset,
 }
 
-// The bytes from the first number of `count` items to the end of their last.
+// The bytes from the first number of `count` items to the end of their last. The caller has to show
+// that they fit in a Size, which they do if the items are inside a block.
 pub inline fn padded_size(placed: Placement, count: Size) -> Size {
   require count > 0
   proved require placed.pieces.size > 0,
-    (count - 1) * placed.stride + extent(placed.pieces) <= 1 << 56
+    (count - 1) * placed.stride + extent(placed.pieces) <= Size.largest()
 
   last = placed.pieces[placed.pieces.size - 1]
   (count - 1) * placed.stride + last.offset + last.words * word_size

@@ -1,4 +1,5 @@
 // The row of places in one buffer, each of which can hold a block, and who is in them.
+import ./limits { max_bytes, promised_max_bytes }
 import ./paged { PagedList }
 import ./stamps { Author, Seen, Stamp, first_stamp, out_of_serials }
 
@@ -42,7 +43,7 @@ pub type Places {
   freed: Heap<Size> = Heap(),
   searched: Size = 0,
 }
-  claim @spacing % 16 == 0 and @room * @spacing <= 1 << 48
+  claim @spacing % 16 == 0 and @room * @spacing <= promised_max_bytes()
   claim 1 <= @stamps.size <= @room and @stamps.items[0] == some(first_stamp)
   claim every entry in @stamps.items {
     entry is none or (entry is some(stamp) and @seen.includes(stamp))
@@ -90,7 +91,7 @@ pub spec fn Places.is_like(self, other: Places) -> Bool {
 
 // Room for just one block.
 pub fn Places.single(block_size: Size) -> Places {
-  proved require block_size % 16 == 0, block_size <= 1 << 48
+  proved require block_size % 16 == 0, block_size <= promised_max_bytes()
 
   Places { room: 1, spacing: block_size }
 }
@@ -116,11 +117,10 @@ pub spec fn spacing_of(block_size: Int, alignment: Int) -> Int {
 pub spec fn is_allowed_room(room: Int, block_size: Int, alignment: Int) -> Bool {
   room >= 1
     and any power in 4..63 { alignment == 1 << power }
-    and room * spacing_of(block_size, alignment) <= 1 << 48
+    and room * spacing_of(block_size, alignment) <= promised_max_bytes()
 }
 
-// A buffer's bytes are held in a list, so none can be larger than a list.
-fn is_addressable(room: Int, spacing: Int) -> Bool { i128(room) * spacing <= Size.max_items() }
+fn is_addressable(room: Int, spacing: Int) -> Bool { i128(room) * spacing <= max_bytes }
 
 pub fn Places.enlarge(edit self, room: Int) fails RoomError {
   if room < @room { fail :too_small(room, @room) }

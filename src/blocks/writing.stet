@@ -35,14 +35,14 @@ inline fn Blocks.write(
     fail :wrong_numbers(placed.name, placed.numbers)
   }
 
-  // The items are inside the block, so no size or offset below can overflow.
+  // The items are inside the block, so each size and offset below fits in a Size.
   prove fits_its_stride(placed) and base + reach(placed) <= @bytes(placed.frequency).size
   proof numbers_are_in_items(placed, parameter.count)
   proof mul_monotonic(parameter.first + parameter.count, placed.count, placed.stride)
   proof mul_nonnegative(parameter.first, placed.stride)
   prove parameter.count * placed.packed_size == 4 * numbers_in(placed, parameter.count)
   prove 0 <= 4 * numbers_in(placed, parameter.count) <= @bytes(placed.frequency).size
-  prove 0 <= parameter.count * placed.packed_size <= 1 << 56
+  prove 0 <= parameter.count * placed.packed_size <= Size.largest()
   needed = parameter.count * placed.packed_size
   if packed_size != needed { fail :wrong_size(placed.name, needed, packed_size) }
   if packed_size == 0 { return }
