@@ -222,7 +222,7 @@ pub fn Blocks.add(edit self, kind: Kind) -> Id fails Full {
   }
 
   // The same ids count as removed, and so does any with the new stamp and another place. `Family`
-  // in proved.stet shows that this never affects an id that related blocks gave.
+  // in proved/ids.stet shows that this never affects an id that related blocks gave.
   claim if succeeds {
     result.stamp().author == @author and every other: Id {
       is_misplaced = other.kind == kind and other.stamp() == result.stamp() and other != result
@@ -390,7 +390,7 @@ pub fn Blocks.set_bytes_for(edit self, id: Id, parameter: Parameter, bytes: [u8]
 pub fn Blocks.draw_with<E>(edit self, send: fn(Upload, [u8]) fails E) fails E {
   claim every frequency: Frequency { @bytes(frequency) == (old self).bytes(frequency) }
 
-  // proved.stet's `draw_to` says what this means for a device.
+  // `draw_to` in proved/drawing.stet says what this means for a device.
   claim every frequency: Frequency {
     (buffer, before) = (@buffer(frequency), (old self).buffer(frequency))
     buffer.is_drawn_from(before)

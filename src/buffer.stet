@@ -32,7 +32,7 @@ pub type Buffer {
   // Kept between draws so that its memory is reused.
   uploads: Ranges,
 
-  // Each range that a `send` has accepted. proved.stet shows that these are the real calls.
+  // Each range that a `send` has accepted. proved/drawing.stet shows that these are the real calls.
   pub readonly history: ProofOnly<List<Range>> = proof_only([]),
 }
   where sent.size == current.size or (sent.is_empty() and not is_device_known),
