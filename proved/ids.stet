@@ -97,6 +97,11 @@ pub fn Family.add(edit self, at: Size, kind: Kind) -> Id fails Full {
   }
 
   id = @members[at].add(kind)
+  prove every other: Id {
+    is_new = other.kind == kind and other.stamp() == id.stamp()
+    @members[at].has_seen(other) == ((old @members)[at].has_seen(other) or is_new)
+  }
+
   @given.push(id)
   id
 }
@@ -105,10 +110,15 @@ pub fn Family.go_back(edit self, at: Size, to: Size) fails GoBackError {
   proved require at < @members.size, to < @members.size, at != to
 
   @members.edit_two(at, to, (edit blocks, edit snapshot) => blocks.go_back(snapshot))
+  prove every id: Id {
+    @members[at].has_seen(id)
+      == ((old @members)[at].has_seen(id) or (old @members)[to].has_seen(id))
+  }
 }
 
 pub fn Family.change(edit self, at: Size, call: Call) {
   proved require at < @members.size, call is :set(_, _, _) | :remove(_) | :enlarge(_, _)
 
   make_call(edit @members[at], call)
+  prove every id: Id { @members[at].has_seen(id) == (old @members)[at].has_seen(id) }
 }
