@@ -1,7 +1,10 @@
 # shaderblocks
-A package that places drawing parameters in padded blocks by how often they change, and lists the byte ranges to upload at each draw. You set tightly packed values as often as you like. It sends only what really changed, and joins two changes when resending the bytes between them costs less than another upload. Each material and object can have its own place on the device, so drawing one that hasn't changed needs no upload.
+This package keeps a renderer's drawing parameters, such as colors, matrices and lights, in the padded form that its graphics device demands. At each draw, it lists the few byte ranges that have to be uploaded.
 
-Add it with `stet add DIR gfx/shaderblocks`, where DIR is this folder.
+You declare each parameter once, and say whether it changes per frame, per material or per object. Then you set tightly packed values as often as you like. The package sends only what really changed. Each material and object can have its own place on the device, so drawing one that hasn't changed needs no upload.
+
+## A first program
+In your project, run `stet add DIR gfx/shaderblocks`, where DIR is this folder. Put this in src/main.stet, and run it with `stet run`. The comments show the uploads that it prints.
 
 ```stet
 import gfx/shaderblocks { Blocks, Layout }
@@ -43,31 +46,51 @@ fn main() {
 }
 ```
 
-demo/main.stet is a small renderer. Build it with `stet build demo/main.stet -o tmp/demo`, and run `tmp/demo`.
+There's a small renderer in demo/main.stet. To see it, run `stet run demo/main.stet` in this folder.
 
+## The words that this page uses
+- A *frequency* is `:frame`, `:material` or `:object`. A *kind* is one of the last two.
+- A *block* holds the parameters of the frame, of one material or of one object.
+- A *buffer* holds all the blocks of one frequency. It's a row of *places*, each of which can hold a block, and its *room* is how many places it has.
+- A *handle* stands for a parameter, and an *id* stands for a material or an object.
+- *The blocks* are a value of the type `Blocks`, which has one shader's three buffers and knows what one device holds of them.
+
+## The calls
 | Call | What it does |
 |-|-|
-| `layout.add(name, frequency, shape)` | Declares a value, and returns its handle. The frequency is `:frame`, `:material` or `:object`. |
+| `layout.add(name, frequency, shape)` | Declares a value, and returns its handle. |
 | `layout.add_array(name, frequency, shape, count)` | Declares an array. |
 | `layout.add_records(name, frequency, fields, count)` | Declares an array of records. |
-| `layout.find(name)` | Returns a handle. `"lights.radius"` finds that field of every light, as an array. |
+| `layout.find(name)` | Returns a handle for the whole parameter. `"lights.radius"` finds that field of every light, as an array. |
 | `layout.block_size(frequency)`, `layout.placements` | Say how large a block is, and where a shader finds each parameter in it. |
-| `parameter.item(index)`, `parameter.items(first, count)` | Return a handle for part of an array. |
+| `parameter.item(index)`, `parameter.items(first, count)` | Return a handle for part of an array, and refuse items that are outside it. |
 | `Blocks.with_room(layout, upload_cost, materials, objects, alignment)` | Makes the three buffers, filled with zeros. The cost is in bytes. Each room is at least 1, and the alignment is a power of two that's at least 16. |
-| `Blocks.new(layout, upload_cost)` | The same, with room for one material and one object, at alignment 16. |
+| `Blocks.new(layout, upload_cost)` | Does the same, with room for one material and one object, at alignment 16. |
 | `blocks.buffer_size(frequency)`, `room`, `in_use` | Say how large the device's buffer is, how many places it has, and how many are in use. |
-| `blocks.first(kind)` | Returns the id of the material or object that blocks start with. The kind is `:material` or `:object`. |
+| `blocks.first(kind)` | Returns the id of the material or object that blocks start with. |
 | `blocks.add(kind)` | Returns the id of a new one, which takes the lowest free place and starts as zeros. It fails with `Full` if there's none. |
 | `blocks.offset(id)` | Returns the offset to bind. It never changes. |
-| `blocks.remove(id)` | Frees its place, and causes no upload. The first ones can't be removed. |
-| `blocks.enlarge(kind, room)` | Makes room for that many in all. If the room grew, make a new buffer on the device, which the next draw sends whole. |
-| `blocks.set(parameter, floats)`, `set_ints`, `set_bytes` | Set a tightly packed value. One of the wrong size or kind is refused. A material or object parameter is set for the first one. |
+| `blocks.remove(id)` | Frees its place, and changes no bytes, so it causes no upload. The first ones can't be removed. |
+| `blocks.enlarge(kind, room)` | Makes room for that many in all, and refuses to shrink it. The new places are zeros. If the room grew, make a new buffer on the device, which the next draw sends whole. |
+| `blocks.set(parameter, floats)`, `set_ints`, `set_bytes` | Set a tightly packed value. One of the wrong size or kind of numbers is refused. A material or object parameter is set for the first one. |
 | `blocks.set_for(id, parameter, floats)`, `set_ints_for`, `set_bytes_for` | Set it for one material or object. A parameter of another frequency is refused with `wrong_frequency`. |
-| `blocks.draw_with(send)` | Calls `send` with each upload and its bytes, for every material and object at once. If `send` fails, the next draw makes up for it. |
-| `blocks.draw()` | Returns the uploads as a list, to copy from `blocks.bytes(frequency)` before you set, add or go back. If one fails, call `forget_device`. |
+| `blocks.draw_with(send)` | Calls `send` with each upload and its bytes, for every material and object at once. If `send` fails, the draw stops, and the next one makes up for it by sending that buffer whole. |
+| `blocks.draw()` | Returns the uploads as a list, to copy from `blocks.bytes(frequency)`. |
 | `blocks.forget_device()` | Makes the next draw upload everything, as the first one does. |
 | `blocks.snapshot()` | Returns blocks with the same room, ids and values, to go back to later or to draw on another device. Their first draw uploads everything. It needs the grant under "Undo". There's no other way to copy a `Blocks`. |
 | `blocks.go_back(snapshot)` | Takes the snapshot's frame values, materials and objects. The next draw sends only what differs from the device. |
+
+A call that's refused changes nothing. Setting a record sets its fields too, and the other way around, since they're the same numbers.
+
+## Drawing
+A draw sends each word that differs from the device. It joins two changes in a buffer just when they touch, or the gap between them has fewer bytes than the upload cost. It sends no other words, unless a buffer is due to be sent whole. So setting a parameter to the value that it has causes no upload, and nor does changing it and changing it back between two draws.
+
+To keep the device right, you have to:
+- Copy each upload before you next set, add or go back.
+- Call `forget_device` if the device loses its memory, an upload from `draw`'s list fails, or anything else writes to its buffers, such as another `Blocks`.
+- Call `forget_device` whenever you switch to blocks that have drawn before, as "Undo" shows.
+
+Values are compared by their bits, so a change from 0 to -0 is uploaded. `set_bytes` and `set_ints` keep every bit that they're given, but `set` stores every NaN as the same bits. So **set a color that's packed into a float by `set_bytes`,** or by `set_bytes_for`. Opaque blue is the bytes 0, 0, 255, 255, which are a NaN, and `set` would store 0, 0, 192, 127. If the device had the blue, that's a change, and is uploaded.
 
 ## Undo
 A program that takes snapshots has to grant the package randomness, which keeps their ids apart. Add the second line below the package's entry in your package.stet. A function of yours that has a `uses` list, and takes a snapshot, also has to list `Random.bytes`.
@@ -99,9 +122,9 @@ A refusal is a `GoBackError`, and changes nothing.
 | `more_room` | More room for materials or objects than the blocks have |
 | `removed_id` | A material or object that the blocks count as removed |
 
-Blocks count as removed whatever they've removed, by `remove` or by going back. They also count what their original counted when they were taken, and what a snapshot counted when they went back to it.
+Blocks *count as removed* whatever they've removed, by `remove` or by going back. They also count what their original counted when they were taken, and what a snapshot counted when they went back to it.
 
-So **going back can't undo a removal, or redo an add,** since a removed id is never accepted again. For those, switch to other blocks, by `blocks = before.snapshot()` or by a swap, and upload everything.
+They never again accept such an id, so **going back can't undo a removal, or redo an add.** For those, switch to other blocks, by `blocks = before.snapshot()` or by a swap, and upload everything.
 
 **Whenever you switch to blocks that have drawn before, call `forget_device`.** They can't know that others wrote to their device, and would leave it wrong.
 
@@ -138,11 +161,9 @@ Shaders can share a handle. Blocks accept one exactly when their layout's parame
 - A field's handle is judged as an array of that field's shape, whatever the other fields are.
 
 ## The device
-It has a buffer for each frequency, and takes uploads of whole four-byte words. Numbers are 32 bits and little-endian. Parameters stay in the order that they were declared.
+It has a buffer for each frequency, and takes uploads of whole four-byte words. Numbers are 32 bits and little-endian. Parameters stay in the order that they were declared, each at the next offset that's aligned for it.
 
-The frame buffer is one block. The material and object buffers are each a row of places, which are spaced by the block's size rounded up to the binding alignment. Each place is laid out as its block is. An upload's offset counts from the buffer's start, and padding and free places are gaps like any other.
-
-A declaration that would make its block larger than 2^48 bytes is refused as `too_large`, and so is a room that would make its buffer larger than that. **A buffer within that limit that doesn't fit in memory may still end the program,** so limit any count or room that comes from a file.
+The frame buffer has one place, which is the size of its block. The places of the material and object buffers are spaced by the block's size rounded up to the binding alignment. An upload's offset counts from the buffer's start, and padding and free places are gaps like any other.
 
 | Shape | Alignment | Size |
 |-|-|-|
@@ -155,6 +176,11 @@ A declaration that would make its block larger than 2^48 bytes is refused as `to
 A record's fields are aligned in the same way. Each record and each item of an array starts at a multiple of 16 bytes and is padded to one, and so is each block.
 
 An array with no items, of values or of records, takes no room and causes no padding. Every other offset and each block's size is what it would be without it, so a shader can leave it out. It still holds its name and position, can be found along with its fields, and can be set to no values. Its offset is reported as 0, and its fields' as their offsets within a record, though they have no bytes.
+
+## Limits
+A declaration that would make its block larger than 2^48 bytes is refused as `too_large`, and so is a room that would make its buffer larger than that. **A buffer within that limit that doesn't fit in memory may still end the program,** so limit any count or room that comes from a file.
+
+An array's count and the upload cost are each a `Size`, so passing one that's negative or over 2^56 panics in your own code. Declaring, setting, adding, removing, enlarging, going back and drawing panic only if memory runs out, your `send` panics, or a buffer has had 2^63 adds.
 
 ## Speed
 A set marks the 64-byte lines from its first number to its last, and a draw compares just those with a copy of the device's bytes. So once blocks have drawn, each buffer is held twice, including its free places. These times are from bench/main.stet on one core of a Xeon server, and each includes the draw.
@@ -179,59 +205,44 @@ Until it's drawn, **a snapshot takes little more than its buffers' size,** inclu
 Adding and removing doesn't grow memory, however often you do it. But that last cost grows each time that you add to a new snapshot, and then carry on from it or go back to it. It's how blocks know what they count as removed.
 
 ## What's proved
-These hold for every layout, room, alignment, value and upload cost. Rules about several calls are in proved.stet, which makes the real calls. There `draw_with` is given a `send` that copies each upload to a buffer, or else fails and leaves junk in it.
+These hold for every layout, room, alignment, value and upload cost, so long as you do what "Drawing" asks. Each row names its proof. A call's own claims are at the top of that call, in shaderblocks.stet or src/layout.stet. A rule about several calls is a function in proved/ that makes the real calls. There `draw_with` is given a `send` that copies each upload to a device, or else fails and leaves junk in it.
 
-**Drawing**
-- After a draw's uploads, the device's bytes exactly match the current parameters, in all of each buffer, so it has every material's and object's values at its own offset. That holds for `draw_with` and `draw`, whatever the device started with, and after any sets, adds, removals, enlargements, going back, switching blocks, failed uploads and lost devices. It relies on you to:
-  - Copy each upload before you next set, add or go back.
-  - Call `forget_device` if the device loses its memory, an upload from `draw`'s list fails, or anything else writes to its buffers, such as another `Blocks`.
-  - Call `forget_device` whenever you switch to blocks that have drawn before.
-- A draw sends each changed word, and joins two changes exactly when they touch or the gap costs less than an upload. It sends no other words, unless the device may hold anything, and then it sends the whole buffer.
-- Setting a parameter to its existing value, bit for bit, causes no upload, and nor does changing it and changing it back between two draws. The exception is a NaN that `set_bytes` stored, which `set` may store again with other bits.
-
-**Setting**
-- A value is accepted exactly when the layout knows its handle, and it has the size and the kind of numbers that the layout recorded. If the set names an id, the blocks also have to know it, and the parameter has to be of its frequency.
-- A layout knows a handle exactly when its parameter at that position has the handle's items, and was declared with the same name, frequency and kind of item as the handle's. That holds for any names, and for narrowed handles. So a layout always knows its own handles, whatever it declares later.
-- Each number's bits are stored where the layout puts it, counting from the id's offset, and no other byte of any buffer changes. `set_bytes` and `set_ints` keep every bit.
-- Setting one parameter never changes another, nor other items of its array, nor other fields of its record. A record and its own fields are the same numbers, so setting one does set the other.
-
-**Materials and objects**
-- Setting, adding or removing a material or object never moves another, or changes its values. Nor does enlarging a room. Each is inside its buffer, and no two share a byte.
-- Blocks never again accept an id that they've removed, whichever snapshots they go back to, and nor does a snapshot that's taken later. If you replace the blocks with an earlier snapshot, it may still have that material or object.
-- `with_room` succeeds exactly when each room and the alignment are allowed, and gives the spacing and sizes above. No buffer has more than 2^48 bytes.
-- Adding succeeds exactly when fewer places are in use than there's room for. It takes the lowest free place, and its block starts as zeros.
-- Removing succeeds exactly for a known id that isn't a first one, and changes no bytes.
-- Enlarging succeeds exactly for the same room, which changes nothing, or a larger one that can be addressed. The new places are zeros, and that buffer alone is then sent whole.
-- A snapshot has the same room, places, ids and values, and counts the same ids as removed.
-
-**Related blocks**
-
-These hold for blocks from `with_room` and all that descend from them, so long as they go back only to each other, and no two have the same 128 random bits.
-- Two adds never give equal ids, and blocks accept no id but the first ones and those that adds gave. So an id never stands for anything but the material or object that it was given for.
-- No blocks count a new id as removed. They come to count it only by removing it, by going back to a snapshot that drops it or counts it, or by being taken of blocks that count it. So going back never mistakes a material or object for a removed one.
-
-**Going back**
-- The blocks then have just the snapshot's ids, at its offsets. Each place that the snapshot uses has its bytes, and so does the frame's block. No other byte changes, and nor does the room, the upload cost or what the device is taken to hold.
-- After the next draw, the device has the snapshot's frame values and each of its materials' and objects'. No word that the device already had is sent, unless a gap is joined or the buffer is due whole.
-- It's refused exactly when the snapshot has different declarations, different spacing, more room, or an id that the blocks count as removed.
-- So going back to the blocks' own unchanged snapshot always succeeds if they've only been set, added to, enlarged or drawn since.
-
-**Declaring**
-- No layout has a block of more than 2^48 bytes.
-- Each parameter that has items is in its frequency's block, at the next offset that's aligned for it. An array's stride and a block's size are the least multiple of 16 that fits. The room that's reserved for one never overlaps another's or passes the end of the block, and a later declaration never moves it.
-- An empty array takes no room and causes no padding, so it moves no other parameter and changes no block's size.
-- A parameter's numbers fit its room, with a register for each column. A record's fields are inside it and apart, each at the next offset that's aligned for it.
-- `find` knows every declared name and each field's full name, and returns a handle for the whole of a parameter or field with that name. `item` and `items` succeed exactly when the items are inside the array, and stand for just those.
-
-A declaration, a value, an add, a removal, an enlargement or a going back that's refused changes nothing. None of those calls panics, whichever blocks an id or a snapshot came from, and nor does drawing, unless memory runs out, your `send` panics, or a buffer has had 2^63 adds. An array's count and the upload cost are each a `Size`, so passing one that's negative or over 2^56 panics in your own code. The compiler still keeps some guards, which `stet add` counts, but those calls are proved not to fail them.
+| What's proved | Where |
+|-|-|
+| After a draw's uploads, the device's bytes are exactly the current ones, in all of each buffer. That's so whatever the device started with, and after any sets, adds, removals, enlargements, going back, switching blocks, failed uploads and lost devices. | `matches_after` in proved/drawing.stet |
+| A draw sends just the words that "Drawing" says, and joins just those gaps. | `draw_to` in proved/drawing.stet, and `Blocks.draw` |
+| Setting a parameter to the bits that it has, or changing it and changing it back, causes no upload. | `redraw_same_value` in proved/setting.stet |
+| A value is accepted exactly when its handle, id, frequency, size and kind of numbers suit the blocks. Each number is stored where the layout puts it, and no other byte changes. | `Blocks.set` and the five other setters |
+| Setting one parameter never changes another, nor other items of its array, nor other fields of its record. | `set_beside` in proved/setting.stet |
+| A handle is accepted exactly as "Sharing handles" says, whatever the names are. A layout always accepts its own, whatever it declares later. | `Layout.placement`, the claims on `Layout`, and proved/handles.stet |
+| `find` knows every declared name and each field's full name, and `item` and `items` stand for just the items that they're asked for. | Those calls |
+| Parameters and fields are aligned, padded and kept apart as "The device" says. An empty array takes no room, and a later declaration never moves an earlier one. | `Layout.add`, `add_array`, `add_records`, and the claims on `Layout` |
+| No block or buffer has more than 2^48 bytes. | The claims on `Layout`, and on `Places` in src/places.stet |
+| `with_room`, `add`, `remove` and `enlarge` are refused exactly when this page says, and otherwise give the places and bytes that it says. | Those calls |
+| Setting, adding or removing a material or object never moves another or changes its values, and nor does enlarging a room. No two share a byte. | `call_beside` and `blocks_are_apart` in proved/places.stet |
+| Blocks never again accept an id that they've removed, whichever snapshots they go back to, and nor does a snapshot that's taken later. | `remove_for_good` in proved/ids.stet |
+| Related blocks never give equal ids, accept none but the first ones and those that adds gave, and count one as removed only as "Undo" says. This assumes that they go back only to each other, and that no two draw the same random bits. | `Family` in proved/ids.stet, with the claims of `add`, `remove`, `snapshot` and `go_back` |
+| A snapshot has the same room, places, ids and values, and counts the same ids as removed. | `Blocks.snapshot` |
+| Going back is refused exactly for the four reasons under "Undo". Otherwise the blocks get the snapshot's ids and the bytes of the places that it uses, and no other byte changes. | `Blocks.go_back` |
+| After going back, the next draw leaves the device with the snapshot's values, and sends just the words that "Drawing" says. | `go_back_on` in proved/going_back.stet |
+| Blocks can go back to their own unchanged snapshot if they've only been set, added to, enlarged or drawn since. | `undo` in proved/going_back.stet, and the claims on `Blocks` for a draw |
+| A refusal changes nothing. The calls under "Limits" panic only as it says, whichever blocks an id or a snapshot came from. The compiler still keeps some guards, which `stet add` counts, but those calls are proved not to fail them. | Those calls, and `draw_to` for `draw_with` |
 
 ## What's only tested
-- That the shapes' sizes and alignments are those in the table above, since the proofs read the package's own table. Also whether a parameter is recorded as floats, ints or both.
-- Which declarations are refused, such as a name that's used twice, and which error a refusal gives. Also that a block can be filled right up to its limit.
-- Which offset is reported for an empty array.
-- That `set` stores every NaN as the same bits, which comes from `F32.bits`.
-- That the three buffers are sent in order, and that a failed upload makes only its own buffer be sent whole.
-- That each snapshot draws different random bits, which comes from `Random.bytes`.
-- That new blocks have just their first places in use, how long any call takes, and how much memory a snapshot takes.
+These are checked by tests, and aren't proved.
+- The shapes' sizes and alignments are those under "The device", and a parameter is rightly recorded as floats, ints or both. The proofs read the package's own table.
+- The right declarations are refused, such as a name that's used twice, and a block can be filled right up to its limit.
+- Each refusal gives the right error.
+- An empty array's offset is reported as 0.
+- `set` stores every NaN as the same bits, which comes from `F32.bits`.
+- The three buffers are sent in order, and a failed upload makes only its own buffer be sent whole.
+- Each snapshot draws different random bits, which come from `Random.bytes`.
+- New blocks have just their first places in use.
+- A million objects take seconds at most, and a snapshot takes little more memory than its buffers. The other figures under "Speed" and "Memory" were measured by hand.
 
-Random shaders and edits, with materials and objects that come and go and snapshots to go back to, are compared with a plain model, upload for upload, at costs from 0 to some thousands of bytes. Their handles are tried on variants of them, with awkward names. Random families of related blocks are compared with a model that keeps a set of what each has removed. Scripts run this page's examples, a block of a million lights, and a million objects.
+Random shaders and edits, with materials and objects that come and go and snapshots to go back to, are compared with a plain model, upload for upload, at costs from 0 to some thousands of bytes. Their handles are tried on variants of them, with awkward names. Random families of related blocks are compared with a model that keeps a set of what each has removed. Scripts run this page's examples and its grant, a block of a million lights, and a million objects.
+
+## Working on the package
+The calls of `Blocks` are in shaderblocks.stet, and their helpers are in src/blocks/. The rest of src/ has the private modules, with their tests beside them. The tests of the public calls are in tests/, with a file for each subject, and the scripts are in test/. NOTES.md has the rules that must always hold, and a few finer ones.
+
+To check a change, run `stet prove --thorough`, and then `stet test --thorough --scripts`.
