@@ -405,16 +405,12 @@ pub fn Blocks.draw_with<E>(edit self, send: fn(Upload, [u8]) fails E) fails E {
     }
 
     prove Int(frequency) == done and identical(@buffers[done], (old @buffers)[done])
-    spec earlier = @buffers
     @buffers[Int(frequency)].send_changes((offset, bytes) => {
       send(Upload { frequency, offset, size: bytes.size }, bytes)
     })
 
-    // Only this buffer has changed, so the prover needn't look inside `is_drawn_from` for the
-    // others.
+    // Without this step, the invariant's proof only just fits the prover's longest search.
     prove @buffers[done].is_drawn_from((old @buffers)[done])
-    prove every at in 0..done { identical(@buffers[at], earlier[at]) }
-    prove every at in 0..done { @buffers[at].is_drawn_from((old @buffers)[at]) }
   }
 }
 

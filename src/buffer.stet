@@ -202,7 +202,6 @@ pub inline fn Buffer.send_changes<E>(edit self, send: fn(Size, [u8]) fails E) fa
   }
 
   @is_device_known = true
-  prove @on_device() == some((old self).bytes())
 }
 
 fn Buffer.bytes_in(self, range: Range) -> [u8] {
